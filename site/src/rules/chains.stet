@@ -1,0 +1,147 @@
+// What hangs from the magnet, and when it lets go. Everything here is in whole numbers, and knows
+// nothing of where the pieces are.
+import ./pieces { Percent, Piece }
+
+// How heavy a swing makes everything feel, as a percentage of its weight at rest.
+pub type Strain = Int where 100 <= it <= 400
+
+pub type Holder = magnet | piece(id: Size)
+
+// `chain` has the ids of the pieces from the magnet down to this one, which comes last. `field` is
+// how much of the magnet's field gets this far, and `strength` is the kilograms that the link can
+// bear at full current.
+pub data Link { piece: Piece, chain: List<Size>, field: Percent, strength: Int } where strength > 0
+
+pub fn Link.holder(self) -> Holder {
+  if @chain.size < 2 { :magnet } else { :piece(@chain[@chain.size - 2]) }
+}
+
+// The weight of a piece and of everything that hangs below it.
+pub fn load(links: [Link], id: Size) -> Int {
+  links.sum(link => if link.chain.has(id) { link.piece.kind.weight } else { 0 })
+}
+
+spec fn bears(links: [Link], link: Link, current: Int, strain: Int) -> Bool {
+  load(links, link.piece.id) * strain <= link.strength * current
+}
+
+// Each piece is iron, hangs just once, and hangs either from the magnet or from another that hangs.
+spec fn is_joined_up(links: [Link]) -> Bool {
+  (every link in links { link.piece.kind.has_iron })
+    and (every i in 0..links.size {
+      every j in 0..i { links[i].piece.id != links[j].piece.id }
+    })
+    and (every link in links {
+      link.chain == [link.piece.id]
+        or (any above in links { link.chain == above.chain + [link.piece.id] })
+    })
+}
+
+pub type Chains {
+  pub readonly links: List<Link>,
+  pub readonly current: Percent,
+  pub readonly strain: Strain,
+}
+  claim is_joined_up(@links)
+  claim every link in @links { bears(@links, link, @current, @strain) }
+
+pub fn Chains.new() -> Chains { Chains { links: [], current: 0, strain: 100 } }
+
+pub fn Chains.holds(self, id: Size) -> Bool { @links.any(link => link.piece.id == id) }
+
+// The least current at which a link holds. It's over 100 if no current would do.
+pub fn Chains.need(self, link: Link) -> Int { need(@links, link, @strain) }
+
+fn need(links: [Link], link: Link, strain: Strain) -> Int {
+  claim every current: Percent { (result <= current) == bears(links, link, current, strain) }
+
+  (load(links, link.piece.id) * strain).ceil_div(link.strength)
+}
+
+// The link that a piece would make with a holder, whether or not it could bear the load.
+pub fn Chains.link_to(self, piece: Piece, holder: Holder) -> Link? {
+  if not piece.kind.has_iron or @holds(piece.id) { return none }
+  :piece(id) = holder
+    else return Link { piece, chain: [piece.id], field: 100, strength: piece.kind.grip }
+
+  above = try @links.first_where(link => link.piece.id == id)
+  field = above.field * above.piece.kind.relay / 100
+  strength = piece.kind.grip * field / 100
+  if strength <= 0 { return none }
+  Link { piece, chain: above.chain + [piece.id], field, strength }
+}
+
+// The least current at which everything would hold if this link were added.
+pub fn Chains.need_with(self, added: Link) -> Int {
+  links = @links + [added]
+  links.map(link => need(links, link, @strain)).max() else 0
+}
+
+// Hangs a piece from a holder, unless that would overload a link. Returns whether it did.
+pub fn Chains.cling(edit self, piece: Piece, holder: Holder) -> Bool {
+  claim @current == old @current and @strain == old @strain
+  claim if result { @holds(piece.id) and @links[..@links.size - 1] == old @links }
+  claim if not result { identical(self, old self) }
+
+  link = @link_to(piece, holder) else return false
+  if @need_with(link) > @current { return false }
+  @links.push(link)
+  true
+}
+
+// Pulls a piece off, and everything below it goes too.
+pub fn Chains.cut(edit self, id: Size) {
+  claim not @holds(id)
+  claim @links == (old @links).filter(link => not link.chain.has(id))
+
+  @links = without(@links, id)
+}
+
+fn without(links: [Link], id: Size) -> List<Link> { links.filter(link => not link.chain.has(id)) }
+
+// The link that a falling current would lose first.
+fn weakest(links: [Link], strain: Strain) -> read Link? {
+  claim (result is none) == links.is_empty()
+  claim if result is some(found) {
+    links.has(found)
+      and every link in links { need(links, link, strain) <= need(links, found, strain) }
+  }
+
+  links.max_by(link => need(links, link, strain))
+}
+
+// Sets the current and the strain, and sheds the weakest link until the rest can hold. Each loss
+// lightens the links above it, which may be enough to save them.
+pub fn Chains.set_forces(edit self, current: Percent, strain: Strain) {
+  claim @current == current and @strain == strain
+  claim every link in @links { (old @links).has(link) }
+
+  // A piece stays on if every link in its chain could bear all that it had.
+  claim every link in old @links {
+    @links.has(link) or any weak in old @links {
+      link.chain.has(weak.piece.id) and not bears(old @links, weak, current, strain)
+    }
+  }
+
+  // Switching off drops everything.
+  claim if current == 0 { @links.is_empty() }
+
+  var links = @links
+  loop {
+    invariant is_joined_up(links)
+    invariant every link in links { @links.has(link) }
+    invariant every id: Size { load(links, id) <= load(@links, id) }
+    invariant every link in @links {
+      links.has(link) or any weak in @links {
+        link.chain.has(weak.piece.id) and not bears(@links, weak, current, strain)
+      }
+    }
+
+    link = weakest(links, strain) else break
+    if need(links, link, strain) <= current { break }
+    prove not bears(@links, link, current, strain)
+    links = without(links, link.piece.id)
+  }
+
+  self = Chains { links, current, strain }
+}
