@@ -1,0 +1,36 @@
+const blue_car = Piece { id: 0, kind: :hatchback, paint: :blue }
+const drum = Piece { id: 1, kind: :drum }
+const other_drum = Piece { id: 2, kind: :drum }
+
+fn receipt_for(pieces: [Piece], alarm_went_off: Bool = false, seconds: Int = 30) -> Receipt {
+  var crusher = Crusher()
+  for piece in pieces { _ = crusher.swallow(piece) }
+  write(crusher, alarm_went_off, seconds, 30)
+}
+
+test "a piece that's reported twice gets one line, and two that look alike get one each" {
+  receipt = receipt_for([drum, blue_car, drum, other_drum, blue_car])
+  expect receipt.lines.map(line => (line.piece.id, line.amount)) == [(1, -40), (0, 500), (2, -40)]
+  expect receipt.total() == 420
+}
+
+test "the alarm costs money, but isn't a crushed thing" {
+  receipt = receipt_for([blue_car], alarm_went_off: true)
+  expect receipt.lines.size == 1 and receipt.total() == 350
+}
+
+fn earned(receipt: Receipt) -> List<Star> { Star.all.filter(star => receipt.earns(star)) }
+
+test "each star is lost by its own mistake" {
+  expect receipt_for([blue_car]).stars() == 3
+  expect earned(receipt_for([blue_car, drum])) == [:no_alarm, :on_time]
+  expect earned(receipt_for([blue_car], alarm_went_off: true)) == [:only_blue, :on_time]
+  expect earned(receipt_for([blue_car], seconds: 31)) == [:only_blue, :no_alarm]
+}
+
+test "doing nothing earns nothing" {
+  expect receipt_for([]).stars() == 0 and receipt_for([]).total() == 0
+  expect receipt_for([drum]).stars() == 0
+}
+
+expect [dollars(0), dollars(500), dollars(-8500)] == ["$0", "$500", "−$8,500"]
