@@ -1,0 +1,56 @@
+// Moves the bodies on through time. It knows nothing of magnets.
+import ./body { Body }
+import ./contact { Contact }
+import ./softness { Pass, substep_seconds, substeps }
+import ./vector { Vector }
+
+pub const gravity = 9.8
+
+// The share of its spin that a body loses in a second, so that round things stop rolling.
+const spin_loss = 0.8
+
+// A force in newtons that acts on a point of a body for one step.
+pub data Force { body: Size, at: Vector, force: Vector }
+
+pub data World { bodies: List<Body>, contacts: List<Contact> = [] }
+
+pub fn World.step(edit self, forces: [Force]) {
+  @contacts = contact.find(@bodies, @contacts)
+  for _ in 0..substeps {
+    @accelerate(forces)
+    @warm_up()
+    @solve(:correcting)
+    @move()
+    @solve(:relaxing)
+  }
+}
+
+fn World.accelerate(edit self, forces: [Force]) {
+  for edit body in @bodies {
+    if not body.is_free() { continue }
+    body.velocity.y -= gravity * substep_seconds
+    body.spin *= 1.0 - spin_loss * substep_seconds
+  }
+
+  for applied in forces {
+    edit body = @bodies[applied.body]
+    body.push(applied.force * substep_seconds, applied.at - body.position)
+  }
+}
+
+fn World.warm_up(edit self) {
+  for each in @contacts { each.warm_up(edit @bodies) }
+}
+
+fn World.solve(edit self, pass: Pass) {
+  for edit each in @contacts { each.solve(edit @bodies, pass) }
+}
+
+fn World.move(edit self) {
+  for edit each in @contacts { each.follow(@bodies) }
+  for edit body in @bodies {
+    if not body.is_free() { continue }
+    body.position += body.velocity * substep_seconds
+    body.angle += body.spin * substep_seconds
+  }
+}

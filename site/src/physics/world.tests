@@ -1,0 +1,46 @@
+import ./polygon
+import ./vector { xy }
+
+fn floor() -> Body { Body.wall(polygon.between(-50.0, -1.0, 50.0, 0.0)) }
+
+fn block(x: F64, y: F64, mass: F64 = 100.0) -> Body {
+  Body { ..Body([polygon.box(1.0, 1.0)], mass), position: xy(x, y) }
+}
+
+fn World.run(edit self, seconds: Int, forces: [Force] = []) {
+  for _ in 0..seconds * 60 { @step(forces) }
+}
+
+test "a body falls 4.9 meters in its first second" {
+  var world = World { bodies: [block(0.0, 10.0)] }
+  world.run(1)
+  expect world.bodies[0].position.y.is_near(5.1, 0.02)
+}
+
+test "a fall from high up ends on the floor, and not through it" {
+  var world = World { bodies: [floor(), block(0.0, 40.0)] }
+  world.run(5)
+  expect world.bodies[1].position.y.is_near(0.5, 0.01)
+}
+
+test "a stack stands still, even with a heavy block on light ones" {
+  stack = [block(0.0, 0.5, mass: 30.0), block(0.1, 1.5, mass: 30.0), block(0.0, 2.5, mass: 1000.0)]
+  var world = World { bodies: [floor()] + stack }
+  world.run(10)
+  expect (world.bodies[3].position - xy(0.0, 2.5)).length() < 0.05
+  expect world.bodies.all(body => body.velocity.length() < 0.01)
+}
+
+test "friction stops a slide in the distance that it should" {
+  var world = World { bodies: [floor(), Body { ..block(0.0, 0.5), velocity: xy(7.0, 0.0) }] }
+  world.run(3)
+
+  // This is 7² / (2 × 0.5 × 9.8).
+  expect world.bodies[1].position.x.is_near(5.0, 0.1)
+}
+
+test "a body that's gone is no obstacle" {
+  var world = World { bodies: [Body { ..floor(), freedom: :gone }, block(0.0, 0.5)] }
+  world.run(1)
+  expect world.bodies[1].position.y < -4.0
+}
