@@ -1,6 +1,8 @@
 // Moves the bodies on through time. It knows nothing of magnets.
 import ./body { Body }
+import ./cable { Cable }
 import ./contact { Contact }
+import ./pin { Pin }
 import ./softness { Pass, substep_seconds, substeps }
 import ./vector { Vector }
 
@@ -12,7 +14,12 @@ const spin_loss = 0.8
 // A force in newtons that acts on a point of a body for one step.
 pub data Force { body: Size, at: Vector, force: Vector }
 
-pub data World { bodies: List<Body>, contacts: List<Contact> = [] }
+pub data World {
+  bodies: List<Body>,
+  cable: Cable,
+  pins: List<Pin> = [],
+  contacts: List<Contact> = [],
+}
 
 pub fn World.step(edit self, forces: [Force]) {
   @contacts = contact.find(@bodies, @contacts)
@@ -39,14 +46,19 @@ fn World.accelerate(edit self, forces: [Force]) {
 }
 
 fn World.warm_up(edit self) {
+  @cable.warm_up(edit @bodies)
+  for each in @pins { each.warm_up(edit @bodies) }
   for each in @contacts { each.warm_up(edit @bodies) }
 }
 
 fn World.solve(edit self, pass: Pass) {
+  @cable.solve(edit @bodies, pass)
+  for edit each in @pins { each.solve(edit @bodies, pass) }
   for edit each in @contacts { each.solve(edit @bodies, pass) }
 }
 
 fn World.move(edit self) {
+  @cable.move()
   for edit each in @contacts { each.follow(@bodies) }
   for edit body in @bodies {
     if not body.is_free() { continue }
