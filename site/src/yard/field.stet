@@ -1,0 +1,100 @@
+// How the magnet, and whatever hangs from it, pulls on the loose steel nearby.
+import ../physics/vector { Vector, xy }
+import ../physics/world { Force, World, gravity }
+import ../rules/chains { Chains, Holder, Link }
+import ../rules/pieces { Piece }
+
+// The gaps, in meters, at which a pull has fallen to half. It's gone at seven times that.
+const magnet_reach = 0.7
+const chain_reach = 0.45
+
+// The most that a piece is pulled, as a multiple of its weight. The field alone must never keep a
+// piece in the air, so one that couldn't hang is pulled less than gravity pulls it.
+const hardest_pull = 3.0
+const hardest_idle_pull = 0.65
+
+// A piece only clings with this much current to spare, so that it doesn't flicker on and off.
+pub const spare_current = 3
+
+// `from` is on the holder and `to` is on the piece. `force` is in newtons.
+pub data Tug { piece: Piece, holder: Holder, from: Vector, to: Vector, force: F64 }
+
+pub fn body_of(holder: Holder, world: World) -> Size {
+  match holder {
+    :magnet => world.cable.body
+    :piece(id) => id
+  }
+}
+
+// The current at which a piece would cling, given the link that it would make.
+pub fn current_to_cling(chains: Chains, link: Link) -> Int {
+  chains.need_with(link) + spare_current
+}
+
+// The strongest pull on each loose piece. Those that are `held_back` get too little to lift them.
+pub fn tugs(pieces: [Piece], world: World, chains: Chains, held_back: [Size]) -> List<Tug> {
+  claim every tug in result { tug.piece.kind.has_iron }
+  claim if chains.current == 0 { result.is_empty() }
+
+  var found = List<Tug>()
+  if chains.current == 0 { return found }
+  for piece in pieces {
+    if not piece.kind.has_iron or world.bodies[piece.id].freedom == :gone { continue }
+    tug = strongest_tug(piece, world, chains) else continue
+    can_lift = not held_back.has(piece.id) and could_hang(chains, piece, tug.holder)
+    limit = F64(piece.kind.weight) * gravity
+      * if can_lift { hardest_pull } else { hardest_idle_pull }
+    found.push(Tug { ..tug, piece, force: min(tug.force, limit) })
+  }
+
+  found
+}
+
+fn could_hang(chains: Chains, piece: Piece, holder: Holder) -> Bool {
+  link = chains.link_to(piece, holder) else return false
+  current_to_cling(chains, link) <= chains.current
+}
+
+fn strongest_tug(piece: Piece, world: World, chains: Chains) -> Tug? {
+  holders = [Holder.magnet] + chains.links.map(link => Holder.piece(link.piece.id))
+  holders.filter_map(holder => tug_from(holder, piece, world, chains)).max_by(tug => tug.force)
+}
+
+fn tug_from(holder: Holder, piece: Piece, world: World, chains: Chains) -> Tug? {
+  link = try chains.link_to(piece, holder)
+  body = world.bodies[piece.id]
+  from = pole(holder, world, body.position)
+  to = body.nearest(from)
+  share = falloff((from - to).length() / if holder == :magnet { magnet_reach } else { chain_reach })
+  if share <= 0.0 { return none }
+  Tug {
+    piece,
+    holder,
+    from,
+    to,
+    force: F64(link.strength * chains.current) / 100.0 * gravity * share,
+  }
+}
+
+// The point from which a holder pulls on something. For the magnet, it's near the middle of its
+// face.
+fn pole(holder: Holder, world: World, target: Vector) -> Vector {
+  body = world.bodies[body_of(holder, world)]
+  if holder != :magnet { return body.nearest(target) }
+  body.point(xy(body.local(target).x.clamp(-0.45, 0.45), -0.25))
+}
+
+// This is an inverse square, lowered a little so that it ends.
+fn falloff(reaches: F64) -> F64 { 1.02 / (1.0 + reaches * reaches) - 0.02 }
+
+// The pull on the piece, and its equal and opposite on the holder. It acts partway to the piece's
+// near edge, which tips the piece toward the magnet.
+pub fn Tug.forces(self, world: World) -> [Force; 2] {
+  center = world.bodies[@piece.id].position
+  at = center + (@to - center) * 0.4
+  force = (@from - at).unit() * @force
+  [
+    Force { body: @piece.id, at, force },
+    Force { body: body_of(@holder, world), at: @from, force: -force },
+  ]
+}

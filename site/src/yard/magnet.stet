@@ -1,0 +1,122 @@
+// Ties the rule about chains to the moving bodies. The chains decide what hangs, and each step the
+// world's pins are made to agree with them.
+import ../physics/pin { Pin }
+import ../physics/vector { Vector }
+import ../physics/world { Force, World, gravity }
+import ../rules/chains { Chains, Holder }
+import ../rules/pieces { Percent, Piece }
+import ./crane
+import ./field { Tug, body_of }
+
+// A piece that's sunk in the mud is fixed until it's taken with this much current.
+pub const mud_current = 75
+
+// A pin that's dragged this far apart, as when a piece is scraped against a wall, has torn off.
+const tearing_stretch = 0.35
+
+const steps_to_fall_clear = 45
+
+// The two maps count down the steps for pieces that have just fallen, which can't cling yet, and
+// for those that have been stopped on their way up. Neither kind is pulled hard enough to lift it.
+pub data Magnet {
+  chains: Chains = Chains(),
+  tugs: List<Tug> = [],
+  swing_load: F64 = 0.0,
+  fallen: Map<Size, Int> = Map(),
+  blocked: Map<Size, Int> = Map(),
+}
+
+// Sheds and gathers pieces, and returns the forces for the coming step.
+pub fn Magnet.step(edit self, pieces: [Piece], edit world: World, current: Percent) -> List<Force> {
+  count_down(edit @fallen)
+  count_down(edit @blocked)
+  @shed(edit world, current)
+  @gather(pieces, edit world)
+  @tighten_pins(edit world)
+  @note_blocked(world)
+  @tugs = field.tugs(pieces, world, @chains, @fallen.keys() + @blocked.keys())
+  @tugs.flat_map(tug => tug.forces(world))
+}
+
+fn count_down(edit timers: Map<Size, Int>) {
+  for _, edit steps in timers { steps -= 1 }
+  timers.retain((_, steps) => steps > 0)
+}
+
+fn Magnet.shed(edit self, edit world: World, current: Percent) {
+  // A single jolt is smoothed away, so that only a real swing counts.
+  @swing_load += (crane.swing_load(world) - @swing_load) * 0.15
+  @chains.set_forces(current, (100.0 + 100.0 * @swing_load).to_int_clamped(low: 100, high: 400))
+  for pin in world.pins {
+    is_torn = pin.stretch(world.bodies).length() > tearing_stretch
+    if is_torn or world.bodies[pin.held].freedom == :gone { @chains.cut(pin.held) }
+  }
+
+  for pin in world.pins {
+    if not @chains.holds(pin.held) { @fallen[pin.held] = steps_to_fall_clear }
+  }
+
+  world.pins.retain(pin => @chains.holds(pin.held))
+}
+
+// The magnet has the first choice, and then each piece in the order that it was picked up.
+fn Magnet.gather(edit self, pieces: [Piece], edit world: World) {
+  if @chains.current == 0 { return }
+  for holder in [Holder.magnet] + @chains.links.map(link => Holder.piece(link.piece.id)) {
+    for piece in pieces {
+      at = meeting_point(world, body_of(holder, world), piece.id) else continue
+      if @fallen.has(piece.id) or world.bodies[piece.id].freedom == :gone { continue }
+      needed = @current_to_take(piece, holder, world) else continue
+      if needed <= @chains.current and @chains.cling(piece, holder) {
+        world.bodies[piece.id].freedom = :free
+        world.pins.push(Pin(world.bodies, body_of(holder, world), piece.id, at))
+      }
+    }
+  }
+}
+
+// The current that it would take to pick a piece up, or none if it can't be picked up that way.
+pub fn Magnet.current_to_take(self, piece: Piece, holder: Holder, world: World) -> Int? {
+  needed = field.current_to_cling(@chains, try @chains.link_to(piece, holder))
+  if world.bodies[piece.id].freedom == :fixed { max(needed, mud_current) } else { needed }
+}
+
+// The middle of where two bodies touch.
+pub fn meeting_point(world: World, one: Size, other: Size) -> Vector? {
+  var sum = Vector {}, count = 0.0
+  for contact in world.contacts {
+    if contact.is_touching() and contact.other(one) == other {
+      sum += contact.touch.at
+      count += 1.0
+    }
+  }
+
+  if count == 0.0 { none } else { sum / count }
+}
+
+// The magnet's flat face holds a piece stiffly, and a piece further down is left to dangle.
+fn Magnet.tighten_pins(self, edit world: World) {
+  for link in @chains.links {
+    hold = F64(link.strength * @chains.current) / 100.0 * gravity
+    for edit pin in world.pins {
+      if pin.held != link.piece.id { continue }
+      pin.max_force = hold * 4.0
+      pin.max_torque = hold * if link.holder() == :magnet { 0.3 } else { 0.03 }
+    }
+  }
+}
+
+// Without this, the field could clamp a piece against something that it doesn't cling to, such as a
+// tire under the magnet, and carry it off with no chain at all.
+fn Magnet.note_blocked(edit self, world: World) {
+  for tug in @tugs {
+    id = tug.piece.id
+    for contact in world.contacts {
+      if contact.other(id) is none or not contact.is_touching() { continue }
+      outward = if contact.key.a == id { contact.touch.normal } else { -contact.touch.normal }
+      if outward.dot((tug.from - world.bodies[id].position).unit()) > 0.3 and outward.y > -0.3 {
+        @blocked[id] = steps_to_fall_clear
+      }
+    }
+  }
+}

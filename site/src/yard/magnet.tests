@@ -1,0 +1,73 @@
+import ../physics/body { Body }
+import ../physics/vector { xy }
+import ../rules/pieces { Kind }
+import ./layout
+import ./shapes
+
+// A few pieces and a magnet, which starts at x = 3.
+type Bench { pieces: List<Piece>, world: World, magnet: Magnet = Magnet {} }
+
+fn bench(places: [(Kind, F64, F64)]) -> Bench {
+  bodies = places.map(((kind, x, y)) => Body { ..shapes.body(kind), position: xy(x, y) })
+  Bench {
+    pieces: List.filled_by(places.size, id => Piece { id, kind: places[id].0 }),
+    world: World {
+      bodies: bodies + [crane.new_magnet()] + layout.bounds.map(Body.wall),
+      cable: crane.new_cable(places.size),
+    },
+  }
+}
+
+// Spends five seconds taking the magnet to a height.
+fn Bench.go(edit self, height: F64, current: Percent) {
+  for _ in 0..300 {
+    crane.operate(edit @world, crane.levers_toward(@world, xy(3.0, height)))
+    @world.step(@magnet.step(@pieces, edit @world, current))
+  }
+}
+
+fn Bench.airborne(self) -> List<Kind> {
+  @pieces.filter(piece => @world.bodies[piece.id].position.y > 3.0).map(piece => piece.kind)
+}
+
+fn lifted(places: [(Kind, F64, F64)], current: Percent) -> Bench {
+  var scene = bench(places)
+  scene.go(0.0, current)
+  scene.go(8.0, current)
+  scene
+}
+
+test "a car comes up with enough current, and not with less" {
+  expect lifted([(:hatchback, 3.3, 0.7)], 36).airborne() == [:hatchback]
+  expect lifted([(:hatchback, 3.3, 0.7)], 29).airborne().is_empty()
+}
+
+test "clutter comes too, and a dip drops it and keeps the car" {
+  var scene = lifted([(:hatchback, 3.3, 0.7), (:drum, 5.5, 0.53)], 80)
+  expect scene.airborne() == [:hatchback, :drum]
+  expect scene.magnet.chains.links[1].holder() == :piece(0)
+  scene.go(8.0, 40)
+  expect scene.airborne() == [:hatchback]
+  scene.go(8.0, 0)
+  expect scene.airborne().is_empty() and scene.world.pins.is_empty()
+}
+
+test "every kind with iron is pulled from a distance, and no other kind is" (kind: Kind) {
+  var on = bench([(kind, 4.5, 0.8)]), off = bench([(kind, 4.5, 0.8)])
+  on.go(2.6, 100)
+  off.go(2.6, 0)
+  expect (on.world.bodies[0] == off.world.bodies[0]) == not kind.has_iron
+}
+
+test "steel can't be carried off through something that has no iron" {
+  expect lifted([(:radiator, 3.0, 0.35), (:crate, 3.0, 1.18)], 100).airborne().is_empty()
+}
+
+test "a piece in the mud takes 75%" {
+  current: Percent = each(74, 75)
+  var scene = bench([(:hatchback, 3.3, 0.7)])
+  scene.world.bodies[0].freedom = :fixed
+  scene.go(0.0, current)
+  scene.go(8.0, current)
+  expect scene.airborne().size == if current == 75 { 1 } else { 0 }
+}
