@@ -79,6 +79,8 @@ fn Contact.speed(self, bodies: [Body], direction: Vector) -> F64 {
   (bodies[@key.b].velocity_at(@arm_b) - bodies[@key.a].velocity_at(@arm_a)).dot(direction)
 }
 
+pub fn Contact.closing_speed(self, bodies: [Body]) -> F64 { -@speed(bodies, @touch.normal) }
+
 fn Contact.give(self, bodies: [Body], direction: Vector) -> F64 {
   bodies[@key.a].give(@arm_a, direction) + bodies[@key.b].give(@arm_b, direction)
 }

@@ -21,8 +21,14 @@ pub data World {
   contacts: List<Contact> = [],
 }
 
-pub fn World.step(edit self, forces: [Force]) {
+// Two bodies meeting, at a speed in meters a second.
+pub data Bump { at: Vector, speed: F64 }
+
+const gentlest_bump = 1.5
+
+pub fn World.step(edit self, forces: [Force]) -> ignorable List<Bump> {
   @contacts = contact.find(@bodies, @contacts)
+  speeds = @contacts.map(each => each.closing_speed(@bodies))
   for _ in 0..substeps {
     @accelerate(forces)
     @warm_up()
@@ -30,6 +36,15 @@ pub fn World.step(edit self, forces: [Force]) {
     @move()
     @solve(:relaxing)
   }
+
+  var bumps = List<Bump>()
+  for i, each in @contacts {
+    if each.press > 0.0 and speeds[i] > gentlest_bump {
+      bumps.push(Bump { at: each.touch.at, speed: speeds[i] })
+    }
+  }
+
+  bumps
 }
 
 fn World.accelerate(edit self, forces: [Force]) {

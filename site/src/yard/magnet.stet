@@ -82,7 +82,7 @@ pub fn Magnet.current_to_take(self, piece: Piece, holder: Holder, world: World) 
 }
 
 // The middle of where two bodies touch.
-pub fn meeting_point(world: World, one: Size, other: Size) -> Vector? {
+fn meeting_point(world: World, one: Size, other: Size) -> Vector? {
   var sum = Vector {}, count = 0.0
   for contact in world.contacts {
     if contact.is_touching() and contact.other(one) == other {

@@ -1,0 +1,56 @@
+// What a job is made of, and how its pieces are set out.
+import ../physics/body { Body }
+import ../physics/contact
+import ../physics/polygon { Polygon }
+import ../physics/vector { xy }
+import ../rules/pieces { Kind, Paint }
+import ./layout
+import ./shapes
+
+// A piece is lowered at `x` until it meets the ground or what was put down before it.
+pub data Placement {
+  kind: Kind,
+  x: F64,
+  paint: Paint = :bare,
+  degrees: F64 = 0.0,
+  is_in_mud: Bool = false,
+}
+
+// A concrete wall that stands on the ground.
+pub data Block { left: F64, right: F64, height: F64 }
+
+pub fn Block.shape(self) -> Polygon { polygon.between(@left, 0.0, @right, @height) }
+
+// `par` is the time to beat, in seconds.
+pub data Job { title: Text, brief: Text, par: Int, heap: List<Placement>, blocks: List<Block> = [] }
+
+pub fn Job.walls(self) -> List<Polygon> { layout.bounds + @blocks.map(block => block.shape()) }
+
+// A body for each placement, in the same order.
+pub fn Job.bodies(self) -> List<Body> {
+  var obstacles = @walls(), bodies = List<Body>()
+  for placement in @heap {
+    body = lowered(placement, obstacles)
+    obstacles.extend(body.parts())
+    bodies.push(body)
+  }
+
+  bodies
+}
+
+fn lowered(placement: Placement, obstacles: [Polygon]) -> Body {
+  var body = shapes.body(placement.kind)
+  body.position = xy(placement.x, 10.0)
+  body.angle = placement.degrees.to_radians()
+
+  // Long strides find the place roughly, and short ones finish.
+  for stride in [0.2, 0.02] {
+    while body.position.y > 0.0 and contact.all_touches(body.parts(), obstacles, 0.0).is_empty() {
+      body.position.y -= stride
+    }
+
+    body.position.y += stride
+  }
+
+  body
+}

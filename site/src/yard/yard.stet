@@ -1,0 +1,138 @@
+// One job, from its first step to its receipt.
+import ../physics/body { Body }
+import ../physics/vector { Vector }
+import ../physics/world { World }
+import ../rules/crusher { Crusher }
+import ../rules/pieces { Percent, Piece }
+import ../rules/receipt { Receipt }
+import ./crane { Levers }
+import ./job { Job }
+import ./layout
+import ./magnet { Magnet }
+
+const steps_a_second = 60
+const steps_to_settle = 120
+
+// A job lingers after its end, so that whatever is still falling can reach the receipt.
+const shortest_ending = 2 * steps_a_second
+const longest_ending = 8 * steps_a_second
+
+// The manager's alarm goes off if the car is touched, or moves this many meters.
+const alarm_distance = 0.2
+
+// Something for the page to show or to sound. A bump's `speed` is how fast the two bodies met.
+pub type Event =
+  | clung(at: Vector)
+  | bumped(at: Vector, speed: F64)
+  | crushed(piece: Piece, at: Vector)
+  | alarm
+
+// The world's bodies are the pieces, then the magnet, and then the walls. `parked_at` is where each
+// piece began, and `ending` counts the steps since the job was finished or given up.
+pub type Yard {
+  pub readonly job: Job,
+  pub readonly pieces: List<Piece>,
+  pub readonly world: World,
+  pub readonly magnet: Magnet = Magnet {},
+  pub readonly crusher: Crusher = Crusher(),
+  pub readonly alarm_went_off: Bool = false,
+  parked_at: List<Vector>,
+  steps: Int = 0,
+  ending: Int? = none,
+}
+
+pub fn Yard.new(job: Job) -> Yard {
+  count = job.heap.size
+  pieces =
+    List.filled_by(count, id => Piece { id, kind: job.heap[id].kind, paint: job.heap[id].paint })
+  bodies = job.bodies() + [crane.new_magnet()] + job.walls().map(Body.wall)
+  var world = World { bodies, cable: crane.new_cable(count) }
+  for _ in 0..steps_to_settle { world.step([]) }
+  for id, placement in job.heap {
+    if placement.is_in_mud { world.bodies[id].freedom = :fixed }
+  }
+
+  Yard { job, pieces, parked_at: world.bodies.map(body => body.position), world }
+}
+
+pub fn Yard.body(self, piece: Piece) -> read Body { @world.bodies[piece.id] }
+pub fn Yard.magnet_body(self) -> read Body { @world.bodies[@world.cable.body] }
+pub fn Yard.seconds(self) -> Int { @steps / steps_a_second }
+
+// Moves everything on by a sixtieth of a second.
+pub fn Yard.step(edit self, levers: Levers, current: Percent) -> List<Event> {
+  held = @world.pins.map(pin => pin.held)
+  crane.operate(edit @world, levers)
+  forces = @magnet.step(@pieces, edit @world, current)
+  var events = @world.pins
+    .filter(pin => not held.has(pin.held))
+    .map(pin => Event.clung(pin.position(@world.bodies)))
+  for bump in @world.step(forces) { events.push(:bumped(bump.at, bump.speed)) }
+  @crush(edit events)
+  if not @alarm_went_off and @pieces.any(piece => @trips_alarm(piece)) {
+    @alarm_went_off = true
+    events.push(:alarm)
+  }
+
+  @keep_time()
+  events
+}
+
+fn Yard.crush(edit self, edit events: List<Event>) {
+  // The crusher takes every piece that's down among its teeth, and no other.
+  claim every piece in @pieces {
+    if (old self).is_in_teeth(piece) { @crusher.has(piece.id) }
+  }
+
+  claim every piece in @crusher.crushed {
+    (old @crusher.crushed).has(piece) or (@pieces.has(piece) and (old self).is_in_teeth(piece))
+  }
+
+  for piece in @pieces.filter(piece => @is_in_teeth(piece)) {
+    if @crusher.swallow(piece) {
+      @world.bodies[piece.id].freedom = :gone
+      events.push(:crushed(piece, @body(piece).position))
+    }
+  }
+}
+
+fn Yard.is_in_teeth(self, piece: Piece) -> Bool {
+  position = @body(piece).position
+  layout.is_over_pit(position) and position.y < layout.teeth_height
+}
+
+fn Yard.trips_alarm(self, piece: Piece) -> Bool {
+  if piece.kind != :managers_car { return false }
+  has_moved = (@body(piece).position - @parked_at[piece.id]).length() > alarm_distance
+  has_moved or @world.contacts.any(contact => {
+    other = contact.other(piece.id) else return false
+    contact.is_touching() and @world.bodies[other].is_free()
+  })
+}
+
+// The clock stops when the blue one is crushed.
+fn Yard.keep_time(edit self) {
+  if @crusher.crushed.any(piece => piece.is_blue()) { @clock_out() } else { @steps += 1 }
+  @ending = @ending.map(steps => steps + 1)
+}
+
+// Begins the end of the job, whether or not the blue one has been crushed.
+pub fn Yard.clock_out(edit self) { @ending = @ending else 0 }
+
+pub fn Yard.is_ending(self) -> Bool { @ending is not none }
+
+pub fn Yard.is_over(self) -> Bool {
+  steps = @ending else return false
+  steps >= longest_ending
+    or (steps >= shortest_ending and not @pieces.any(piece => @is_falling_in(piece)))
+}
+
+fn Yard.is_falling_in(self, piece: Piece) -> Bool {
+  body = @body(piece)
+  is_loose = body.is_free() and not @magnet.chains.holds(piece.id)
+  is_loose and layout.is_over_pit(body.position)
+}
+
+pub fn Yard.receipt(self) -> Receipt {
+  receipt.write(@crusher, @alarm_went_off, @seconds(), @job.par)
+}
