@@ -1,18 +1,19 @@
 // The canvas, and the loop that paints it.
 import browser
 import ./game
+import ./picture/brush { Brush }
 import ./picture/camera { Camera }
 import ./picture/scene
 
 fn animate(canvas: HTMLCanvasElement) {
   pen = canvas.get_context("2d") else return
   loop {
-    _ = await Window.next_frame()
-    paint(canvas, pen)
+    now = await Window.next_frame()
+    paint(canvas, pen, now / 1000.0)
   }
 }
 
-fn paint(canvas: HTMLCanvasElement, pen: CanvasRenderingContext2D) {
+fn paint(canvas: HTMLCanvasElement, pen: CanvasRenderingContext2D, seconds: F64) {
   (width, height) = (F64(canvas.client_width), F64(canvas.client_height))
   if width < 1.0 or height < 1.0 { return }
 
@@ -24,7 +25,8 @@ fn paint(canvas: HTMLCanvasElement, pen: CanvasRenderingContext2D) {
     canvas.height = size.1
   }
 
-  scene.draw(pen, Camera(width, height, game.yard.world.cable.top.x), ratio, game.yard)
+  camera = Camera(width, height, game.yard.world.cable.top.x)
+  scene.draw(Brush(pen, camera, ratio), camera, game.yard, seconds)
 }
 
 pub view Stage() {

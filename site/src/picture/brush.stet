@@ -2,6 +2,7 @@
 import browser
 import math { tau }
 import ../physics/vector { Vector, xy }
+import ./camera { Camera }
 
 // The page has no blue in it but the piece that's wanted.
 pub const ink = "#241719"
@@ -9,7 +10,15 @@ pub const cream = "#fff3dc"
 pub const amber = "#ffc233"
 pub const alarm_red = "#ff5140"
 
-pub data Brush { pen: CanvasRenderingContext2D }
+pub type Brush { pub readonly pen: CanvasRenderingContext2D }
+
+pub fn Brush.new(pen: CanvasRenderingContext2D, camera: Camera, pixel_ratio: F64) -> Brush {
+  scale = camera.scale * pixel_ratio
+  pen.set_transform(scale, 0, 0, -scale, -camera.left * scale, camera.top * scale)
+  pen.line_join = :round
+  pen.line_cap = :round
+  Brush { pen }
+}
 
 pub fn Brush.box(self, color: Str, left: F64, bottom: F64, width: F64, height: F64) {
   @pen.fill_style = color
