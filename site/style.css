@@ -30,4 +30,4 @@ h1 { font-size: 1.4rem; white-space: nowrap }
 h1 em, h2 em { color: var(--blue); font-style: normal }
 
 .stage { position: relative; overflow: hidden }
-.stage canvas { position: absolute; inset: 0; width: 100%; height: 100% }
+.stage canvas { position: absolute; inset: 0; width: 100%; height: 100%; cursor: crosshair; touch-action: none }

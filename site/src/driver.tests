@@ -1,5 +1,5 @@
 // What the page tests share: finding a place in the yard on the canvas, and working the controls.
-import test_tabs { BrowserTab, TestColor, css }
+import test_tabs { BrowserTab, TestColor, css, open_tab, wait }
 
 // The pixel for a point of the yard, on a canvas that's wide enough to show all of it. Such a
 // canvas is 17.2 meters high, with its top at 14 and its middle at 16 across.
@@ -17,4 +17,45 @@ pub fn color_at(tab: BrowserTab, x: F64, y: F64) -> TestColor {
 pub fn is_blue_at(tab: BrowserTab, x: F64, y: F64) -> Bool {
   color = color_at(tab, x, y)
   color.b > 150 and color.r < 110
+}
+
+// The trolley is the only red thing at the height of the rail.
+pub fn is_trolley_at(tab: BrowserTab, x: F64) -> Bool {
+  color = color_at(tab, x + 0.6, 12.6)
+  color.r > 190 and color.g < 80
+}
+
+pub fn start() -> BrowserTab {
+  tab = open_tab("/")
+  tab.resize(1100, 560)
+  tab.set_frame_rate(10)
+  wait(200ms)
+  tab
+}
+
+pub fn hold(tab: BrowserTab, key: Str, time: Duration) {
+  tab.key_down(key)
+  wait(time)
+  tab.key_up(key)
+}
+
+pub fn point_at(tab: BrowserTab, x: F64, y: F64) {
+  (left, top) = pixel(tab, x, y)
+  tab.point_at(css("canvas"), left, top)
+}
+
+// Clicks a point of the yard, and gives the magnet some time to get there.
+pub fn send_to(tab: BrowserTab, x: F64, y: F64, time: Duration) {
+  point_at(tab, x, y)
+  tab.pointer_down()
+  tab.pointer_up()
+  wait(time)
+}
+
+// Leaves the first job's car hanging with its middle at about (8.0, 5.0).
+pub fn lift_the_car(tab: BrowserTab, current: Int) {
+  send_to(tab, 7.7, 3.0, 7s)
+  send_to(tab, 7.7, 1.5, 2s)
+  tab.type("Current", "{current}")
+  send_to(tab, 7.7, 6.0, 4s)
 }

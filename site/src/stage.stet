@@ -1,16 +1,33 @@
-// The canvas, and the loop that paints it.
+// The canvas, the loop that paints it, and the pointer that steers the magnet over it.
 import browser
+import ./controls
 import ./game
+import ./physics/vector { Vector, xy }
 import ./picture/brush { Brush }
 import ./picture/camera { Camera }
 import ./picture/scene
 
+// A hidden tab gets no frames, so a long gap counts as a short one.
+const longest_frame = 0.1
+
+// The pointer that's down on the canvas, and its pixel.
+data Grip { id: Int, pixel: Vector }
+
+var grip: Grip? = none
+
 fn animate(canvas: HTMLCanvasElement) {
   pen = canvas.get_context("2d") else return
+  var last_frame = await Window.next_frame()
   loop {
     now = await Window.next_frame()
+    game.advance(min((now - last_frame) / 1000.0, longest_frame))
+    last_frame = now
     paint(canvas, pen, now / 1000.0)
   }
+}
+
+fn camera_for(width: F64, height: F64) -> Camera {
+  Camera(width, height, game.yard.world.cable.top.x)
 }
 
 fn paint(canvas: HTMLCanvasElement, pen: CanvasRenderingContext2D, seconds: F64) {
@@ -25,12 +42,37 @@ fn paint(canvas: HTMLCanvasElement, pen: CanvasRenderingContext2D, seconds: F64)
     canvas.height = size.1
   }
 
-  camera = Camera(width, height, game.yard.world.cable.top.x)
+  // On a phone the yard slides by under a finger that's held still.
+  camera = camera_for(width, height)
+  if @grip is some(grip) { controls.aim_at(camera.in_yard(grip.pixel)) }
   scene.draw(Brush(pen, camera, ratio), camera, game.yard, seconds)
+}
+
+fn take_hold(event: PointerEvent) {
+  if event.button != 0 { return }
+  @grip = Grip { id: event.id, pixel: xy(event.x, event.y) }
+  controls.aim_at(camera_for(event.width, event.height).in_yard(xy(event.x, event.y)))
+}
+
+fn drag(event: PointerEvent) {
+  if edit @grip is some(grip) and grip.id == event.id { grip.pixel = xy(event.x, event.y) }
+}
+
+fn let_go(event: PointerEvent) {
+  if @grip?.id == event.id { @grip = none }
 }
 
 pub view Stage() {
   <div class="stage">
-    <canvas role="img" aria-label="The scrapyard" on.mount={await animate(element)}></canvas>
+    <canvas
+      role="img"
+      aria-label="The scrapyard"
+      on.mount={await animate(element)}
+      on.pointerdown={take_hold(event)}
+      on.pointermove={drag(event)}
+      on.pointerup={let_go(event)}
+      on.pointercancel={let_go(event)}
+      on.wheel.prevent={controls.turn_dial((-event.dy / 25.0).clamp(-4.0, 4.0))}
+    ></canvas>
   </div>
 }

@@ -1,0 +1,64 @@
+.cab {
+  display: grid;
+  grid-template-columns: 6.5rem minmax(0, 1fr) auto;
+  align-items: center;
+  gap: 0.2rem 1.25rem;
+  padding: 0.5rem max(1rem, (100% - 70rem) / 2) 0.7rem;
+  border-top: 2px solid #4a322c;
+}
+
+.readout { display: grid; font-family: var(--font-heading); line-height: 1; text-transform: uppercase }
+.readout span { color: var(--faded); font-size: 0.85rem; letter-spacing: 0.1em }
+.readout strong { color: var(--amber); font-size: 2.6rem; font-variant-numeric: tabular-nums }
+
+.fader { --thumb: 18px; position: relative; padding-top: 1.5rem }
+
+.fader input {
+  appearance: none;
+  display: block;
+  width: 100%;
+  height: 2rem;
+  min-height: 0;
+  margin: 0;
+  padding: 0;
+  border: 0;
+  background:
+    repeating-linear-gradient(90deg, var(--panel) 0 2px, transparent 2px 5%),
+    linear-gradient(90deg, #b8552a, var(--amber) var(--level), #43302c var(--level));
+  background-size: calc(100% - var(--thumb)) 14px;
+  background-position: center;
+  background-repeat: no-repeat;
+  cursor: ew-resize;
+  touch-action: none;
+}
+
+.fader input::-webkit-slider-thumb {
+  appearance: none;
+  width: var(--thumb);
+  height: 2rem;
+  border: 2px solid var(--ink);
+  border-radius: 5px;
+  background: var(--cream);
+}
+
+.fader input::-moz-range-thumb {
+  box-sizing: border-box;
+  width: var(--thumb);
+  height: 2rem;
+  border: 2px solid var(--ink);
+  border-radius: 5px;
+  background: var(--cream);
+}
+
+.drop {
+  height: 3rem;
+  padding: 0 1.4rem;
+  border: 0;
+  background: #c5392a;
+  box-shadow: 0 4px 0 #741d15;
+  color: white;
+  font: 700 1.25rem var(--font-heading);
+  text-transform: uppercase;
+}
+
+.drop:active { translate: 0 3px; box-shadow: 0 1px 0 #741d15 }

@@ -1,0 +1,63 @@
+import test_tabs { BrowserTab, css, wait }
+import ./driver { hold, is_blue_at, is_trolley_at, lift_the_car, point_at, send_to, start }
+
+with test_tabs
+
+fn shown_current(tab: BrowserTab) -> List<Text> { tab.texts(css(".readout strong")) }
+
+test "the trolley runs while an arrow key is held, and stops when it's let go" {
+  tab = start()
+  expect is_trolley_at(tab, 3.0)
+
+  // It takes as long to stop as to start, so two seconds at 4 meters a second come to 8.
+  hold(tab, "right", 2s)
+  wait(3s)
+  expect is_trolley_at(tab, 11.0) and not is_trolley_at(tab, 3.0)
+}
+
+test "a click sends the magnet to a place, and an arrow key takes over" {
+  tab = start()
+  send_to(tab, 14.0, 8.0, 6s)
+  expect is_trolley_at(tab, 14.0)
+  send_to(tab, 30.0, 8.0, 0s)
+  tab.press("left")
+  wait(3s)
+  expect is_trolley_at(tab, 14.0)
+}
+
+test "the magnet follows a drag, and not a pointer that's only passing" {
+  tab = start()
+  point_at(tab, 5.0, 8.0)
+  tab.pointer_down()
+  point_at(tab, 10.0, 8.0)
+  wait(200ms)
+  tab.pointer_up()
+  point_at(tab, 25.0, 8.0)
+  wait(6s)
+  expect is_trolley_at(tab, 10.0)
+}
+
+test "W and S turn the current by one for a tap, and all the way if they're held" {
+  tab = start()
+  for key in ["w", "w", "w", "s"] { tab.press(key) }
+  expect shown_current(tab) == ["2%"] and tab.value("Current") == "2"
+  hold(tab, "w", 3s)
+  expect shown_current(tab) == ["100%"]
+  hold(tab, "s", 3s)
+  expect shown_current(tab) == ["0%"]
+}
+
+test "the wheel turns the current" {
+  tab = start()
+  tab.scroll_by(css("canvas"), 0.0, -100.0)
+  expect shown_current(tab) == ["4%"]
+}
+
+test "the car is lifted, and falls when Drop is pressed" {
+  tab = start()
+  lift_the_car(tab, 50)
+  expect is_blue_at(tab, 8.1, 4.85) and not is_blue_at(tab, 8.1, 0.55)
+  tab.click("Drop")
+  wait(2s)
+  expect is_blue_at(tab, 8.1, 0.55) and shown_current(tab) == ["0%"]
+}
