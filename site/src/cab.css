@@ -62,3 +62,51 @@
 }
 
 .drop:active { translate: 0 3px; box-shadow: 0 1px 0 #741d15 }
+
+.flag {
+  --color: #e4d3bf;
+  position: absolute;
+  top: 0;
+  left: calc(var(--thumb) / 2 + (100% - var(--thumb)) * var(--need) / 100);
+  translate: -50% 0;
+  padding: 0 0.3rem;
+  border: 1px solid var(--panel);
+  border-radius: 4px;
+  background: var(--color);
+  color: var(--ink);
+  font: 700 0.9rem/1.25rem var(--font-heading);
+  pointer-events: none;
+}
+
+.flag::after {
+  content: "";
+  position: absolute;
+  top: 100%;
+  left: calc(50% - 1px);
+  width: 2px;
+  height: 1.7rem;
+  background: var(--color);
+}
+
+.flag.blue { --color: var(--blue); z-index: 1 }
+
+.advice, .swing { margin: 0; grid-row: 2 }
+.advice { grid-column: 1 / 3; padding-right: 11rem; font-size: 1rem }
+.swing { grid-column: 2 / 4; justify-self: end; color: var(--faded); font-size: 0.85rem }
+.swing b { color: var(--cream); font-variant-numeric: tabular-nums }
+
+@media (max-width: 44rem) {
+  .cab { grid-template-columns: auto 1fr auto; column-gap: 0.75rem }
+  .fader { --thumb: 26px; grid-area: 2 / 1 / 3 / 4 }
+  .readout { grid-area: 3 / 1; min-width: 5.5rem }
+  .swing { grid-area: 3 / 2; justify-self: center; text-align: center }
+  .drop { grid-area: 3 / 3 }
+  .advice { grid-area: 1 / 1 / 2 / 4; height: 2.6em; padding: 0; font-size: 0.9rem; line-height: 1.3 }
+}
+
+@media (max-height: 30rem) and (min-width: 44rem) {
+  .cab { padding-block: 0.1rem 0.2rem; row-gap: 0 }
+  .readout strong { font-size: 1.8rem }
+  .drop { height: 2.3rem }
+  .advice { font-size: 0.85rem }
+}

@@ -67,13 +67,13 @@ fn tug_from(holder: Holder, piece: Piece, world: World, chains: Chains) -> Tug? 
   to = body.nearest(from)
   share = falloff((from - to).length() / if holder == :magnet { magnet_reach } else { chain_reach })
   if share <= 0.0 { return none }
-  Tug {
-    piece,
-    holder,
-    from,
-    to,
-    force: F64(link.strength * chains.current) / 100.0 * gravity * share,
-  }
+  kilograms = F64(min(link.strength, strength_of(holder, chains)) * chains.current) / 100.0
+  Tug { piece, holder, from, to, force: kilograms * gravity * share }
+}
+
+// A small piece can't pull on a car any harder than it's held itself, or it would tear itself off.
+fn strength_of(holder: Holder, chains: Chains) -> Int {
+  chains.links.first_where(link => holder == :piece(link.piece.id))?.strength else Int.max_value()
 }
 
 // The point from which a holder pulls on something. For the magnet, it's near the middle of its

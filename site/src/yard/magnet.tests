@@ -71,3 +71,7 @@ test "a piece in the mud takes 75%" {
   scene.go(8.0, current)
   expect scene.airborne().size == if current == 75 { 1 } else { 0 }
 }
+
+test "a light piece can be lifted off the roof of a car" {
+  expect lifted([(:hatchback, 3.5, 0.7), (:washer, 3.0, 1.95)], 30).airborne() == [:washer]
+}

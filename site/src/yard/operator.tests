@@ -1,0 +1,52 @@
+// A careful crane driver for the tests, who has just the levers and the dial that a player has.
+import ../physics/vector { Vector, xy }
+import ../rules/pieces { Percent }
+import ./crane { Levers }
+import ./job { Job }
+import ./yard { Yard }
+
+pub data Operator { yard: Yard, current: Percent = 0 }
+
+pub fn Operator.new(job: Job) -> Operator { Operator { yard: Yard(job) } }
+
+// Takes the magnet to a point, catching its swing on the way, and gives up after 15 seconds.
+pub fn Operator.go(edit self, x: F64, y: F64, within: F64 = 0.25) {
+  for _ in 0..900 {
+    if @has_arrived(xy(x, y), within) { return }
+    _ = @yard.step(@levers_for(xy(x, y)), @current)
+  }
+}
+
+fn Operator.levers_for(self, target: Vector) -> Levers {
+  trolley = @yard.world.cable.top
+  lean = @yard.magnet_body().position.x - trolley.x
+  drive = ((target.x - trolley.x) * 0.14).clamp(-0.9, 0.9) + lean * 0.38
+  Levers { ..crane.levers_toward(@yard.world, target), drive: drive.clamp(-1.0, 1.0) }
+}
+
+// A magnet that has landed is as low as it can get.
+fn Operator.has_arrived(self, target: Vector, within: F64) -> Bool {
+  magnet = @yard.magnet_body()
+  has_landed = target.y < magnet.position.y and @yard.world.cable.slack(@yard.world.bodies) > 0.1
+  is_steady =
+    magnet.velocity.x.abs() < within and (@yard.world.cable.top.x - target.x).abs() < within
+  has_landed or (is_steady and (magnet.position - target).length() < within * 2.0)
+}
+
+// Turns the dial at 60% a second, and then waits a moment.
+pub fn Operator.dial(edit self, current: Percent) {
+  while @current != current {
+    @current += if current > @current { 1 } else { -1 }
+    _ = @yard.step(Levers {}, @current)
+  }
+
+  for _ in 0..20 { _ = @yard.step(Levers {}, @current) }
+}
+
+// Comes down on a place, and lifts whatever that current will take from there.
+pub fn Operator.lift(edit self, x: F64, current: Percent, height: F64 = 6.0) {
+  @go(x, height)
+  @go(x, 0.3)
+  @dial(current)
+  @go(x, height, within: 0.6)
+}

@@ -1,0 +1,86 @@
+// What the cab tells the player about the yard.
+import ../rules/pieces { Piece }
+import ./layout
+import ./yard { Yard }
+
+// How near the magnet has to be, in meters, for the cab to size a piece up.
+const inspecting_distance = 1.3
+
+// A hanging piece, and the least current at which it stays on.
+pub data Reading { piece: Piece, need: Int }
+
+// Everything that hangs, with the weakest first.
+pub fn hanging(yard: Yard) -> List<Reading> {
+  chains = yard.magnet.chains
+  chains.links
+    .map(link => Reading { piece: link.piece, need: chains.need(link) })
+    .sorted_by(reading => -reading.need)
+}
+
+// One sentence about what to do next.
+pub fn advice(yard: Yard) -> Text {
+  if yard.is_ending() { return "That's the job. The receipt is on its way." }
+  readings = hanging(yard)
+  if readings.first_where(reading => reading.piece.is_blue()) is some(blue) {
+    return if readings.size == 1 {
+      about_carrying(yard, blue)
+    } else {
+      about_clutter(yard, blue, readings)
+    }
+  }
+
+  if readings.last() is some(held) {
+    return "You have the {held.piece.name()}, which isn't the blue one."
+  }
+
+  if nearest_piece(yard) is some(piece) { return about_lifting(yard, piece) }
+  if yard.pieces.any(piece => piece.is_blue() and not piece.kind.has_iron) {
+    return "The blue one has no iron in it. Shove it with the magnet."
+  }
+
+  "Lower the magnet to the blue one, and turn up the current."
+}
+
+fn about_carrying(yard: Yard, blue: Reading) -> Text {
+  trolley = yard.world.cable.top
+  if not layout.is_over_pit(trolley) { return "Only the blue one! Carry it to the crusher." }
+  body = yard.body(blue.piece)
+  swing = (body.position.x - trolley.x).hypot(body.velocity.x * 0.7)
+  if swing > 1.0 {
+    "Catch the swing: nudge the trolley the way that the load is leaning."
+  } else {
+    "Drop it!"
+  }
+}
+
+fn about_clutter(yard: Yard, blue: Reading, readings: [Reading]) -> Text {
+  chain = yard.magnet.chains.links.first_where(link => link.piece.is_blue())?.chain else []
+  clutter = readings.first_where(reading => not chain.has(reading.piece.id))
+    else return "The blue one is on the end of a chain. Set it down, and take it by itself."
+
+  if clutter.need > blue.need {
+    "Ease the current below {clutter.need}% to shed the {clutter.piece.name()}."
+  } else {
+    "The {clutter.piece.name()} holds on better than the blue one. Set them down, and move it first."
+  }
+}
+
+fn about_lifting(yard: Yard, piece: Piece) -> Text {
+  needed = yard.magnet.current_to_take(piece, :magnet, yard.world)
+    else return "The {piece.name()} has no iron in it, so the magnet can only shove it."
+
+  if yard.body(piece).is_free() {
+    "The {piece.name()} takes {needed}% to lift."
+  } else {
+    "The {piece.name()} is stuck in the mud, and takes {needed}% to pull out."
+  }
+}
+
+fn nearest_piece(yard: Yard) -> Piece? {
+  center = yard.magnet_body().position
+  distances = yard.pieces
+    .filter(piece => not yard.crusher.has(piece.id))
+    .map(piece => (piece, (yard.body(piece).nearest(center) - center).length()))
+  (piece, distance) = try distances.min_by(pair => pair.1)
+  if distance < inspecting_distance { piece } else { none }
+}
