@@ -20,14 +20,36 @@ body { margin: 0; background: var(--panel) }
   display: grid;
   grid-template: auto minmax(0, 1fr) auto / minmax(0, 1fr);
   height: 100dvh;
+  background: var(--panel);
   color: var(--cream);
 }
 
-.game > header { display: flex; align-items: center; gap: 1.25rem; padding: 0.45rem 1rem }
+.game > header { display: flex; align-items: center; gap: 0.25rem; padding: 0.25rem 0.6rem 0.25rem 1rem }
+.game > header p { margin: 0; white-space: nowrap }
+.game > header button { color: var(--cream) }
+.game > header button:hover { background: #43302c }
+.job-title { padding-left: 1rem; color: var(--faded) }
 
-h1, h2 { margin: 0; text-transform: uppercase; font-weight: 700; letter-spacing: 0.02em }
+.game > header .clock { margin: 0 0.6rem 0 auto; color: var(--faded); font: 1rem var(--font-heading) }
+.clock b { color: var(--cream); font-size: 1.4rem; font-variant-numeric: tabular-nums }
+.clock.late b { color: var(--red) }
+
+h1, h2 { margin: 0; font-family: var(--font-heading); text-transform: uppercase; font-weight: 700; letter-spacing: 0.02em }
 h1 { font-size: 1.4rem; white-space: nowrap }
-h1 em, h2 em { color: var(--blue); font-style: normal }
+h1 em { color: var(--blue); font-style: normal }
 
 .stage { position: relative; overflow: hidden }
 .stage canvas { position: absolute; inset: 0; width: 100%; height: 100%; cursor: crosshair; touch-action: none }
+
+/* Every dialog is a sheet of paper, laid over the yard. */
+dialog { border: 0; background: #f9ecd2; box-shadow: 0 1rem 3rem rgb(30 8 12 / 0.5); color: var(--ink) }
+dialog::backdrop { background: rgb(36 16 20 / 0.12); backdrop-filter: none }
+dialog button { font-weight: 700 }
+
+@media (max-width: 44rem) {
+  h1 { font-size: 1rem }
+  .job-title { display: none }
+  .game > header { gap: 0; padding-inline: 0.6rem 0.2rem }
+  .game > header .clock { margin-right: 0.2rem; font-size: 0.8rem }
+  .clock b { font-size: 1.05rem }
+}

@@ -1,11 +1,78 @@
+// The page: a bar along the top, the yard, the cab, and whichever sheet of paper is on top of them.
+import icons { Icon }
+import widgets/shortcuts { Command }
+import widgets/tooltips
 import ./cab { Cab }
 import ./controls
+import ./game
+import ./receipt_slip { ReceiptSlip }
+import ./rules/receipt { minutes }
 import ./stage { Stage }
+import ./work_order { WorkOrder }
+
+type Shortcut = drop | pause | start_again
+
+const commands = [
+  Command { id: Shortcut.drop, label: "Drop", keys: "space" },
+  Command { id: Shortcut.pause, label: "Pause", keys: "p" },
+  Command { id: Shortcut.pause, label: "Pause", keys: "escape" },
+  Command { id: Shortcut.start_again, label: "Start again", keys: "r" },
+]
+
+var listener = shortcuts.Listener()
+
+fn press(event: KeyEvent) {
+  if game.phase != :working { return }
+  shortcut = @listener.press(event, commands) else return controls.press(event)
+  if event.repeat { return }
+  match shortcut {
+    :drop => controls.set_current(0)
+    :pause => game.pause()
+    :start_again => game.start_again()
+  }
+}
 
 view Page() {
-  <main class="game dark" on.keydown={controls.press(event)} on.keyup={controls.release(event)}>
-    <header><h1>"Only the " <em>"Blue"</em> " One"</h1></header>
+  <main class="game light" on.keydown={press(event)} on.keyup={controls.release(event)}>
+    <TopBar/>
     <Stage/>
     <Cab/>
+    match game.phase {
+      :working => {}
+      :briefing | :paused => <WorkOrder job={game.yard.job} is_paused={game.phase == :paused}/>
+      :finished(paper) => <ReceiptSlip title={game.yard.job.title} paper={paper}/>
+    }
+    <tooltips.Tooltips/>
   </main>
+}
+
+view TopBar() {
+  live seconds = game.yard.seconds()
+  live par = game.yard.job.par
+
+  <header>
+    <h1>"Only the " <em>"Blue"</em> " One"</h1>
+    <p class="job-title">{game.yard.job.title}</p>
+    <p class="clock" class.late={@seconds > @par} role="timer">
+      <b>{minutes(@seconds)}</b>" / {minutes(@par)}"
+    </p>
+    <button
+      class="ghost icon"
+      aria-label="Start again"
+      data-tip="Start again"
+      data-tip-keys="R"
+      on.click={game.start_again()}
+    >
+      <Icon name={icons.rotate_ccw}/>
+    </button>
+    <button
+      class="ghost icon"
+      aria-label="Pause"
+      data-tip="Pause"
+      data-tip-keys="P"
+      on.click={game.pause()}
+    >
+      <Icon name={icons.pause}/>
+    </button>
+  </header>
 }

@@ -11,14 +11,15 @@
 .readout span { color: var(--faded); font-size: 0.85rem; letter-spacing: 0.1em }
 .readout strong { color: var(--amber); font-size: 2.6rem; font-variant-numeric: tabular-nums }
 
-.fader { --thumb: 18px; position: relative; padding-top: 1.5rem }
+.fader { --thumb: 18px; position: relative; padding-top: 1.05rem }
 
 .fader input {
   appearance: none;
   display: block;
   width: 100%;
-  height: 2rem;
+  height: 2.6rem;
   min-height: 0;
+  border-radius: 0;
   margin: 0;
   padding: 0;
   border: 0;
@@ -39,6 +40,7 @@
   border: 2px solid var(--ink);
   border-radius: 5px;
   background: var(--cream);
+  box-shadow: none;
 }
 
 .fader input::-moz-range-thumb {
@@ -48,6 +50,7 @@
   border: 2px solid var(--ink);
   border-radius: 5px;
   background: var(--cream);
+  box-shadow: none;
 }
 
 .drop {
@@ -84,7 +87,7 @@
   top: 100%;
   left: calc(50% - 1px);
   width: 2px;
-  height: 1.7rem;
+  height: 1.5rem;
   background: var(--color);
 }
 

@@ -1,5 +1,5 @@
 import test_tabs { BrowserTab, css, wait }
-import ./driver { hold, is_blue_at, lift_the_car, start }
+import ./driver { has_landed_near, hold, is_blue_at, lift_the_car, start }
 
 with test_tabs
 
@@ -21,7 +21,7 @@ test "a flag on the fader marks the current below which the car lets go" {
   expect is_blue_at(tab, 8.1, 4.85)
   tab.type("Current", "29")
   wait(2s)
-  expect is_blue_at(tab, 8.1, 0.55) and tab.count(css(".flag")) == 0
+  expect has_landed_near(tab, 7.7) and tab.count(css(".flag")) == 0
 }
 
 test "a swing shows in the cab, and shakes off a car that was only just held" {

@@ -1,7 +1,8 @@
 // What the player's hands are doing: the keys that are held, the pointer and the current's dial.
 import ./physics/softness { step_seconds }
-import ./physics/vector { Vector }
+import ./physics/vector { Vector, xy }
 import ./physics/world { World }
+import ./picture/camera { Camera }
 import ./rules/pieces { Percent }
 import ./yard/crane { Levers }
 
@@ -20,6 +21,10 @@ table Key  | code: Str {
 const slowest_turn = 14.0
 const fastest_turn = 60.0
 
+// The pointer that's down on the canvas, and its pixel.
+data Grip { id: Int, pixel: Vector }
+
+var grip: Grip? = none
 var held = Set<Key>()
 var dial = 0.0
 var seconds_turning = 0.0
@@ -33,7 +38,24 @@ pub fn set_current(percent: Int) { @dial = F64(percent.clamp(0, 100)) }
 
 pub fn turn_dial(percent: F64) { @dial = (@dial + percent).clamp(0.0, 100.0) }
 
-pub fn aim_at(point: Vector) { @target = point }
+pub fn take_hold(event: PointerEvent, camera: Camera) {
+  if event.button != 0 { return }
+  @grip = Grip { id: event.id, pixel: xy(event.x, event.y) }
+  aim(camera)
+}
+
+pub fn drag(event: PointerEvent) {
+  if edit @grip is some(grip) and grip.id == event.id { grip.pixel = xy(event.x, event.y) }
+}
+
+pub fn end_drag(event: PointerEvent) {
+  if @grip?.id == event.id { @grip = none }
+}
+
+// This is called in every frame, since on a phone the yard slides by under a finger that's still.
+pub fn aim(camera: Camera) {
+  if @grip is some(grip) { @target = camera.in_yard(grip.pixel) }
+}
 
 fn key_of(event: KeyEvent) -> Key? { Key.all.first_where(key => key.code == event.code) }
 
@@ -56,6 +78,7 @@ pub fn release(event: KeyEvent) {
 
 pub fn let_go() {
   @held = Set<Key>()
+  @grip = none
   @target = none
 }
 

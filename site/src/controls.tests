@@ -1,5 +1,7 @@
 import test_tabs { BrowserTab, css, wait }
-import ./driver { hold, is_blue_at, is_trolley_at, lift_the_car, point_at, send_to, start }
+import ./driver {
+  has_landed_near, hold, is_blue_at, is_trolley_at, lift_the_car, point_at, send_to, start,
+}
 
 with test_tabs
 
@@ -56,8 +58,8 @@ test "the wheel turns the current" {
 test "the car is lifted, and falls when Drop is pressed" {
   tab = start()
   lift_the_car(tab, 50)
-  expect is_blue_at(tab, 8.1, 4.85) and not is_blue_at(tab, 8.1, 0.55)
+  expect is_blue_at(tab, 8.1, 4.85) and not has_landed_near(tab, 7.7)
   tab.click("Drop")
   wait(2s)
-  expect is_blue_at(tab, 8.1, 0.55) and shown_current(tab) == ["0%"]
+  expect has_landed_near(tab, 7.7) and shown_current(tab) == ["0%"]
 }

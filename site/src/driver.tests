@@ -28,8 +28,9 @@ pub fn is_trolley_at(tab: BrowserTab, x: F64) -> Bool {
 pub fn start() -> BrowserTab {
   tab = open_tab("/")
   tab.resize(1100, 560)
-  tab.set_frame_rate(10)
-  wait(200ms)
+  tab.set_frame_rate(5)
+  wait(400ms)
+  tab.click("Start the job")
   tab
 }
 
@@ -58,4 +59,16 @@ pub fn lift_the_car(tab: BrowserTab, current: Int) {
   send_to(tab, 7.7, 1.5, 2s)
   tab.type("Current", "{current}")
   send_to(tab, 7.7, 6.0, 4s)
+}
+
+// Carries whatever hangs to the crusher, lets the swing die down, and drops it in.
+pub fn deliver(tab: BrowserTab) {
+  send_to(tab, 28.0, 7.0, 14s)
+  tab.press("space")
+  wait(5s)
+}
+
+// A car that's dropped while it swings lands a little to one side.
+pub fn has_landed_near(tab: BrowserTab, x: F64) -> Bool {
+  [-1.0, 0.0, 1.0].any(offset => is_blue_at(tab, x + offset, 0.85))
 }

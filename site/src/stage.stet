@@ -2,18 +2,12 @@
 import browser
 import ./controls
 import ./game
-import ./physics/vector { Vector, xy }
 import ./picture/brush { Brush }
 import ./picture/camera { Camera }
 import ./picture/scene
 
 // A hidden tab gets no frames, so a long gap counts as a short one.
-const longest_frame = 0.1
-
-// The pointer that's down on the canvas, and its pixel.
-data Grip { id: Int, pixel: Vector }
-
-var grip: Grip? = none
+const longest_frame = 0.2
 
 fn animate(canvas: HTMLCanvasElement) {
   pen = canvas.get_context("2d") else return
@@ -42,24 +36,9 @@ fn paint(canvas: HTMLCanvasElement, pen: CanvasRenderingContext2D, seconds: F64)
     canvas.height = size.1
   }
 
-  // On a phone the yard slides by under a finger that's held still.
   camera = camera_for(width, height)
-  if @grip is some(grip) { controls.aim_at(camera.in_yard(grip.pixel)) }
-  scene.draw(Brush(pen, camera, ratio), camera, game.yard, seconds)
-}
-
-fn take_hold(event: PointerEvent) {
-  if event.button != 0 { return }
-  @grip = Grip { id: event.id, pixel: xy(event.x, event.y) }
-  controls.aim_at(camera_for(event.width, event.height).in_yard(xy(event.x, event.y)))
-}
-
-fn drag(event: PointerEvent) {
-  if edit @grip is some(grip) and grip.id == event.id { grip.pixel = xy(event.x, event.y) }
-}
-
-fn let_go(event: PointerEvent) {
-  if @grip?.id == event.id { @grip = none }
+  controls.aim(camera)
+  scene.draw(Brush(pen, camera, ratio), camera, game.yard, game.effects, controls.target, seconds)
 }
 
 pub view Stage() {
@@ -68,10 +47,10 @@ pub view Stage() {
       role="img"
       aria-label="The scrapyard"
       on.mount={await animate(element)}
-      on.pointerdown={take_hold(event)}
-      on.pointermove={drag(event)}
-      on.pointerup={let_go(event)}
-      on.pointercancel={let_go(event)}
+      on.pointerdown={controls.take_hold(event, camera_for(event.width, event.height))}
+      on.pointermove={controls.drag(event)}
+      on.pointerup={controls.end_drag(event)}
+      on.pointercancel={controls.end_drag(event)}
       on.wheel.prevent={controls.turn_dial((-event.dy / 25.0).clamp(-4.0, 4.0))}
     ></canvas>
   </div>

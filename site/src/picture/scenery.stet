@@ -107,3 +107,11 @@ pub fn draw_block(brush: Brush, block: Block) {
 
   brush.stripes(block.left + 0.03, block.height - 0.28, width - 0.06, 0.25)
 }
+
+pub fn draw_mud(brush: Brush, middle: F64, half_width: F64) {
+  for i in 0..12 {
+    x = middle + (F64(i) / 5.5 - 1.0) * (half_width - 0.15)
+    brush.disc("#4d3020", x, -0.05, 0.3 + scatter(i + 20) * 0.14)
+    brush.disc("#73502f", x - 0.05, 0.14, 0.06)
+  }
+}

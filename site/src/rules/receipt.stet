@@ -3,7 +3,7 @@ import ./crusher { Crusher }
 import ./pieces { Kind, Piece }
 
 const fee = 500
-pub const paintwork = -150
+pub const alarm_charge = -150
 
 table charge(kind: Kind) -> Int {
   :managers_car                                    => 9000
@@ -30,14 +30,14 @@ pub fn write(crusher: Crusher, alarm_went_off: Bool, seconds: Int, par: Int) -> 
     result.lines.count(line => line.piece.id == id) == if crusher.has(id) { 1 } else { 0 }
   }
 
-  claim result.total() == crusher.crushed.sum(price) + if alarm_went_off { paintwork } else { 0 }
+  claim result.total() == crusher.crushed.sum(price) + if alarm_went_off { alarm_charge } else { 0 }
 
   lines = crusher.crushed.map(piece => Line { piece, amount: price(piece) })
   Receipt { lines, alarm_went_off, seconds, par }
 }
 
 pub fn Receipt.total(self) -> Int {
-  @lines.sum(line => line.amount) + if @alarm_went_off { paintwork } else { 0 }
+  @lines.sum(line => line.amount) + if @alarm_went_off { alarm_charge } else { 0 }
 }
 
 pub fn Receipt.has_the_blue_one(self) -> Bool { @lines.any(line => line.piece.is_blue()) }
@@ -58,4 +58,25 @@ pub fn Receipt.stars(self) -> Int { Star.all.count(star => @earns(star)) }
 // Such as "$1,200" or "−$40".
 pub fn dollars(amount: Int) -> Text {
   if amount < 0 { "−${amount.abs().with_commas()}" } else { "${amount.with_commas()}" }
+}
+
+// Such as "1:05".
+pub fn minutes(seconds: Int) -> Text { "{seconds / 60}:{(seconds % 60).zero_pad(2)}" }
+
+pub fn Star.goal(self, par: Int) -> Text {
+  match self {
+    :only_blue => "Crush only the blue one"
+    :no_alarm => "Leave the manager's car alone"
+    :on_time => "Finish within {minutes(par)}"
+  }
+}
+
+// What the manager has to say about it.
+pub fn Receipt.remark(self) -> Str {
+  if @lines.any(line => line.piece.kind == :managers_car) { return "See me in my office." }
+  if not @has_the_blue_one() { return "And the blue one?" }
+  if not @earns(:only_blue) { return "I said ONLY the blue one." }
+  if not @earns(:no_alarm) { return "I heard that alarm." }
+  if not @earns(:on_time) { return "Tidy. Took your time, though." }
+  "Couldn't have done it better."
 }

@@ -34,3 +34,14 @@ test "doing nothing earns nothing" {
 }
 
 expect [dollars(0), dollars(500), dollars(-8500)] == ["$0", "$500", "−$8,500"]
+expect [minutes(9), minutes(65)] == ["0:09", "1:05"]
+
+test "the manager remarks on the worst thing that happened" {
+  expect receipt_for([blue_car, Piece { id: 3, kind: :managers_car }]).remark()
+    == "See me in my office."
+  expect receipt_for([drum]).remark() == "And the blue one?"
+  expect receipt_for([blue_car, drum], alarm_went_off: true).remark() == "I said ONLY the blue one."
+  expect receipt_for([blue_car], alarm_went_off: true, seconds: 99).remark()
+    == "I heard that alarm."
+  expect receipt_for([blue_car], seconds: 99).remark() == "Tidy. Took your time, though."
+}

@@ -1,0 +1,100 @@
+import test_tabs { BrowserTab, css, open_tab, role, wait }
+import ./driver { deliver, hold, is_blue_at, is_trolley_at, lift_the_car, send_to, start }
+
+with test_tabs
+
+fn clock(tab: BrowserTab) -> List<Text> { tab.texts(css(".clock b")) }
+
+test "the clock runs only while the job is being worked" {
+  tab = open_tab("/")
+  tab.set_frame_rate(5)
+  wait(2s)
+  expect clock(tab) == ["0:00"] and tab.is_visible("Finish within 0:40")
+  tab.press("enter")
+  wait(3400ms)
+  tab.press("p")
+  wait(3s)
+  expect clock(tab) == ["0:03"] and tab.is_visible("Paused")
+  tab.click("Carry on")
+  wait(2s)
+  expect clock(tab) == ["0:05"] and not tab.is_visible("Paused")
+}
+
+test "Escape pauses, and Escape again carries on" {
+  tab = start()
+  tab.press("escape")
+  expect tab.is_visible("Paused")
+  tab.press("escape")
+  expect not tab.is_visible("Paused")
+}
+
+test "a key that's let go during a pause isn't still held afterward" {
+  tab = start()
+  tab.key_down("right")
+  tab.click("Pause")
+  tab.key_up("right")
+  tab.click("Carry on")
+  wait(2s)
+  expect is_trolley_at(tab, 3.0)
+}
+
+test "Space drops the load, even when a button has the focus" {
+  tab = start()
+  tab.type("Current", "60")
+  tab.focus("Pause")
+  tab.press("space")
+  expect tab.value("Current") == "0" and not tab.is_visible("Paused")
+}
+
+test "starting again puts back the car, the crane, the current and the clock" {
+  tab = start()
+  lift_the_car(tab, 50)
+  tab.press("r")
+  wait(400ms)
+  expect is_blue_at(tab, 8.1, 0.55) and is_trolley_at(tab, 3.0)
+  expect tab.value("Current") == "0" and clock(tab) == ["0:00"]
+}
+
+test "a clean job gets a receipt with one line and three stars" {
+  set_time_limit(2m)
+  tab = start()
+  lift_the_car(tab, 50)
+  deliver(tab)
+  expect tab.texts(css(".line")) == ["Blue hatchback $500", "Total $500"]
+  expect tab.count(role(:img, "Earned")) == 3 and clock(tab) == ["0:28"]
+}
+
+test "clutter is on the receipt too, with a line for each piece in the order that it went in" {
+  set_time_limit(2m)
+  tab = start()
+  send_to(tab, 13.8, 7.0, 9s)
+  send_to(tab, 13.8, 2.0, 3s)
+
+  // This takes the heap under the magnet and the spring beside it, and leaves the tire.
+  tab.type("Current", "100")
+  wait(1s)
+  send_to(tab, 13.8, 7.0, 3s)
+  deliver(tab)
+  send_to(tab, 7.7, 7.0, 12s)
+  lift_the_car(tab, 50)
+  deliver(tab)
+  lines = tab.texts(css(".lines li"))
+  expect lines[..4].sorted() == ["Cog −$40", "Oil drum −$40", "Oil drum −$40", "Spring −$25"]
+  expect lines[4..] == ["Blue hatchback $500"] and tab.texts(css(".total")) == ["Total $355"]
+  expect tab.texts(css(".goals li"))
+    == ["☆ Crush only the blue one", "★ Leave the manager's car alone", "☆ Finish within 0:40"]
+}
+
+test "clocking out after bumping the manager's car gets a bill and no stars" {
+  set_time_limit(2m)
+  tab = start()
+  send_to(tab, 21.5, 7.0, 7s)
+  hold(tab, "down", 4s)
+  tab.press("p")
+  tab.click("Clock out")
+  wait(3s)
+  expect tab.is_visible("Nothing went in the crusher.") and tab.count(role(:img, "Missed")) == 3
+  expect tab.texts(css(".line")) == ["Upsetting the manager −$150", "Total −$150"]
+  tab.click("Try again")
+  expect clock(tab) == ["0:00"] and tab.count(role(:dialog)) == 0
+}

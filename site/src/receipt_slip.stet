@@ -1,0 +1,44 @@
+// The receipt, as it comes off the till.
+import widgets/dialog
+import ./game
+import ./rules/receipt { Receipt, Star, dollars, minutes }
+
+pub view ReceiptSlip(title: Str, paper: Receipt) {
+  <dialog.AlertDialog class="slip" aria-label="Receipt" on.close={game.open(game.yard.job)}>
+    <header>
+      <h2>"Rusty's Salvage"</h2>
+      <p>"{title} · {minutes(paper.seconds)}"</p>
+    </header>
+    <ol class="lines" aria-label="What was crushed">
+      for line in paper.lines key line.piece.id {
+        <li class="line" class.blue={line.piece.is_blue()}>
+          <span>{line.piece.title()}</span>" "<span>{dollars(line.amount)}</span>
+        </li>
+      }
+    </ol>
+    if paper.lines.is_empty() { <p class="nothing">"Nothing went in the crusher."</p> }
+    <div class="sums">
+      if paper.alarm_went_off {
+        <p class="line">
+          <span>"Upsetting the manager"</span>" "<span>{dollars(receipt.alarm_charge)}</span>
+        </p>
+      }
+      <p class="line total"><span>"Total"</span>" "<span>{dollars(paper.total())}</span></p>
+    </div>
+    <ul class="goals">
+      for star in Star.all {
+        is_earned = paper.earns(star)
+        <li class.earned={is_earned}>
+          <span role="img" aria-label={if is_earned { "Earned" } else { "Missed" }}>
+            if is_earned { "★" } else { "☆" }
+          </span>
+          " {star.goal(paper.par)}"
+        </li>
+      }
+    </ul>
+    <p class="remark">{paper.remark()}</p>
+    <footer>
+      <button autofocus on.click={game.start_again()}>"Try again"</button>
+    </footer>
+  </dialog.AlertDialog>
+}
