@@ -28,6 +28,11 @@ pub fn Contact.other(self, one: Size) -> Size? {
   if @key.a == one { @key.b } else if @key.b == one { @key.a } else { none }
 }
 
+// The direction from one of its two bodies toward the other.
+pub fn Contact.normal_from(self, one: Size) -> Vector {
+  if @key.a == one { @touch.normal } else { -@touch.normal }
+}
+
 // Finds every contact that exists or that could arise in the coming step.
 pub fn find(bodies: [Body], previous: [Contact]) -> List<Contact> {
   impulses = Map.of(previous, contact => (contact.key, (contact.press, contact.drag)))

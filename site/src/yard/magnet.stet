@@ -113,7 +113,7 @@ fn Magnet.note_blocked(edit self, world: World) {
     id = tug.piece.id
     for contact in world.contacts {
       if contact.other(id) is none or not contact.is_touching() { continue }
-      outward = if contact.key.a == id { contact.touch.normal } else { -contact.touch.normal }
+      outward = contact.normal_from(id)
       if outward.dot((tug.from - world.bodies[id].position).unit()) > 0.3 and outward.y > -0.3 {
         @blocked[id] = steps_to_fall_clear
       }

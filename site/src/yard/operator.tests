@@ -50,3 +50,28 @@ pub fn Operator.lift(edit self, x: F64, current: Percent, height: F64 = 6.0) {
   @dial(current)
   @go(x, height, within: 0.6)
 }
+
+// Puts the load down at a place, and goes back up.
+pub fn Operator.set_down(edit self, x: F64, height: F64 = 7.0) {
+  @go(x, height, within: 0.5)
+  @go(x, 0.3)
+  @dial(0)
+  @go(x, height, within: 0.6)
+}
+
+// Drops the load in the crusher, and waits for the receipt.
+pub fn Operator.deliver(edit self, height: F64 = 7.0) {
+  @go(28.0, height, within: 0.5)
+  @dial(0)
+  @finish()
+}
+
+pub fn Operator.finish(edit self) {
+  for _ in 0..600 {
+    if not @yard.is_over() { _ = @yard.step(Levers {}, @current) }
+  }
+}
+
+pub fn Operator.held(self) -> List<Text> {
+  @yard.magnet.chains.links.map(link => link.piece.name())
+}

@@ -42,6 +42,10 @@ pub fn advice(yard: Yard) -> Text {
 }
 
 fn about_carrying(yard: Yard, blue: Reading) -> Text {
+  if yard.pieces.first_where(piece => is_riding(yard, piece)) is some(rider) {
+    return "The {rider.name()} is riding along on top. Swing it off, or it goes in too."
+  }
+
   trolley = yard.world.cable.top
   if not layout.is_over_pit(trolley) { return "Only the blue one! Carry it to the crusher." }
   body = yard.body(blue.piece)
@@ -53,15 +57,34 @@ fn about_carrying(yard: Yard, blue: Reading) -> Text {
   }
 }
 
+// Whether a loose piece is resting on the magnet or its load, and on nothing else.
+fn is_riding(yard: Yard, piece: Piece) -> Bool {
+  chains = yard.magnet.chains
+  supports = yard.world.contacts
+    .filter(contact => contact.is_touching() and contact.normal_from(piece.id).y < -0.5)
+    .filter_map(contact => contact.other(piece.id))
+  is_on_load = supports.all(other => other == yard.world.cable.body or chains.holds(other))
+  not chains.holds(piece.id) and not supports.is_empty() and is_on_load
+}
+
 fn about_clutter(yard: Yard, blue: Reading, readings: [Reading]) -> Text {
   chain = yard.magnet.chains.links.first_where(link => link.piece.is_blue())?.chain else []
   clutter = readings.first_where(reading => not chain.has(reading.piece.id))
-    else return "The blue one is on the end of a chain. Set it down, and take it by itself."
+    else return about_fishing(blue, readings)
 
   if clutter.need > blue.need {
     "Ease the current below {clutter.need}% to shed the {clutter.piece.name()}."
   } else {
     "The {clutter.piece.name()} holds on better than the blue one. Set them down, and move it first."
+  }
+}
+
+// The blue one is at the end of a chain, and nothing else is hanging.
+fn about_fishing(blue: Reading, readings: [Reading]) -> Text {
+  if readings.all(other => other.piece == blue.piece or other.need < blue.need) {
+    "Over the crusher, ease below {blue.need}% to drop only the blue one."
+  } else {
+    "The whole chain would fall with the blue one. Set it down, and take it by itself."
   }
 }
 

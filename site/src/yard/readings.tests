@@ -41,3 +41,11 @@ test "the cab says when the magnet has the wrong thing" {
   operator.lift(7.5, 30)
   expect advice(operator.yard) == "You have the washing machine, which isn't the blue one."
 }
+
+test "the cab warns of a piece that's lying on the car" {
+  var operator =
+    operator_of([Placement { ..blue_car, kind: :van }, Placement { kind: :crate, x: 6.6 }])
+  operator.lift(8.1, 60)
+  expect advice(operator.yard)
+    == "The wooden crate is riding along on top. Swing it off, or it goes in too."
+}
