@@ -1,5 +1,7 @@
 import ../rules/pieces { Kind }
 import ./job { Placement }
+import ./field
+import ./jobs
 
 fn yard_of(heap: [Placement]) -> Yard { Yard(Job { title: "", brief: "", par: 30, heap }) }
 
@@ -74,4 +76,51 @@ test "the magnet drags the manager's car from a distance, which sets off the ala
   }
 
   expect yard.alarm_went_off == (current == 100)
+}
+
+// Two seconds of careless driving: somewhere to head for, and a current.
+type Lurch { x: u8, y: u8, current: Percent }
+
+fn is_supported(yard: Yard, piece: Piece) -> Bool {
+  yard.world.contacts.any(contact => {
+    other = contact.other(piece.id) else return false
+    contact.is_touching()
+      and yard.world.bodies[other].position.y < yard.body(piece).position.y + 0.3
+  })
+}
+
+fn expect_sound(yard: Yard) {
+  links = yard.magnet.chains.links
+  expect yard.world.pins.map(pin => (pin.holder, pin.held))
+    == links.map(link => (field.body_of(link.holder(), yard.world), link.piece.id))
+  expect yard.world.pins.all(pin => pin.stretch(yard.world.bodies).length() < 0.7)
+  for piece in yard.pieces {
+    body = yard.body(piece)
+    lines = yard.receipt().lines.count(line => line.piece == piece)
+    expect lines == if body.position.y < layout.teeth_height { 1 } else { 0 }
+    expect 0.0 < body.position.x < layout.width and body.velocity.length() < 30.0
+    expect body.position.y > 0.0 or layout.is_over_pit(body.position)
+  }
+}
+
+test "however the crane is driven, only a chain keeps a piece in the air, and the receipt is right" (
+  pick: u8,
+  lurches: [Lurch; 12],
+) {
+  set_time_limit(2m)
+  var yard = Yard(jobs.all[pick % 7])
+  var steps_aloft = List.filled(yard.pieces.size, 0)
+  for lurch in lurches {
+    target = Vector { x: F64(lurch.x % 32), y: F64(lurch.y % 8) }
+    for _ in 0..120 {
+      _ = yard.step(crane.levers_toward(yard.world, target), lurch.current)
+      expect_sound(yard)
+      for piece in yard.pieces {
+        is_loose = yard.body(piece).is_free() and not yard.magnet.chains.holds(piece.id)
+        is_aloft = is_loose and not is_supported(yard, piece)
+        steps_aloft[piece.id] = if is_aloft { steps_aloft[piece.id] + 1 } else { 0 }
+        expect steps_aloft[piece.id] < 180
+      }
+    }
+  }
 }
