@@ -2,6 +2,7 @@
 import icons { Icon }
 import widgets/shortcuts { Command }
 import widgets/tooltips
+import ./board { Board }
 import ./cab { Cab }
 import ./controls
 import ./game
@@ -10,13 +11,14 @@ import ./rules/receipt { minutes }
 import ./stage { Stage }
 import ./work_order { WorkOrder }
 
-type Shortcut = drop | pause | start_again
+type Shortcut = drop | pause | start_again | board
 
 const commands = [
   Command { id: Shortcut.drop, label: "Drop", keys: "space" },
   Command { id: Shortcut.pause, label: "Pause", keys: "p" },
   Command { id: Shortcut.pause, label: "Pause", keys: "escape" },
   Command { id: Shortcut.start_again, label: "Start again", keys: "r" },
+  Command { id: Shortcut.board, label: "Job board", keys: "j" },
 ]
 
 var listener = shortcuts.Listener()
@@ -29,6 +31,7 @@ fn press(event: KeyEvent) {
     :drop => controls.set_current(0)
     :pause => game.pause()
     :start_again => game.start_again()
+    :board => game.show_board()
   }
 }
 
@@ -38,6 +41,7 @@ view Page() {
     <Stage/>
     <Cab/>
     match game.phase {
+      _ if game.is_board_open => <Board/>
       :working => {}
       :briefing | :paused => <WorkOrder job={game.yard.job} is_paused={game.phase == :paused}/>
       :finished(paper) => <ReceiptSlip title={game.yard.job.title} paper={paper}/>
@@ -56,23 +60,24 @@ view TopBar() {
     <p class="clock" class.late={@seconds > @par} role="timer">
       <b>{minutes(@seconds)}</b>" / {minutes(@par)}"
     </p>
-    <button
-      class="ghost icon"
-      aria-label="Start again"
-      data-tip="Start again"
-      data-tip-keys="R"
-      on.click={game.start_again()}
-    >
+    <Tool label="Job board" keys="J" on.press={game.show_board()}>
+      <Icon name={icons.clipboard_list}/>
+    </Tool>
+    <Tool label="Start again" keys="R" on.press={game.start_again()}>
       <Icon name={icons.rotate_ccw}/>
-    </button>
-    <button
-      class="ghost icon"
-      aria-label="Pause"
-      data-tip="Pause"
-      data-tip-keys="P"
-      on.click={game.pause()}
-    >
-      <Icon name={icons.pause}/>
-    </button>
+    </Tool>
+    <Tool label="Pause" keys="P" on.press={game.pause()}><Icon name={icons.pause}/></Tool>
   </header>
+}
+
+view Tool(label: Str, keys: Str, on.press, children: view()) {
+  <button
+    class="ghost icon"
+    aria-label={label}
+    data-tip={label}
+    data-tip-keys={keys}
+    on.click={on.press()}
+  >
+    children()
+  </button>
 }

@@ -1,16 +1,21 @@
 // The job in hand, and the clock that moves it on.
+import storage
 import ./controls
 import ./physics/softness { step_seconds }
 import ./picture/effects { Effects }
 import ./rules/receipt { Receipt }
+import ./rules/records { Records }
 import ./yard/job { Job }
 import ./yard/jobs
 import ./yard/yard { Yard }
 
 pub type Phase = briefing | working | paused | finished(Receipt)
 
+pub live records = storage.slot("records", Records {})
+
 pub var phase = Phase.briefing
-pub var yard = Yard(jobs.all[0])
+pub var is_board_open = false
+pub var yard = Yard(first_job_to_do(@records.value))
 pub var effects = Effects()
 
 // The time that has passed and hasn't been simulated yet. It starts at half a step, so that a
@@ -18,10 +23,15 @@ pub var effects = Effects()
 // late.
 var seconds_owed = step_seconds / 2.0
 
+fn first_job_to_do(done: Records) -> Job {
+  jobs.all.first_where(job => not done.bests.has(job.title)) else jobs.all[0]
+}
+
 // Sets a job out afresh, and shows its work order.
 pub fn open(job: Job) {
   @yard = Yard(job)
   @effects = Effects()
+  @is_board_open = false
   controls.set_current(0)
   enter(:briefing)
 }
@@ -30,6 +40,18 @@ pub fn start_again() {
   open(@yard.job)
   work()
 }
+
+pub fn open_next() {
+  index = jobs.all.find_where(job => job.title == @yard.job.title) else 0
+  open(jobs.all.get(index + 1) else jobs.all[0])
+}
+
+pub fn show_board() {
+  pause()
+  @is_board_open = true
+}
+
+pub fn close_board() { @is_board_open = false }
 
 pub fn work() { enter(:working) }
 
@@ -62,7 +84,13 @@ fn step() {
   controls.step()
   events = @yard.step(controls.levers(@yard.world), controls.current)
   for event in events { @effects.add(event, @yard) }
-  if @yard.is_over() { enter(:finished(@yard.receipt())) }
+  if @yard.is_over() { finish() }
+}
+
+fn finish() {
+  (title, paper) = (copy @yard.job.title, @yard.receipt())
+  @records.change(it => it.note(title, paper))
+  enter(:finished(paper))
 }
 
 task pause_on_leaving {

@@ -4,7 +4,7 @@ import ./game
 import ./rules/receipt { Receipt, Star, dollars, minutes }
 
 pub view ReceiptSlip(title: Str, paper: Receipt) {
-  <dialog.AlertDialog class="slip" aria-label="Receipt" on.close={game.open(game.yard.job)}>
+  <dialog.AlertDialog class="slip" aria-label="Receipt" on.close={game.show_board()}>
     <header>
       <h2>"Rusty's Salvage"</h2>
       <p>"{title} · {minutes(paper.seconds)}"</p>
@@ -38,7 +38,14 @@ pub view ReceiptSlip(title: Str, paper: Receipt) {
     </ul>
     <p class="remark">{paper.remark()}</p>
     <footer>
-      <button autofocus on.click={game.start_again()}>"Try again"</button>
+      is_done = paper.has_the_blue_one()
+      if is_done {
+        <button class="primary" autofocus on.click={game.open_next()}>"Next job"</button>
+      }
+      <button class.primary={not is_done} autofocus={not is_done} on.click={game.start_again()}>
+        "Try again"
+      </button>
+      <button on.click={game.show_board()}>"All jobs"</button>
     </footer>
   </dialog.AlertDialog>
 }

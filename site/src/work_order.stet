@@ -23,6 +23,7 @@ pub view WorkOrder(job: Job, is_paused: Bool) {
           if is_paused { "Carry on" } else { "Start the job" }
         </button>
         if is_paused { <button on.click={game.clock_out()}>"Clock out"</button> }
+        <button on.click={game.show_board()}>"All jobs"</button>
       </footer>
     </div>
   </dialog.AlertDialog>

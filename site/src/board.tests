@@ -1,0 +1,54 @@
+import test_tabs { BrowserTab, css, open_blank_tab, wait }
+import ./driver { deliver, is_blue_at, lift_the_car, start }
+
+with test_tabs
+
+fn results(tab: BrowserTab) -> List<Text> { tab.texts(css(".result")) }
+
+fn tab_with_records(saved: Str) -> BrowserTab {
+  tab = open_blank_tab()
+  tab.store(:local, "records", saved)
+  tab.visit("/")
+  tab
+}
+
+test "a finished job is on the board, and a reload goes on from the next" {
+  set_time_limit(2m)
+  tab = start()
+  lift_the_car(tab, 50)
+  deliver(tab)
+  tab.click("All jobs")
+  expect results(tab)[..2] == ["★★★ 0:28", "Not done yet"]
+  tab.click("Back")
+  tab.click("Next job")
+  expect tab.texts(css("h2")) == ["Hangers-on"]
+  tab.reload()
+  expect tab.texts(css("h2")) == ["Hangers-on"]
+}
+
+test "the board shows each job's own stars and time" {
+  tab = tab_with_records(`{"bests":{"Hangers-on":{"stars":1,"seconds":75}}}`)
+  expect tab.texts(css("h2")) == ["First day"]
+  tab.click("All jobs")
+  expect results(tab)[..3] == ["Not done yet", "★☆☆ 1:15", "Not done yet"]
+}
+
+test "records that can't be read count as none" {
+  tab = tab_with_records(`{"bests":{"First day":{"stars":9,"seconds":1}}}`)
+  tab.click("All jobs")
+  expect results(tab).all(result => result == "Not done yet")
+}
+
+test "the board pauses a job, and choosing another sets that one out" {
+  tab = start()
+  tab.type("Current", "40")
+  tab.press("j")
+  tab.click("Back")
+  expect tab.is_visible("Paused")
+  tab.click("All jobs")
+  tab.click(css(".ticket strong", text: "Reserved parking"))
+  wait(400ms)
+  expect tab.texts(css("h2")) == ["Reserved parking"] and is_blue_at(tab, 12.8, 1.3)
+  tab.click("Start the job")
+  expect tab.value("Current") == "0"
+}
