@@ -3,6 +3,7 @@ import widgets/dialog
 import ./game
 import ./rules/receipt { minutes }
 import ./yard/jobs
+import ./yard/overtime
 
 pub view Board() {
   <dialog.Dialog class="board" aria-label="Job board" on.close={game.close_board()}>
@@ -14,6 +15,11 @@ pub view Board() {
       for index, job in jobs.all key index {
         <Ticket number="{index + 1}" title={job.title} on.choose={game.open(job)}/>
       }
+      <Ticket
+        number="A new heap each time"
+        title={overtime.title}
+        on.choose={game.open(game.fresh_overtime())}
+      />
     </div>
   </dialog.Dialog>
 }

@@ -52,3 +52,13 @@ test "the board pauses a job, and choosing another sets that one out" {
   tab.click("Start the job")
   expect tab.value("Current") == "0"
 }
+
+test "after the last job comes overtime" {
+  titles = [
+    "First day", "Hangers-on", "Bottom of the pile", "Reserved parking", "Gone fishing",
+    "No ferrous", "Friday afternoon",
+  ]
+  bests = titles.map(title => `"` + title + `":{"stars":2,"seconds":50}`).join(",")
+  tab = tab_with_records(`{"bests":{` + bests + "}}")
+  expect tab.texts(css("h2")) == ["Overtime"]
+}

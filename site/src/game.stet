@@ -7,6 +7,7 @@ import ./rules/receipt { Receipt }
 import ./rules/records { Records }
 import ./yard/job { Job }
 import ./yard/jobs
+import ./yard/overtime
 import ./yard/yard { Yard }
 
 pub type Phase = briefing | working | paused | finished(Receipt)
@@ -24,8 +25,10 @@ pub var effects = Effects()
 var seconds_owed = step_seconds / 2.0
 
 fn first_job_to_do(done: Records) -> Job {
-  jobs.all.first_where(job => not done.bests.has(job.title)) else jobs.all[0]
+  jobs.all.first_where(job => not done.bests.has(job.title)) else fresh_overtime()
 }
+
+pub fn fresh_overtime() -> Job { overtime.generate(Random.below(1_000_000_000)) }
 
 // Sets a job out afresh, and shows its work order.
 pub fn open(job: Job) {
@@ -42,8 +45,8 @@ pub fn start_again() {
 }
 
 pub fn open_next() {
-  index = jobs.all.find_where(job => job.title == @yard.job.title) else 0
-  open(jobs.all.get(index + 1) else jobs.all[0])
+  index = jobs.all.find_where(job => job.title == @yard.job.title) else jobs.all.size
+  open(jobs.all.get(index + 1) else fresh_overtime())
 }
 
 pub fn show_board() {
