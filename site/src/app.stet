@@ -8,10 +8,11 @@ import ./controls
 import ./game
 import ./receipt_slip { ReceiptSlip }
 import ./rules/receipt { minutes }
+import ./sound
 import ./stage { Stage }
 import ./work_order { WorkOrder }
 
-type Shortcut = drop | pause | start_again | board
+type Shortcut = drop | pause | start_again | board | sound
 
 const commands = [
   Command { id: Shortcut.drop, label: "Drop", keys: "space" },
@@ -19,6 +20,7 @@ const commands = [
   Command { id: Shortcut.pause, label: "Pause", keys: "escape" },
   Command { id: Shortcut.start_again, label: "Start again", keys: "r" },
   Command { id: Shortcut.board, label: "Job board", keys: "j" },
+  Command { id: Shortcut.sound, label: "Sound", keys: "m" },
 ]
 
 var listener = shortcuts.Listener()
@@ -32,6 +34,7 @@ fn press(event: KeyEvent) {
     :pause => game.pause()
     :start_again => game.start_again()
     :board => game.show_board()
+    :sound => sound.toggle()
   }
 }
 
@@ -60,6 +63,13 @@ view TopBar() {
     <p class="clock" class.late={@seconds > @par} role="timer">
       <b>{minutes(@seconds)}</b>" / {minutes(@par)}"
     </p>
+    <Tool
+      label={if sound.is_on.value { "Mute" } else { "Unmute" }}
+      keys="M"
+      on.press={sound.toggle()}
+    >
+      <Icon name={if sound.is_on.value { icons.volume_2 } else { icons.volume_x }}/>
+    </Tool>
     <Tool label="Job board" keys="J" on.press={game.show_board()}>
       <Icon name={icons.clipboard_list}/>
     </Tool>

@@ -5,6 +5,7 @@ import ./physics/softness { step_seconds }
 import ./picture/effects { Effects }
 import ./rules/receipt { Receipt }
 import ./rules/records { Records }
+import ./sound
 import ./yard/job { Job }
 import ./yard/jobs
 import ./yard/overtime
@@ -56,7 +57,10 @@ pub fn show_board() {
 
 pub fn close_board() { @is_board_open = false }
 
-pub fn work() { enter(:working) }
+pub fn work() {
+  sound.wake()
+  enter(:working)
+}
 
 pub fn pause() {
   if @phase == :working { enter(:paused) }
@@ -81,12 +85,18 @@ pub fn advance(seconds: F64) {
     if @phase == :working { step() }
     if @phase != :paused { @effects.step(step_seconds) }
   }
+
+  if @phase == :working { sound.follow(@yard) }
 }
 
 fn step() {
   controls.step()
   events = @yard.step(controls.levers(@yard.world), controls.current)
-  for event in events { @effects.add(event, @yard) }
+  for event in events {
+    @effects.add(event, @yard)
+    sound.play(event)
+  }
+
   if @yard.is_over() { finish() }
 }
 
