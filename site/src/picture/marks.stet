@@ -59,7 +59,8 @@ pub fn draw_target(brush: Brush, target: Vector) {
   brush.disc(cream, target.x, target.y, 0.06)
 }
 
-// Each link glows, and each hanging piece is tagged with the current below which it lets go.
+// Each link glows. The blue one and the weakest piece are tagged with the current below which they
+// let go.
 pub fn draw_links(brush: Brush, yard: Yard) {
   for pin in yard.world.pins {
     at = pin.position(yard.world.bodies)
@@ -67,17 +68,17 @@ pub fn draw_links(brush: Brush, yard: Yard) {
     brush.disc("white", at.x, at.y, 0.07)
   }
 
-  for reading in readings.hanging(yard) {
+  for rank, reading in readings.hanging(yard) {
+    if rank > 0 and not reading.piece.is_blue() { continue }
+    body = yard.body(reading.piece)
+    bottom = heights(body).min() else body.position.y
     is_close = yard.magnet.chains.current - reading.need < close_margin
-    draw_tag(brush, reading, tag_position(yard.body(reading.piece), yard.magnet_body()), is_close)
+    draw_tag(brush, reading, xy(body.position.x, bottom - 0.4), is_close)
   }
 }
 
-// A car has its tag below it, and a small piece has it on the side away from the magnet.
-fn tag_position(body: Body, magnet: Body) -> Vector {
-  if body.radius > 1.5 { return body.position - xy(0.0, 1.05) }
-  side = if body.position.x < magnet.position.x { -1.0 } else { 1.0 }
-  body.position + xy(side * (body.radius + 0.5), 0.0)
+fn heights(body: Body) -> List<F64> {
+  body.parts().flat_map(part => part.corners).map(corner => corner.y)
 }
 
 fn draw_tag(brush: Brush, reading: Reading, at: Vector, is_close: Bool) {
@@ -87,7 +88,7 @@ fn draw_tag(brush: Brush, reading: Reading, at: Vector, is_close: Bool) {
 
 // An arrow bobs over the blue one until it's picked up, so that it can be found without its color.
 pub fn draw_pointer(brush: Brush, body: Body, seconds: F64) {
-  top = body.parts().flat_map(part => part.corners).map(corner => corner.y).max() else 0.0
+  top = heights(body).max() else body.position.y
   brush.at(xy(body.position.x - 0.2, top + 0.3 + (seconds * 4.0).sin() * 0.1), 0.0, () => {
     brush.shape("#1f86ff", [(0.0, 0.0), (0.32, 0.45), (-0.32, 0.45)])
     brush.pen.close_path()

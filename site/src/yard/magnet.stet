@@ -1,7 +1,7 @@
 // Ties the rule about chains to the moving bodies. The chains decide what hangs, and each step the
 // world's pins are made to agree with them.
 import ../physics/pin { Pin }
-import ../physics/vector { Vector }
+import ../physics/vector { Vector, xy }
 import ../physics/world { Force, World, gravity }
 import ../rules/chains { Chains, Holder }
 import ../rules/pieces { Percent, Piece }
@@ -64,7 +64,7 @@ fn Magnet.gather(edit self, pieces: [Piece], edit world: World) {
   if @chains.current == 0 { return }
   for holder in [Holder.magnet] + @chains.links.map(link => Holder.piece(link.piece.id)) {
     for piece in pieces {
-      at = meeting_point(world, body_of(holder, world), piece.id) else continue
+      at = meeting_point(world, holder, piece.id) else continue
       if @fallen.has(piece.id) or world.bodies[piece.id].freedom == :gone { continue }
       needed = @current_to_take(piece, holder, world) else continue
       if needed <= @chains.current and @chains.cling(piece, holder) {
@@ -81,17 +81,15 @@ pub fn Magnet.current_to_take(self, piece: Piece, holder: Holder, world: World) 
   if world.bodies[piece.id].freedom == :fixed { max(needed, mud_current) } else { needed }
 }
 
-// The middle of where two bodies touch.
-fn meeting_point(world: World, one: Size, other: Size) -> Vector? {
-  var sum = Vector {}, count = 0.0
-  for contact in world.contacts {
-    if contact.is_touching() and contact.other(one) == other {
-      sum += contact.touch.at
-      count += 1.0
-    }
-  }
-
-  if count == 0.0 { none } else { sum / count }
+// Where to pin a piece to a holder that it's touching. That's the middle of where they touch,
+// except that a piece on the side of another is pinned low, so that it peels away and dangles.
+fn meeting_point(world: World, holder: Holder, id: Size) -> Vector? {
+  touches = world.contacts
+    .filter(contact => contact.other(id) == body_of(holder, world) and contact.is_touching())
+    .map(contact => contact.touch)
+  lowest = try touches.min_by(touch => touch.at.y)
+  if holder != :magnet and lowest.normal.y.abs() < 0.7 { return lowest.at }
+  xy(touches.sum(touch => touch.at.x), touches.sum(touch => touch.at.y)) / F64(touches.size)
 }
 
 // The magnet's flat face holds a piece stiffly, and a piece further down is left to dangle.
