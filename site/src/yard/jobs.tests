@@ -56,6 +56,7 @@ test "Gone fishing can't be done without the girder" {
 test "Gone fishing" {
   var operator = Operator(gone_fishing)
   operator.lift(6.5, 60, height: 8.5)
+  expect operator.held() == ["girder"] and advice(operator.yard).starts_with("Take the girder")
   operator.lift(13.0, 90, height: 10.0)
   operator.go(28.0, 10.0)
   expect advice(operator.yard) == "Over the crusher, ease below 52% to drop only the blue one."

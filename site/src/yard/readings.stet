@@ -19,7 +19,7 @@ pub fn hanging(yard: Yard) -> List<Reading> {
 
 // One sentence about what to do next.
 pub fn advice(yard: Yard) -> Text {
-  if yard.is_ending() { return "That's the job. The receipt is on its way." }
+  if yard.is_ending() { return "That's the end of the job." }
   readings = hanging(yard)
   if readings.first_where(reading => reading.piece.is_blue()) is some(blue) {
     return if readings.size == 1 {
@@ -30,15 +30,11 @@ pub fn advice(yard: Yard) -> Text {
   }
 
   if readings.last() is some(held) {
-    return "You have the {held.piece.name()}, which isn't the blue one."
+    return yard.job.tip else "You have the {held.piece.name()}, which isn't the blue one."
   }
 
   if nearest_piece(yard) is some(piece) { return about_lifting(yard, piece) }
-  if yard.pieces.any(piece => piece.is_blue() and not piece.kind.has_iron) {
-    return "The blue one has no iron in it. Shove it with the magnet."
-  }
-
-  "Lower the magnet to the blue one, and turn up the current."
+  yard.job.tip else "Lower the magnet to the blue one, and turn up the current."
 }
 
 fn about_carrying(yard: Yard, blue: Reading) -> Text {
