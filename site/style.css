@@ -11,7 +11,8 @@
   --blue: #4aa3ff;
   --red: #ff6a58;
   --radius: 6px;
-  --font-heading: "Arial Narrow", "Liberation Sans Narrow", "Roboto Condensed", sans-serif;
+  --font-heading: "Arial Narrow", "Liberation Sans Narrow", "Avenir Next Condensed",
+    sans-serif-condensed, sans-serif;
 }
 
 body { margin: 0; background: var(--panel) }
@@ -45,11 +46,15 @@ h1 em { color: var(--blue); font-style: normal }
 dialog { border: 0; background: #f9ecd2; box-shadow: 0 1rem 3rem rgb(30 8 12 / 0.5); color: var(--ink) }
 dialog::backdrop { background: rgb(36 16 20 / 0.12); backdrop-filter: none }
 dialog button { font-weight: 700 }
+dialog button:not(.primary, .plain) { background: #ecdab6 }
+dialog button:not(.primary, .plain):hover { background: #e0c99c }
 
 @media (max-width: 44rem) {
-  h1 { font-size: 1rem }
-  .job-title { display: none }
+  h1 { min-width: 0; overflow: hidden; font-size: 1rem; text-overflow: ellipsis }
+
+  /* The job board is also on the sheet that pausing brings up. */
+  .job-title, .game > header [aria-label="Job board"] { display: none }
   .game > header { gap: 0; padding-inline: 0.6rem 0.2rem }
-  .game > header .clock { margin-right: 0.2rem; font-size: 0.8rem }
+  .game > header .clock { margin-right: 0.2rem; padding-left: 0.5rem; font-size: 0.8rem }
   .clock b { font-size: 1.05rem }
 }

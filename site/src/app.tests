@@ -1,4 +1,4 @@
-import test_tabs { open_tab, wait }
+import test_tabs { css, open_blank_tab, open_tab, wait }
 import ./driver { color_at, is_blue_at }
 
 with test_tabs
@@ -9,4 +9,26 @@ test "the blue car is painted where it stands, between a bright sky and dark gro
   wait(100ms)
   expect is_blue_at(tab, 8.1, 0.55) and not is_blue_at(tab, 21.6, 0.55)
   expect color_at(tab, 16.0, 7.0).r > 200 and color_at(tab, 16.0, -3.0).r < 90
+}
+
+test "on a phone everything fits, and a finger at the edge takes the view along to the crusher" {
+  set_time_limit(2m)
+  tab = open_blank_tab()
+  tab.add_touch_screen()
+  tab.resize(360, 700)
+  tab.visit("/")
+  tab.set_frame_rate(5)
+  tab.tap("Start the job")
+  expect not tab.overflows_horizontally(css("html"))
+  expect not tab.overflows_horizontally(css("h1"))
+  expect tab.bounding_box("Drop").y + tab.bounding_box("Drop").height <= 700.0
+
+  // Just below the ground, the pit is much darker than the soil.
+  wait(400ms)
+  height = tab.bounding_box(css("canvas")).height
+  expect tab.color_at(css("canvas"), 220.0, height - 58.0).g > 35
+  tab.finger_down(css("canvas"), 340.0, height - 240.0)
+  wait(9s)
+  tab.cancel_touch()
+  expect tab.color_at(css("canvas"), 220.0, height - 58.0).g < 25
 }

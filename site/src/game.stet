@@ -108,7 +108,7 @@ fn finish() {
 
 task pause_on_leaving {
   loop {
-    await Window.wait_for(["blur"])
+    await Window.wait_for(["blur", "visibilitychange"])
     pause()
   }
 }

@@ -98,3 +98,15 @@ test "clocking out after bumping the manager's car gets a bill and no stars" {
   tab.click("Try again")
   expect clock(tab) == ["0:00"] and tab.count(role(:dialog)) == 0
 }
+
+test "leaving the tab pauses the job" {
+  tab = start()
+  tab.hide()
+  tab.show()
+  expect tab.is_visible("Paused")
+}
+
+test "clicking about at random breaks nothing" {
+  set_time_limit(2m)
+  start().run_random_steps(40)
+}

@@ -10,6 +10,8 @@ pub const cream = "#fff3dc"
 pub const amber = "#ffc233"
 pub const alarm_red = "#ff5140"
 
+const font = `bold 40px "Arial Narrow", "Liberation Sans Narrow", "Avenir Next Condensed", sans-serif-condensed, sans-serif`
+
 pub type Brush { pub readonly pen: CanvasRenderingContext2D }
 
 pub fn Brush.new(pen: CanvasRenderingContext2D, camera: Camera, pixel_ratio: F64) -> Brush {
@@ -95,7 +97,7 @@ pub fn Brush.at(self, position: Vector, angle: F64, draw: fn()) {
 pub fn Brush.text(self, color: Str, words: Str, center: Vector, height: F64) {
   @at(center, 0.0, () => {
     @pen.scale(height / 40.0, -height / 40.0)
-    @pen.font = `bold 40px "Arial Narrow", "Liberation Sans Narrow", "Roboto Condensed", sans-serif`
+    @pen.font = font
     @pen.text_align = :center
     @pen.text_baseline = :middle
     @pen.fill_style = color
