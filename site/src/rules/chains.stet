@@ -17,7 +17,9 @@ pub fn Link.holder(self) -> Holder {
 }
 
 // The weight of a piece and of everything that hangs below it.
-pub fn load(links: [Link], id: Size) -> Int {
+fn load(links: [Link], id: Size) -> Int {
+  claim result == links.filter(link => link.chain.has(id)).sum(link => link.piece.kind.weight)
+
   links.sum(link => if link.chain.has(id) { link.piece.kind.weight } else { 0 })
 }
 
@@ -60,6 +62,10 @@ fn need(links: [Link], link: Link, strain: Strain) -> Int {
 
 // The link that a piece would make with a holder, whether or not it could bear the load.
 pub fn Chains.link_to(self, piece: Piece, holder: Holder) -> Link? {
+  claim if holder == :magnet {
+    (result is not none) == (piece.kind.has_iron and not @holds(piece.id))
+  }
+
   if not piece.kind.has_iron or @holds(piece.id) { return none }
   :piece(id) = holder
     else return Link { piece, chain: [piece.id], field: 100, strength: piece.kind.grip }
@@ -79,6 +85,11 @@ pub fn Chains.need_with(self, added: Link) -> Int {
 
 // Hangs a piece from a holder, unless that would overload a link. Returns whether it did.
 pub fn Chains.cling(edit self, piece: Piece, holder: Holder) -> Bool {
+  claim result
+    == ((old self).link_to(piece, holder) is some(added) and every link in old @links + [added] {
+      bears(old @links + [added], link, @current, @strain)
+    })
+
   claim @current == old @current and @strain == old @strain
   claim if result { @holds(piece.id) and @links[..@links.size - 1] == old @links }
   claim if not result { identical(self, old self) }
@@ -97,7 +108,12 @@ pub fn Chains.cut(edit self, id: Size) {
   @links = without(@links, id)
 }
 
-fn without(links: [Link], id: Size) -> List<Link> { links.filter(link => not link.chain.has(id)) }
+fn without(links: [Link], id: Size) -> List<Link> {
+  claim if is_joined_up(links) { is_joined_up(result) }
+  claim every other: Size { load(result, other) <= load(links, other) }
+
+  links.filter(link => not link.chain.has(id))
+}
 
 // The link that a falling current would lose first.
 fn weakest(links: [Link], strain: Strain) -> read Link? {
@@ -123,12 +139,22 @@ pub fn Chains.set_forces(edit self, current: Percent, strain: Strain) {
     }
   }
 
+  // A link that's overloaded, and is weaker than all the others, goes.
+  claim every link in old @links {
+    is_weakest = every other in old @links {
+      other == link or need(old @links, other, strain) < need(old @links, link, strain)
+    }
+
+    if is_weakest and not bears(old @links, link, current, strain) { not @links.has(link) }
+  }
+
   // Switching off drops everything.
   claim if current == 0 { @links.is_empty() }
 
   var links = @links
   loop {
     invariant is_joined_up(links)
+    invariant links == @links or (weakest(@links, strain) is some(first) and not links.has(first))
     invariant every link in links { @links.has(link) }
     invariant every id: Size { load(links, id) <= load(@links, id) }
     invariant every link in @links {
@@ -140,6 +166,7 @@ pub fn Chains.set_forces(edit self, current: Percent, strain: Strain) {
     link = weakest(links, strain) else break
     if need(links, link, strain) <= current { break }
     prove not bears(@links, link, current, strain)
+    prove link.chain.has(link.piece.id)
     links = without(links, link.piece.id)
   }
 

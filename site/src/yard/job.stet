@@ -21,9 +21,16 @@ pub data Block { left: F64, right: F64, height: F64 }
 
 pub fn Block.shape(self) -> Polygon { polygon.between(@left, 0.0, @right, @height) }
 
-// `par` is the time to beat, in seconds. A job that isn't done by lifting the blue one straight up has a
-// `tip`, which the cab shows.
-pub data Job { title: Text, brief: Text, par: Int, heap: List<Placement>, blocks: List<Block> = [], tip: Text? = none }
+// `par` is the time to beat, in seconds. A job that isn't done by lifting the blue one straight up
+// has a `tip`, which the cab shows.
+pub data Job {
+  title: Text,
+  brief: Text,
+  par: Int,
+  heap: List<Placement>,
+  blocks: List<Block> = [],
+  tip: Text? = none,
+}
 
 pub fn Job.walls(self) -> List<Polygon> { layout.bounds + @blocks.map(block => block.shape()) }
 
