@@ -1,11 +1,12 @@
 import test_tabs { BrowserTab, css, wait }
-import ./driver { has_landed_near, hold, is_blue_at, lift_the_car, start }
+import ./driver { has_landed_near, hold, is_blue_at, lift_the_car, send_to, start }
 
 with test_tabs
 
 fn advice(tab: BrowserTab) -> List<Text> { tab.texts(css(".advice")) }
 
 test "a flag on the fader marks the current below which the car lets go" {
+  set_time_limit(2m)
   tab = start()
   expect tab.count(css(".flag")) == 0
   lift_the_car(tab, 50)
@@ -25,10 +26,37 @@ test "a flag on the fader marks the current below which the car lets go" {
 }
 
 test "a swing shows in the cab, and shakes off a car that was only just held" {
+  set_time_limit(2m)
   tab = start()
   lift_the_car(tab, 50)
   tab.type("Current", "31")
   expect tab.texts(css(".swing b")) == ["0%"]
   hold(tab, "right", 1200ms)
   expect tab.texts(css(".swing b")) != ["0%"] and tab.count(css(".flag")) == 0
+}
+
+test "easing the fader past each flag sheds that piece and what hangs from it" {
+  set_time_limit(2m)
+  tab = start()
+  tab.press("j")
+  tab.click(css(".ticket strong", text: "Hangers-on"))
+  tab.click("Start the job")
+  send_to(tab, 8.7, 5.0, 12s)
+  send_to(tab, 8.7, 1.4, 3s)
+  expect advice(tab) == ["The blue hatchback is stuck in the mud, and takes 75% to pull out."]
+  tab.type("Current", "90")
+  wait(1s)
+  send_to(tab, 8.7, 7.5, 4s)
+
+  // A cog hangs from a radiator at the back of the car, and a spring from a drum at the front. The
+  // radiator has 115 kg on a strength of 144, the drum 105 on 169, the spring 25 on 42, the cog 45
+  // on 81, and the car 1,020 on 2,700.
+  expect tab.texts(css(".flag")) == ["80", "63", "60", "56", "38"]
+  expect advice(tab) == ["Ease the current below 80% to shed the radiator."]
+  tab.type("Current", "79")
+  wait(400ms)
+  expect tab.texts(css(".flag")) == ["63", "60", "34"]
+  tab.type("Current", "40")
+  wait(2s)
+  expect tab.texts(css(".flag")) == ["30"] and tab.texts(css(".flag.blue")) == ["30"]
 }

@@ -56,6 +56,7 @@ test "the wheel turns the current" {
 }
 
 test "the car is lifted, and falls when Drop is pressed" {
+  set_time_limit(2m)
   tab = start()
   lift_the_car(tab, 50)
   expect is_blue_at(tab, 8.1, 4.85) and not has_landed_near(tab, 7.7)

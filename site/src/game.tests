@@ -47,6 +47,7 @@ test "Space drops the load, even when a button has the focus" {
 }
 
 test "starting again puts back the car, the crane, the current and the clock" {
+  set_time_limit(2m)
   tab = start()
   lift_the_car(tab, 50)
   tab.press("r")

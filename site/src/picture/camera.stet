@@ -10,8 +10,8 @@ const side_margin = 0.7
 const narrowest_whole = 1.15
 const following_width = 17.0
 
-// `width` and `height` are the canvas's size in pixels, and `scale` is the pixels in a meter.
-pub data Camera { width: F64, height: F64, scale: F64, left: F64, top: F64 }
+// `width` is the canvas's width in pixels, and `scale` is the pixels in a meter.
+pub data Camera { width: F64, scale: F64, left: F64, top: F64 }
 
 pub fn Camera.new(width: F64, height: F64, follow_x: F64) -> Camera {
   whole_width = layout.width + 2.0 * side_margin
@@ -24,7 +24,7 @@ pub fn Camera.new(width: F64, height: F64, follow_x: F64) -> Camera {
     (follow_x - shown / 2.0).clamp(-side_margin, layout.width + side_margin - shown)
   }
 
-  Camera { width, height, scale, left, top: lowest + height / scale }
+  Camera { width, scale, left, top: lowest + height / scale }
 }
 
 pub fn Camera.right(self) -> F64 { @left + @width / @scale }
