@@ -75,3 +75,23 @@ test "a piece in the mud takes 75%" {
 test "a light piece can be lifted off the roof of a car" {
   expect lifted([(:hatchback, 3.5, 0.7), (:washer, 3.0, 1.95)], 30).airborne() == [:washer]
 }
+
+test "a girder, which the field could lift, isn't carried off with a crate clamped on top" {
+  expect lifted([(:girder, 3.0, 0.23), (:crate, 3.0, 0.93)], 100).airborne().is_empty()
+}
+
+test "a car that the current can't quite take is pulled less than gravity pulls it" {
+  var scene = bench([(:hatchback, 3.3, 0.7)])
+  scene.go(0.0, 32)
+  [tug] = scene.magnet.tugs else panic("the car isn't pulled")
+  expect 0.0 < tug.force < 800.0 * 9.8 and scene.magnet.chains.links.is_empty()
+}
+
+test "the top of a chain falls with its load, though it could have held on alone" {
+  var scene = lifted([(:washer, 3.0, 0.5), (:washer, 3.0, 1.5)], 80)
+  expect scene.magnet.chains.links.map(link => link.chain.size) == [1, 2]
+
+  // The upper one has 220 kg on a strength of 540, and the lower one 110 on 324.
+  scene.go(8.0, 40)
+  expect scene.airborne().is_empty()
+}

@@ -2,6 +2,7 @@ import ../rules/pieces { Kind }
 import ./job { Placement }
 import ./field
 import ./jobs
+import ./operator { Operator }
 
 fn yard_of(heap: [Placement]) -> Yard { Yard(Job { title: "", brief: "", par: 30, heap }) }
 
@@ -76,6 +77,21 @@ test "the magnet drags the manager's car from a distance, which sets off the ala
   }
 
   expect yard.alarm_went_off == (current == 100)
+}
+
+test "a piece that's lowered into the teeth is taken off the magnet, and listed once" {
+  heap: List<Placement> = [Placement { kind: :girder, x: 3.0, degrees: 90.0 }]
+  var operator = Operator(Job { title: "", brief: "", par: 30, heap })
+  operator.lift(3.0, 100)
+  operator.go(28.0, 6.0)
+  expect operator.held() == ["girder"]
+  for _ in 0..300 {
+    _ = operator.yard.step(Levers { hoist: -0.5 }, 100)
+    if not kinds_on(operator.yard).is_empty() { break }
+  }
+
+  _ = operator.yard.step(Levers {}, 100)
+  expect operator.held().is_empty() and kinds_on(operator.yard) == [:girder]
 }
 
 // Two seconds of careless driving: somewhere to head for, and a current.
