@@ -45,8 +45,8 @@ the rule, that every kind of steel is pulled from a distance.
 **The receipt lists each crushed object exactly once.** It's proved that the crusher takes every
 piece that's down among its teeth when it looks, and no other, that a receipt has one line for each
 piece taken and none for anything else, and that its total is their prices plus any charge for the
-alarm. Where the teeth are, that the job waits for what's still falling, and that the page prints what the
-receipt says, are only tested.
+alarm. Where the teeth are, that the job waits for what's still falling, and that the page prints
+what the receipt says, are only tested.
 
 It's also proved that saving a result never lowers a job's stars. A test plays each of the seven
 jobs to three stars with the levers and the dial that a player has. Overtime's heaps are tested

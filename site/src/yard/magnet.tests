@@ -77,7 +77,11 @@ test "a light piece can be lifted off the roof of a car" {
 }
 
 test "a girder, which the field could lift, isn't carried off with a crate clamped on top" {
-  expect lifted([(:girder, 3.0, 0.23), (:crate, 3.0, 0.93)], 100).airborne().is_empty()
+  var scene = bench([(:girder, 3.0, 0.23), (:crate, 3.0, 0.93)])
+  scene.go(0.0, 100)
+  expect scene.magnet.tugs.map(tug => tug.force < 220.0 * 9.8) == [true]
+  scene.go(8.0, 100)
+  expect scene.airborne().is_empty()
 }
 
 test "a car that the current can't quite take is pulled less than gravity pulls it" {
