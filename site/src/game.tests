@@ -100,11 +100,15 @@ test "clocking out after bumping the manager's car gets a bill and no stars" {
   expect clock(tab) == ["0:00"] and tab.count(role(:dialog)) == 0
 }
 
-test "leaving the tab pauses the job" {
+test "leaving the tab pauses the job, and forgets a key whose release is never heard" {
   tab = start()
+  tab.key_down("right")
   tab.hide()
   tab.show()
   expect tab.is_visible("Paused")
+  tab.click("Carry on")
+  wait(2s)
+  expect is_trolley_at(tab, 3.0)
 }
 
 test "clicking about at random breaks nothing" {
