@@ -2,6 +2,9 @@
 import ./polygon { Polygon }
 import ./vector { Vector }
 
+// In meters a second. The bodies in a heap that's at rest tremble by less than this.
+const slowest_movement = 0.05
+
 // A fixed body is an obstacle that nothing moves, and one that's gone takes no part at all.
 pub type Freedom = free | fixed | gone
 
@@ -28,6 +31,10 @@ pub fn Body.new(outline: [Polygon], mass: F64, friction: F64 = 0.5) -> Body {
 pub fn Body.wall(shape: Polygon) -> Body { Body { ..Body([shape], 1.0), freedom: :fixed } }
 
 pub fn Body.is_free(self) -> Bool { @freedom == :free }
+
+pub fn Body.is_moving(self) -> Bool {
+  @velocity.length() + @spin.abs() * @radius > slowest_movement
+}
 
 pub fn Body.parts(self) -> List<Polygon> { @outline.map(part => part.placed(@position, @angle)) }
 

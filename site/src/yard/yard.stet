@@ -17,6 +17,9 @@ const steps_to_settle = 120
 const shortest_ending = 2 * steps_a_second
 const longest_ending = 8 * steps_a_second
 
+// A piece that's thrown up is still for an instant, so the yard has to stay still for a while.
+const steps_to_come_to_rest = 15
+
 // The manager's alarm goes off if the car is touched, or moves this many meters.
 const alarm_distance = 0.2
 
@@ -28,7 +31,8 @@ pub type Event =
   | alarm
 
 // The world's bodies are the pieces, then the magnet, and then the walls. `parked_at` is where each
-// piece began, and `ending` counts the steps since the job was finished or given up.
+// piece began, `ending` counts the steps since the job was finished or given up, and
+// `steps_at_rest` counts those since a loose piece was last moving, or over the pit.
 pub type Yard {
   pub readonly job: Job,
   pub readonly pieces: List<Piece>,
@@ -39,6 +43,7 @@ pub type Yard {
   parked_at: List<Vector>,
   steps: Int = 0,
   ending: Int? = none,
+  steps_at_rest: Int = 0,
 }
 
 pub fn Yard.new(job: Job) -> Yard {
@@ -114,6 +119,11 @@ fn Yard.trips_alarm(self, piece: Piece) -> Bool {
 fn Yard.keep_time(edit self) {
   if @crusher.crushed.any(piece => piece.is_blue()) { @clock_out() } else { @steps += 1 }
   @ending = @ending.map(steps => steps + 1)
+  @steps_at_rest = if @pieces.any(piece => @may_yet_fall_in(piece)) {
+    0
+  } else {
+    @steps_at_rest + 1
+  }
 }
 
 // Begins the end of the job, whether or not the blue one has been crushed.
@@ -123,14 +133,14 @@ pub fn Yard.is_ending(self) -> Bool { @ending is not none }
 
 pub fn Yard.is_over(self) -> Bool {
   steps = @ending else return false
-  steps >= longest_ending
-    or (steps >= shortest_ending and not @pieces.any(piece => @is_falling_in(piece)))
+  steps >= longest_ending or (steps >= shortest_ending and @steps_at_rest >= steps_to_come_to_rest)
 }
 
-fn Yard.is_falling_in(self, piece: Piece) -> Bool {
+// A piece can fly, slide or roll into the pit from anywhere in the yard.
+fn Yard.may_yet_fall_in(self, piece: Piece) -> Bool {
   body = @body(piece)
   is_loose = body.is_free() and not @magnet.chains.holds(piece.id)
-  is_loose and layout.is_over_pit(body.position)
+  is_loose and (body.is_moving() or layout.is_over_pit(body.position))
 }
 
 pub fn Yard.receipt(self) -> Receipt {

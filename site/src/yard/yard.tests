@@ -14,6 +14,16 @@ fn Yard.idle(edit self, steps: Int) -> List<Event> {
   events
 }
 
+// Steps on until the job is over, and returns how many steps that took.
+fn Yard.idle_to_the_end(edit self) -> Int {
+  for steps in 0..600 {
+    if @is_over() { return steps }
+    _ = @idle(1)
+  }
+
+  panic("the job hasn't ended after ten seconds")
+}
+
 fn Yard.let_fall(edit self, id: Size, x: F64, y: F64) {
   @world.bodies[id].position = Vector { x, y }
 }
@@ -43,12 +53,56 @@ test "crushing the blue one stops the clock, and the job waits for what's still 
   _ = yard.idle(180)
   yard.let_fall(0, 28.0, 0.0)
   yard.let_fall(1, 28.0, 39.0)
-  for _ in 0..600 {
-    if not yard.is_over() { _ = yard.idle(1) }
-  }
-
+  _ = yard.idle_to_the_end()
   expect yard.is_over() and kinds_on(yard) == [:hatchback, :drum]
   expect yard.receipt().seconds == 3
+}
+
+test "the job waits for a car that's been thrown at the crusher from far off" {
+  var operator = Operator(jobs.all[0])
+  operator.lift(7.7, 42, height: 9.0)
+  operator.go(17.0, 9.0)
+  var yard = operator.yard
+  yard.clock_out()
+  for step in 0..480 {
+    if not yard.is_over() {
+      _ = yard.step(Levers { drive: 1.0 }, if step < 90 { 100 } else { 0 })
+    }
+  }
+
+  expect yard.is_over() and kinds_on(yard) == [:hatchback]
+}
+
+test "the job waits for a piece that's sliding toward the pit" {
+  var yard = yard_of([blue_car, Placement { kind: :dinghy, x: 21.0 }])
+  yard.clock_out()
+  _ = yard.idle(119)
+  yard.world.bodies[1].velocity.x = 6.0
+  _ = yard.idle_to_the_end()
+  expect kinds_on(yard) == [:dinghy]
+}
+
+test "a piece at the top of its flight isn't taken to be at rest" {
+  var yard = yard_of([blue_car])
+  yard.clock_out()
+  _ = yard.idle(60)
+
+  // Gravity takes a second to stop it.
+  yard.world.bodies[0].velocity.y = 9.8
+  _ = yard.idle(60)
+  expect not yard.body(yard.pieces[0]).is_moving() and not yard.is_over()
+}
+
+test "a job ends after eight seconds, even if a piece never stops falling" {
+  var yard = yard_of([blue_car])
+  yard.clock_out()
+  for _ in 0..480 {
+    expect not yard.is_over()
+    yard.let_fall(0, 28.0, 30.0)
+    _ = yard.idle(1)
+  }
+
+  expect yard.is_over() and kinds_on(yard).is_empty()
 }
 
 test "clocking out twice doesn't put off the end" {
