@@ -58,7 +58,9 @@ only for a quiet start, so some may not allow three stars. No test listens to th
 - A piece clings only with 3% of current to spare, and can't cling again for a moment after it falls.
   One that's scraped hard against something is torn off. One that's in the mud takes 75%.
 - A loose piece can ride on top of a load, as it would on any shelf. The cab warns of that.
-- A job ends a few seconds after the blue one is crushed, or after Clock out on the pause sheet.
+- A job begins to end when the blue one is crushed, or at Clock out on the pause sheet. The crane
+  takes orders for two more seconds, and then its motors stop and its current stays as it is. The
+  receipt comes once every loose piece is at rest and clear of the pit, or at eight seconds.
   Starting again, or picking another job, throws the attempt away without a receipt.
 - The blue one pays $500, and anything else is charged for. The manager's alarm goes off if the car
   is touched or rolls 20 cm, and costs $150, which is listed apart from what was crushed.

@@ -97,6 +97,8 @@ fn step() {
     sound.play(event)
   }
 
+  // The fader mustn't show a current that the magnet isn't getting.
+  if not @yard.takes_orders() { controls.set_current(@yard.magnet.chains.current) }
   if @yard.is_over() { finish() }
 }
 

@@ -100,6 +100,22 @@ test "clocking out after bumping the manager's car gets a bill and no stars" {
   expect clock(tab) == ["0:00"] and tab.count(role(:dialog)) == 0
 }
 
+test "a job that's waiting for a car to land takes no more current, and then gets its receipt" {
+  set_time_limit(2m)
+  tab = start()
+  lift_the_car(tab, 50)
+  tab.press("p")
+  tab.click("Clock out")
+  wait(1600ms)
+  tab.press("space")
+  wait(600ms)
+  tab.type("Current", "80")
+  wait(200ms)
+  expect tab.value("Current") == "0" and not tab.is_visible("Nothing went in the crusher.")
+  wait(3s)
+  expect tab.is_visible("Nothing went in the crusher.")
+}
+
 test "leaving the tab pauses the job, and forgets a key whose release is never heard" {
   tab = start()
   tab.key_down("right")

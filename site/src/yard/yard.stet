@@ -13,7 +13,8 @@ import ./magnet { Magnet }
 const steps_a_second = 60
 const steps_to_settle = 120
 
-// A job lingers after its end, so that whatever is still falling can reach the receipt.
+// A job lingers after its end, so that whatever is still falling can reach the receipt. The crane
+// takes orders only for the shortest ending, or a piece could be thrown too late to land.
 const shortest_ending = 2 * steps_a_second
 const longest_ending = 8 * steps_a_second
 
@@ -67,8 +68,9 @@ pub fn Yard.seconds(self) -> Int { @steps / steps_a_second }
 // Moves everything on by a sixtieth of a second.
 pub fn Yard.step(edit self, levers: Levers, current: Percent) -> List<Event> {
   held = @world.pins.map(pin => pin.held)
-  crane.operate(edit @world, levers)
-  forces = @magnet.step(@pieces, edit @world, current)
+  crane.operate(edit @world, if @takes_orders() { levers } else { Levers {} })
+  level = if @takes_orders() { current } else { @magnet.chains.current }
+  forces = @magnet.step(@pieces, edit @world, level)
   var events = @world.pins
     .filter(pin => not held.has(pin.held))
     .map(pin => Event.clung(pin.position(@world.bodies)))
@@ -130,6 +132,9 @@ fn Yard.keep_time(edit self) {
 pub fn Yard.clock_out(edit self) { @ending = @ending else 0 }
 
 pub fn Yard.is_ending(self) -> Bool { @ending is not none }
+
+// Once this is false, the motors stop and the current stays as it is.
+pub fn Yard.takes_orders(self) -> Bool { (@ending else 0) < shortest_ending }
 
 pub fn Yard.is_over(self) -> Bool {
   steps = @ending else return false

@@ -7,6 +7,7 @@ import ./operator { Operator }
 fn yard_of(heap: [Placement]) -> Yard { Yard(Job { title: "", brief: "", par: 30, heap }) }
 
 const blue_car = Placement { kind: :hatchback, x: 8.0, paint: :blue }
+const spare_tire = Placement { kind: :tire, x: 1.0 }
 
 fn Yard.idle(edit self, steps: Int) -> List<Event> {
   var events = List<Event>()
@@ -103,6 +104,32 @@ test "a job ends after eight seconds, even if a piece never stops falling" {
   }
 
   expect yard.is_over() and kinds_on(yard).is_empty()
+}
+
+test "however late in the ending the current is cut, the car isn't left in mid-air" {
+  var operator = Operator(Job { title: "", brief: "", par: 30, heap: [blue_car, spare_tire] })
+  operator.lift(7.7, 60, height: 9.0)
+  operator.go(28.0, 9.0)
+  var yard = operator.yard
+  yard.clock_out()
+  cut_at = each(0, 119, 120, 470)
+  for step in 0..480 {
+    // The tire keeps the job open for as long as it can be.
+    yard.let_fall(1, 1.0, 30.0)
+    _ = yard.step(Levers {}, if step < cut_at { 60 } else { 0 })
+  }
+
+  expect yard.is_over() and yard.receipt().has_the_blue_one() == (cut_at < 120)
+  expect yard.magnet.chains.holds(0) == (cut_at >= 120)
+}
+
+test "the trolley stops taking orders two seconds into the ending" {
+  var yard = yard_of([blue_car])
+  yard.clock_out()
+  for _ in 0..300 { _ = yard.step(Levers { drive: 1.0 }, 0) }
+
+  // It takes as long to stop as to start, so two seconds at 4 meters a second come to 8.
+  expect yard.world.cable.top.x.is_near(11.0, 0.1)
 }
 
 test "clocking out twice doesn't put off the end" {
