@@ -81,6 +81,32 @@ test "the magnet takes just the kinds that have iron" (kind: Kind) {
     == (kind is not (:tire | :crate | :boiler | :dinghy))
 }
 
+// These are the flags that a player learns. The first is for the piece on the magnet, and the
+// second for a spring that hangs from it.
+test "each kind of steel lets go at its own current, and hands on its own share of the field" {
+  figures: List<(Kind, Int, Int, Int)> = [
+    (:hatchback, 800, 30, 47),
+    (:sedan, 1000, 35, 47),
+    (:van, 1300, 40, 50),
+    (:managers_car, 1100, 43, 47),
+    (:girder, 220, 15, 19),
+    (:safe, 420, 47, 34),
+    (:fridge, 130, 22, 28),
+    (:washer, 110, 21, 28),
+    (:drum, 80, 18, 21),
+    (:radiator, 70, 18, 20),
+    (:cog, 45, 17, 19),
+    (:pipe, 35, 18, 19),
+    (:spring, 25, 17, 19),
+  ]
+  expect figures.map(row => row.0) == Kind.all.filter(kind => kind.has_iron)
+  for (kind, weight, flag, flag_below) in figures {
+    (alone, pair) = (hung([(kind, :magnet)]), hung([(kind, :magnet), (:spring, :piece(0))]))
+    expect (kind, kind.weight, alone.need(alone.links[0]), pair.need(pair.links[1]))
+      == (kind, weight, flag, flag_below)
+  }
+}
+
 test "a sudden dip ends as a slow one does" (pieces: [(Kind, u8)], current: Percent) {
   var sudden = hung([])
   for id, (kind, pick) in pieces {

@@ -1,3 +1,5 @@
+import ./pieces { Paint }
+
 const blue_car = Piece { id: 0, kind: :hatchback, paint: :blue }
 const drum = Piece { id: 1, kind: :drum }
 const other_drum = Piece { id: 2, kind: :drum }
@@ -12,6 +14,21 @@ test "a piece that's reported twice gets one line, and two that look alike get o
   receipt = receipt_for([drum, blue_car, drum, other_drum, blue_car])
   expect receipt.lines.map(line => (line.piece.id, line.amount)) == [(1, -40), (0, 500), (2, -40)]
   expect receipt.total() == 420
+}
+
+test "every kind has its charge, unless it's the blue one" {
+  charges: List<(Int, List<Kind>)> = [
+    (-9000, [:managers_car]),
+    (-600, [:hatchback, :sedan, :van, :safe, :dinghy]),
+    (-60, [:girder, :fridge, :washer, :boiler]),
+    (-40, [:drum, :radiator, :cog]),
+    (-25, [:pipe, :spring, :tire, :crate]),
+  ]
+  kind = Kind.all[each(0..Kind.all.size)]
+  (amount, _) = charges.first_where(row => row.1.has(kind)) else panic("{kind.noun} isn't listed")
+  paint = each(Paint.bare, Paint.red, Paint.green, Paint.yellow)
+  expect receipt_for([Piece { id: 0, kind, paint }]).total() == amount
+  expect receipt_for([Piece { id: 0, kind, paint: :blue }]).total() == 500
 }
 
 test "the alarm costs money, but isn't a crushed thing" {

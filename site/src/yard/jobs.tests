@@ -97,3 +97,5 @@ test "each job has one blue piece, and stays quiet while the crane is left alone
   expect not operator.yard.alarm_went_off and operator.yard.crusher.crushed.is_empty()
   expect operator.yard.world.bodies.all(body => body.velocity.length() < 0.02)
 }
+
+expect all.map(job => job.par) == [40, 55, 100, 50, 100, 90, 120]

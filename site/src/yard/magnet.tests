@@ -18,12 +18,14 @@ fn bench(places: [(Kind, F64, F64)]) -> Bench {
   }
 }
 
+fn Bench.step(edit self, height: F64, current: Percent) {
+  crane.operate(edit @world, crane.levers_toward(@world, xy(3.0, height)))
+  @world.step(@magnet.step(@pieces, edit @world, current))
+}
+
 // Spends five seconds taking the magnet to a height.
 fn Bench.go(edit self, height: F64, current: Percent) {
-  for _ in 0..300 {
-    crane.operate(edit @world, crane.levers_toward(@world, xy(3.0, height)))
-    @world.step(@magnet.step(@pieces, edit @world, current))
-  }
+  for _ in 0..300 { @step(height, current) }
 }
 
 fn Bench.airborne(self) -> List<Kind> {
@@ -40,6 +42,38 @@ fn lifted(places: [(Kind, F64, F64)], current: Percent) -> Bench {
 test "a car comes up with enough current, and not with less" {
   expect lifted([(:hatchback, 3.3, 0.7)], 36).airborne() == [:hatchback]
   expect lifted([(:hatchback, 3.3, 0.7)], 29).airborne().is_empty()
+}
+
+test "a car that hangs at 30% clings only with 3% to spare" {
+  expect lifted([(:hatchback, 3.3, 0.7)], 33).magnet.chains.holds(0)
+  expect not lifted([(:hatchback, 3.3, 0.7)], 32).magnet.chains.holds(0)
+}
+
+test "a piece that has fallen can't cling again for three quarters of a second" {
+  var scene = bench([(:hatchback, 3.3, 0.7)])
+  scene.go(0.0, 50)
+  scene.step(0.0, 0)
+  for _ in 0..44 { scene.step(0.0, 50) }
+  expect not scene.magnet.chains.holds(0)
+  scene.step(0.0, 50)
+  expect scene.magnet.chains.holds(0)
+}
+
+test "a piece that's dragged from its pin is torn off, with all that hangs below it" {
+  (meters, left) = each((0.3, 2), (0.4, 0))
+  var scene = lifted([(:washer, 3.0, 0.5), (:washer, 3.0, 1.5)], 80)
+  for id in 0..2 { scene.world.bodies[id].position.y -= meters }
+  scene.step(8.0, 80)
+  expect scene.magnet.chains.links.size == left and scene.world.pins.size == left
+}
+
+test "a steady swing that adds half to the load reads as 150%" {
+  var scene = bench([])
+
+  // The magnet is 4.9 meters below the trolley, so this adds 4.9² / (9.8 × 4.9).
+  scene.world.bodies[0].velocity = xy(4.91, 0.0)
+  for _ in 0..60 { _ = scene.magnet.step([], edit scene.world, 50) }
+  expect scene.magnet.chains.strain == 150
 }
 
 test "clutter comes too, and a dip drops it and keeps the car" {

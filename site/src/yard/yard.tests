@@ -49,6 +49,14 @@ test "what falls in the pit is crushed once, and what lands beside it isn't" {
   expect not yard.is_ending() and yard.seconds() == 5
 }
 
+test "the teeth are 1.3 meters down" {
+  (height, is_taken) = each((-1.28, false), (-1.31, true))
+  var yard = yard_of([spare_tire])
+  yard.let_fall(0, each(25.7, 30.3), height)
+  _ = yard.idle(1)
+  expect yard.crusher.has(0) == is_taken
+}
+
 test "crushing the blue one stops the clock, and the job waits for what's still falling" {
   var yard = yard_of([blue_car, Placement { kind: :drum, x: 12.0 }])
   _ = yard.idle(180)
@@ -148,6 +156,14 @@ test "the alarm goes off once, when something lands on the manager's car" {
   expect yard.idle(120).is_empty()
   yard.let_fall(1, 20.0, 3.0)
   expect yard.idle(120).count(event => event == :alarm) == 1 and yard.receipt().alarm_went_off
+}
+
+test "the manager's car can roll 19 cm either way, and the alarm goes off at 21" {
+  (meters, goes_off) = each((0.19, false), (-0.19, false), (0.21, true), (-0.21, true))
+  var yard = yard_of([Placement { kind: :managers_car, x: 20.0 }])
+  yard.world.bodies[0].position.x += meters
+  expect yard.idle(60).has(:alarm) == goes_off
+  expect yard.receipt().total() == if goes_off { -150 } else { 0 }
 }
 
 test "the magnet drags the manager's car from a distance, which sets off the alarm" {
