@@ -86,6 +86,45 @@ test "clutter is on the receipt too, with a line for each piece in the order tha
     == ["☆ Crush only the blue one", "★ Leave the manager's car alone", "☆ Finish within 0:40"]
 }
 
+test "a long receipt has every line, with the manager's car among them" {
+  set_time_limit(3m)
+  tab = start()
+  tab.press("j")
+  tab.click(css(".ticket strong", text: "Hangers-on"))
+  tab.click("Start the job")
+
+  // Three pieces come from each side of the blue one, which 70% leaves in the mud.
+  for x in [5.2, 12.4] {
+    send_to(tab, x, 6.0, 11s)
+    send_to(tab, x, 1.5, 3s)
+    tab.type("Current", "70")
+    wait(1s)
+    send_to(tab, x, 7.0, 3s)
+    send_to(tab, 28.0, 7.0, 12s)
+    tab.press("space")
+  }
+
+  // Three more are shoved in along the ground.
+  send_to(tab, 12.2, 4.0, 11s)
+  send_to(tab, 12.2, 0.5, 3s)
+  send_to(tab, 27.0, 0.5, 10s)
+
+  send_to(tab, 8.7, 5.0, 14s)
+  send_to(tab, 8.7, 1.4, 3s)
+  tab.type("Current", "100")
+  wait(1s)
+  send_to(tab, 8.7, 7.0, 3s)
+  deliver(tab)
+
+  // Of the job's fourteen pieces, that leaves the fridge, the crate, the washer and a radiator.
+  expect tab.texts(css(".lines li")) == [
+    "Radiator −$40", "Cog −$40", "Spring −$25", "Cog −$40", "Oil drum −$40", "Spring −$25",
+    "Manager's car −$9,000", "Copper boiler −$60", "Tire −$25", "Blue hatchback $500",
+  ]
+  expect tab.texts(css(".sums .line")) == ["Upsetting the manager −$150", "Total −$8,945"]
+  expect tab.texts(css(".remark")) == ["See me in my office."]
+}
+
 test "clocking out after bumping the manager's car gets a bill and no stars" {
   set_time_limit(2m)
   tab = start()
