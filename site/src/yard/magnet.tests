@@ -93,6 +93,58 @@ test "every kind with iron is pulled from a distance, and no other kind is" (kin
   expect (on.world.bodies[0] == off.world.bodies[0]) == not kind.has_iron
 }
 
+test "every piece of steel in a crowd is pulled toward the magnet, however many already hang" {
+  // The pieces are in a ring around the magnet, and every kind is there twice.
+  kinds = Kind.all[..] + Kind.all
+  var scene = bench(List.filled_by(kinds.size, i => {
+    place = xy(3.0, 7.5) + xy(3.5, 0.0).turned(F64(i) * 0.18)
+    (kinds[i], place.x, place.y)
+  }))
+
+  steel = scene.pieces.filter(piece => piece.kind.has_iron)
+  hanging = each(0..=steel.size)
+  scene.magnet.chains.set_forces(100, 100)
+  for piece in steel[..hanging] { expect scene.magnet.chains.cling(piece, :magnet) }
+
+  forces = scene.magnet.step(scene.pieces, edit scene.world, 100)
+  expect scene.magnet.tugs.map(tug => tug.piece) == steel[hanging..]
+  for tug in scene.magnet.tugs {
+    [pull] = forces.filter(force => force.body == tug.piece.id) else panic("it isn't pulled once")
+    expect pull.force.dot(tug.from - pull.at) > 0.0
+  }
+
+  // Whatever pulls is pulled back just as hard.
+  expect xy(forces.sum(each => each.force.x), forces.sum(each => each.force.y)).length() < 0.001
+}
+
+test "a row of loose pieces all move, and the crate among them doesn't" {
+  places: List<(Kind, F64, F64)> = [
+    (:spring, 0.5, 5.5), (:cog, 1.7, 5.5), (:drum, 3.0, 5.5), (:cog, 4.3, 5.5), (:spring, 5.5, 5.5),
+    (:pipe, 0.9, 9.5), (:washer, 5.5, 9.5), (:crate, 5.5, 7.5),
+  ]
+  var on = bench(places), off = bench(places)
+  on.step(7.5, 100)
+  off.step(7.5, 0)
+  for piece in on.pieces {
+    body = on.world.bodies[piece.id]
+    gain = body.velocity - off.world.bodies[piece.id].velocity
+    expect if piece.kind.has_iron {
+      gain.dot(xy(3.0, 7.5) - body.position) > 0.0
+    } else {
+      gain.length() == 0.0
+    }
+  }
+}
+
+test "the pull is half at 70 cm from the magnet's face, and is gone at five meters" {
+  (gap, kilograms) = each((0.7, 294.0), (2.1, 49.2), (4.8, 0.75), (5.0, 0.0))
+
+  // The fridge is 1.6 meters tall, with a grip of 600 kg. The magnet pulls from a height of 7.25.
+  var scene = bench([(:fridge, 3.0, 7.25 - gap - 0.8)])
+  _ = scene.magnet.step(scene.pieces, edit scene.world, 100)
+  expect scene.magnet.tugs.sum(tug => tug.force / 9.8).is_near(kilograms, 0.01)
+}
+
 test "steel can't be carried off through something that has no iron" {
   expect lifted([(:radiator, 3.0, 0.35), (:crate, 3.0, 1.18)], 100).airborne().is_empty()
 }
