@@ -39,12 +39,24 @@ spec fn is_joined_up(links: [Link]) -> Bool {
     })
 }
 
+// A piece on the magnet gets the whole field, and any other gets the share that its holder hands
+// on. Its strength is that much of its grip.
+spec fn is_fed(links: [Link], link: Link) -> Bool {
+  link.strength == link.piece.kind.grip * link.field / 100
+    and ((link.chain == [link.piece.id] and link.field == 100) or any above in links {
+      link.chain == above.chain + [link.piece.id] and link.field == field_below(above)
+    })
+}
+
+spec fn field_below(above: Link) -> Int { above.field * above.piece.kind.relay / 100 }
+
 pub type Chains {
   pub readonly links: List<Link>,
   pub readonly current: Percent,
   pub readonly strain: Strain,
 }
   claim is_joined_up(@links)
+  claim every link in @links { is_fed(@links, link) }
   claim every link in @links { bears(@links, link, @current, @strain) }
 
 pub fn Chains.new() -> Chains { Chains { links: [], current: 0, strain: 100 } }
@@ -64,6 +76,18 @@ fn need(links: [Link], link: Link, strain: Strain) -> Int {
 pub fn Chains.link_to(self, piece: Piece, holder: Holder) -> Link? {
   claim if holder == :magnet {
     (result is not none) == (piece.kind.has_iron and not @holds(piece.id))
+  }
+
+  // A hanging piece takes any loose steel, if it hands on enough of the field to bear a kilogram.
+  claim if holder is :piece(id) {
+    (result is not none)
+      == (piece.kind.has_iron and not @holds(piece.id) and any above in @links {
+        above.piece.id == id and piece.kind.grip * field_below(above) >= 100
+      })
+  }
+
+  claim if result is some(link) {
+    link.piece == piece and link.holder() == holder and is_fed(@links, link)
   }
 
   if not piece.kind.has_iron or @holds(piece.id) { return none }
@@ -92,6 +116,10 @@ pub fn Chains.cling(edit self, piece: Piece, holder: Holder) -> Bool {
 
   claim @current == old @current and @strain == old @strain
   claim if result { @holds(piece.id) and @links[..@links.size - 1] == old @links }
+  claim if result {
+    @links.last() is some(link) and link.piece == piece and link.holder() == holder
+  }
+
   claim if not result { identical(self, old self) }
 
   link = @link_to(piece, holder) else return false
@@ -110,6 +138,10 @@ pub fn Chains.cut(edit self, id: Size) {
 
 fn without(links: [Link], id: Size) -> List<Link> {
   claim if is_joined_up(links) { is_joined_up(result) }
+  claim if is_joined_up(links) and every link in links { is_fed(links, link) } {
+    every link in result { is_fed(result, link) }
+  }
+
   claim every other: Size { load(result, other) <= load(links, other) }
 
   links.filter(link => not link.chain.has(id))
@@ -154,6 +186,7 @@ pub fn Chains.set_forces(edit self, current: Percent, strain: Strain) {
   var links = @links
   loop {
     invariant is_joined_up(links)
+    invariant every link in links { is_fed(links, link) }
     invariant links == @links or (weakest(@links, strain) is some(first) and not links.has(first))
     invariant every link in links { @links.has(link) }
     invariant every id: Size { load(links, id) <= load(@links, id) }
