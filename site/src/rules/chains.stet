@@ -2,6 +2,8 @@
 // nothing of where the pieces are.
 import ./pieces { Percent, Piece }
 
+part shedding_proofs
+
 // How heavy a swing makes everything feel, as a percentage of its weight at rest.
 pub type Strain = Int where 100 <= it <= 400
 
@@ -18,13 +20,17 @@ pub fn Link.holder(self) -> Holder {
 
 // The weight of a piece and of everything that hangs below it.
 fn load(links: [Link], id: Size) -> Int {
-  claim result == links.filter(link => link.chain.has(id)).sum(link => link.piece.kind.weight)
+  claim result == weight_on(links, id)
 
   links.sum(link => if link.chain.has(id) { link.piece.kind.weight } else { 0 })
 }
 
-spec fn bears(links: [Link], link: Link, current: Int, strain: Int) -> Bool {
-  load(links, link.piece.id) * strain <= link.strength * current
+spec fn weight_on(links: [Link], id: Size) -> Int {
+  links.filter(link => link.chain.has(id)).sum(link => link.piece.kind.weight)
+}
+
+spec fn bears(links: [Link], link: Link, current: Percent, strain: Strain) -> Bool {
+  weight_on(links, link.piece.id) * strain <= link.strength * current
 }
 
 // Each piece is iron, hangs just once, and hangs either from the magnet or from another that hangs.
@@ -67,6 +73,7 @@ pub fn Chains.holds(self, id: Size) -> Bool { @links.any(link => link.piece.id =
 pub fn Chains.need(self, link: Link) -> Int { need(@links, link, @strain) }
 
 fn need(links: [Link], link: Link, strain: Strain) -> Int {
+  claim result == flag(links, link, strain)
   claim every current: Percent { (result <= current) == bears(links, link, current, strain) }
 
   (load(links, link.piece.id) * strain).ceil_div(link.strength)
@@ -137,31 +144,108 @@ pub fn Chains.cut(edit self, id: Size) {
 }
 
 fn without(links: [Link], id: Size) -> List<Link> {
+  claim identical(result, after_losing(links, id))
   claim if is_joined_up(links) { is_joined_up(result) }
   claim if is_joined_up(links) and every link in links { is_fed(links, link) } {
     every link in result { is_fed(result, link) }
   }
 
-  claim every other: Size { load(result, other) <= load(links, other) }
+  claim every other: Size { weight_on(result, other) <= weight_on(links, other) }
 
   links.filter(link => not link.chain.has(id))
 }
 
-// The link that a falling current would lose first.
-fn weakest(links: [Link], strain: Strain) -> read Link? {
+// The least current at which a link bears its load, which is the number on its flag.
+spec fn flag(links: [Link], link: Link, strain: Strain) -> Int {
+  claim every current: Percent { (result <= current) == bears(links, link, current, strain) }
+
+  (weight_on(links, link.piece.id) * strain).ceil_div(link.strength)
+}
+
+// The link with the highest flag. Of several that tie, it's the one that has hung the longest.
+spec fn first_to_go(links: [Link], strain: Strain) -> Link? {
+  opaque
+
   claim (result is none) == links.is_empty()
   claim if result is some(found) {
     links.has(found)
-      and every link in links { need(links, link, strain) <= need(links, found, strain) }
+      and every link in links { flag(links, link, strain) <= flag(links, found, strain) }
+  }
+
+  proof some_flag_is_highest(links, links, strain)
+
+  links.first_where(link => every other in links {
+    flag(links, other, strain) <= flag(links, link, strain)
+  })
+}
+
+spec fn after_losing(links: [Link], id: Size) -> [Link] {
+  links.filter(link => not link.chain.has(id))
+}
+
+// What's left once the overloaded links have gone, the weakest first, each with all that's below
+// it.
+spec fn after_shedding(links: [Link], current: Percent, strain: Strain) -> [Link] {
+  decreases links.size
+  claim result.size <= links.size
+
+  weak = first_to_go(links, strain) else return links
+  if bears(links, weak, current, strain) or not weak.chain.has(weak.piece.id) { return links }
+  after_shedding(after_losing(links, weak.piece.id), current, strain)
+}
+
+// Whether a piece is on the magnet, could hold on alone, and has only weaker clutter hanging from
+// it.
+spec fn outlasts_its_clutter(links: [Link], car: Link, current: Percent, strain: Strain) -> Bool {
+  car.chain == [car.piece.id]
+    and car.piece.kind.weight * strain <= car.strength * current
+    and every other in links {
+      if other != car and other.chain.has(car.piece.id) {
+        other.piece.kind.weight * strain > other.strength * flag(links, car, strain)
+      }
+    }
+}
+
+// The link that a falling current would lose first.
+fn weakest(links: [Link], strain: Strain) -> read Link? {
+  claim result == first_to_go(links, strain)
+  claim (result is none) == links.is_empty()
+  claim if result is some(found) {
+    links.has(found)
+      and every link in links { flag(links, link, strain) <= flag(links, found, strain) }
   }
 
   links.max_by(link => need(links, link, strain))
+}
+
+fn shed(take links: List<Link>, current: Percent, strain: Strain) -> List<Link> {
+  proved require is_joined_up(links)
+  claim identical(result, after_shedding(old links, current, strain))
+
+  loop {
+    invariant is_joined_up(links)
+    invariant identical(
+      after_shedding(links, current, strain),
+      after_shedding(old links, current, strain),
+    )
+
+    link = weakest(links, strain) else return links
+    if need(links, link, strain) <= current { return links }
+    prove not bears(links, link, current, strain)
+    prove link.chain.has(link.piece.id)
+    prove identical(
+      after_shedding(links, current, strain),
+      after_shedding(after_losing(links, link.piece.id), current, strain),
+    )
+    links = without(links, link.piece.id)
+  }
 }
 
 // Sets the current and the strain, and sheds the weakest link until the rest can hold. Each loss
 // lightens the links above it, which may be enough to save them.
 pub fn Chains.set_forces(edit self, current: Percent, strain: Strain) {
   claim @current == current and @strain == strain
+  claim @links == after_shedding(old @links, current, strain)
   claim every link in @links { (old @links).has(link) }
 
   // A piece stays on if every link in its chain could bear all that it had.
@@ -171,10 +255,20 @@ pub fn Chains.set_forces(edit self, current: Percent, strain: Strain) {
     }
   }
 
-  // A link that's overloaded, and is weaker than all the others, goes.
-  claim every link in old @links {
-    is_weakest = every other in old @links {
-      other == link or need(old @links, other, strain) < need(old @links, link, strain)
+  // However sudden the dip, a car isn't lost for the sake of clutter that would have gone first.
+  claim every car in old @links {
+    if outlasts_its_clutter(old @links, car, current, strain) { @links.has(car) }
+  }
+
+  // A link that's overloaded goes if it's weaker than all that came before it, and no stronger than
+  // any that came after.
+  claim every i, link in old @links {
+    is_weakest = every j, other in old @links {
+      if j < i {
+        flag(old @links, other, strain) < flag(old @links, link, strain)
+      } else {
+        flag(old @links, other, strain) <= flag(old @links, link, strain)
+      }
     }
 
     if is_weakest and not bears(old @links, link, current, strain) { not @links.has(link) }
@@ -183,25 +277,16 @@ pub fn Chains.set_forces(edit self, current: Percent, strain: Strain) {
   // Switching off drops everything.
   claim if current == 0 { @links.is_empty() }
 
-  var links = @links
-  loop {
-    invariant is_joined_up(links)
-    invariant every link in links { is_fed(links, link) }
-    invariant links == @links or (weakest(@links, strain) is some(first) and not links.has(first))
-    invariant every link in links { @links.has(link) }
-    invariant every id: Size { load(links, id) <= load(@links, id) }
-    invariant every link in @links {
-      links.has(link) or any weak in @links {
-        link.chain.has(weak.piece.id) and not bears(@links, weak, current, strain)
-      }
+  proof shedding_leaves_sound_chains(@links, current, strain)
+  proof shedding_spares_what_held(@links, current, strain)
+  proof shedding_takes_the_weakest(@links, current, strain)
+  prove every car in @links {
+    if outlasts_its_clutter(@links, car, current, strain) {
+      after_shedding(@links, current, strain).has(car)
     }
-
-    link = weakest(links, strain) else break
-    if need(links, link, strain) <= current { break }
-    prove not bears(@links, link, current, strain)
-    prove link.chain.has(link.piece.id)
-    links = without(links, link.piece.id)
+  } by {
+    shedding_spares_the_car(@links, car, current, strain)
   }
 
-  self = Chains { links, current, strain }
+  self = Chains { links: shed(@links, current, strain), current, strain }
 }

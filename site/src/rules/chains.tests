@@ -47,6 +47,13 @@ test "a sudden dip keeps a car that can hold once its clutter has gone" {
   expect ids(chains) == [0]
 }
 
+test "when two flags tie, the piece that has hung longer goes, and takes the other with it" {
+  var chains = hung([(:girder, :magnet), (:radiator, :piece(0))])
+  expect chains.links.map(link => chains.need(link)) == [20, 20]
+  chains.set_forces(19, 100)
+  expect ids(chains).is_empty()
+}
+
 test "a swing shakes off what held at rest" {
   var chains = cluttered_car()
   chains.set_forces(70, 100)
