@@ -26,7 +26,20 @@ pub data Bump { at: Vector, speed: F64 }
 
 const gentlest_bump = 1.5
 
+// Whether two worlds have the same bodies in play, joined in the same way.
+pub spec fn is_built_alike(one: World, other: World) -> Bool {
+  one.cable.body == other.cable.body
+    and one.bodies.size == other.bodies.size
+    and (every i in 0..one.bodies.size { one.bodies[i].freedom == other.bodies[i].freedom })
+    and one.pins.size == other.pins.size
+    and (every i in 0..one.pins.size {
+      one.pins[i].holder == other.pins[i].holder and one.pins[i].held == other.pins[i].held
+    })
+}
+
 pub fn World.step(edit self, forces: [Force]) -> ignorable List<Bump> {
+  claim is_built_alike(self, old self)
+
   @contacts = contact.find(@bodies, @contacts)
   speeds = @contacts.map(each => each.closing_speed(@bodies))
   for _ in 0..substeps {

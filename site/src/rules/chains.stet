@@ -185,7 +185,7 @@ spec fn after_losing(links: [Link], id: Size) -> [Link] {
 
 // What's left once the overloaded links have gone, the weakest first, each with all that's below
 // it.
-spec fn after_shedding(links: [Link], current: Percent, strain: Strain) -> [Link] {
+pub spec fn after_shedding(links: [Link], current: Percent, strain: Strain) -> [Link] {
   decreases links.size
   claim result.size <= links.size
 

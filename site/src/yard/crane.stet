@@ -4,7 +4,7 @@ import ../physics/cable { Cable }
 import ../physics/polygon { through }
 import ../physics/softness { step_seconds }
 import ../physics/vector { Vector, xy }
-import ../physics/world { World, gravity }
+import ../physics/world { World, gravity, is_built_alike }
 import ./layout
 
 pub const magnet_outline =
@@ -34,6 +34,8 @@ pub fn new_cable(magnet: Size) -> Cable {
 
 // Sets the motors' speeds for the coming step.
 pub fn operate(edit world: World, levers: Levers) {
+  claim is_built_alike(world, old world)
+
   drive(edit world.cable, levers.drive)
   wind(edit world.cable, levers.hoist, world.cable.slack(world.bodies))
   damp_swing(edit world.bodies[world.cable.body], world.cable.top_velocity)

@@ -8,7 +8,7 @@ import ../rules/receipt { Receipt }
 import ./crane { Levers }
 import ./job { Job }
 import ./layout
-import ./magnet { Magnet }
+import ./magnet { Magnet, is_gone, is_laid_out, is_pinned }
 
 const steps_a_second = 60
 const steps_to_settle = 120
@@ -46,8 +46,15 @@ pub type Yard {
   ending: Int? = none,
   steps_at_rest: Int = 0,
 }
+  claim is_laid_out(@pieces, @world) and is_pinned(@pieces, @world, @magnet.chains)
+
+  // A piece is out of the yard just when the crusher has it, and the crusher has nothing else.
+  claim every piece in @pieces { is_gone(@world, piece.id) == @crusher.has(piece.id) }
+  claim every piece in @crusher.crushed { @pieces.has(piece) }
 
 pub fn Yard.new(job: Job) -> Yard {
+  claim result.pieces.size == job.heap.size and result.crusher.crushed.is_empty()
+
   count = job.heap.size
   pieces =
     List.filled_by(count, id => Piece { id, kind: job.heap[id].kind, paint: job.heap[id].paint })
@@ -67,6 +74,43 @@ pub fn Yard.seconds(self) -> Int { @steps / steps_a_second }
 
 // Moves everything on by a sixtieth of a second.
 pub fn Yard.step(edit self, levers: Levers, current: Percent) -> List<Event> {
+  claim @pieces == old @pieces
+
+  // The crusher takes every piece that ends the step among its teeth, and no other. It gives
+  // nothing back.
+  claim every piece in @pieces {
+    @crusher.has(piece.id) == ((old @crusher).has(piece.id) or @is_in_teeth(piece))
+  }
+
+  claim @crusher.crushed[..old @crusher.crushed.size] == old @crusher.crushed
+
+  // The only forces that the physics is given are the field's, and none is on a piece without iron.
+  claim before World.step(_, forces) {
+    every force in forces {
+      every piece in old @pieces {
+        if force.body == piece.id { piece.kind.has_iron }
+      }
+    }
+  }
+
+  claim @magnet.chains.current
+    == if (old self).takes_orders() { current } else { old @magnet.chains.current }
+  claim if old @alarm_went_off { @alarm_went_off }
+
+  // Crushing the blue one begins the ending, and nothing puts an ending off.
+  claim if @crusher.crushed.any(piece => piece.is_blue()) { @is_ending() and @steps == old @steps }
+  claim if old @ending is some(steps) { @ending == some(steps + 1) }
+
+  // A job isn't over before its time is up if a loose piece is moving, or is over the pit.
+  claim if @is_over() and (@ending else 0) < 8 * 60 {
+    every piece in @pieces {
+      body = @world.bodies[piece.id]
+      if body.is_free() and not @magnet.chains.holds(piece.id) {
+        not body.is_moving() and not layout.is_over_pit(body.position)
+      }
+    }
+  }
+
   held = @world.pins.map(pin => pin.held)
   crane.operate(edit @world, if @takes_orders() { levers } else { Levers {} })
   level = if @takes_orders() { current } else { @magnet.chains.current }
@@ -129,7 +173,11 @@ fn Yard.keep_time(edit self) {
 }
 
 // Begins the end of the job, whether or not the blue one has been crushed.
-pub fn Yard.clock_out(edit self) { @ending = @ending else 0 }
+pub fn Yard.clock_out(edit self) {
+  claim identical(self, Yard { ..old self, ending: (old @ending) else 0 })
+
+  @ending = @ending else 0
+}
 
 pub fn Yard.is_ending(self) -> Bool { @ending is not none }
 
@@ -137,6 +185,10 @@ pub fn Yard.is_ending(self) -> Bool { @ending is not none }
 pub fn Yard.takes_orders(self) -> Bool { (@ending else 0) < shortest_ending }
 
 pub fn Yard.is_over(self) -> Bool {
+  // An ending takes from two to eight seconds, whatever happens in the yard.
+  claim if result { (@ending else 0) >= 2 * 60 }
+  claim if (@ending else 0) >= 8 * 60 { result }
+
   steps = @ending else return false
   steps >= longest_ending or (steps >= shortest_ending and @steps_at_rest >= steps_to_come_to_rest)
 }
@@ -149,5 +201,20 @@ fn Yard.may_yet_fall_in(self, piece: Piece) -> Bool {
 }
 
 pub fn Yard.receipt(self) -> Receipt {
+  // There's one line for each piece that has left the yard, and none for anything else.
+  claim every piece in @pieces {
+    result.lines.count(line => line.piece.id == piece.id)
+      == if is_gone(@world, piece.id) { 1 } else { 0 }
+  }
+
+  claim every line in result.lines {
+    @pieces.has(line.piece) and line.amount == receipt.price(line.piece)
+  }
+
+  claim result.lines.map(line => line.piece) == @crusher.crushed
+  claim result.alarm_went_off == @alarm_went_off
+    and result.seconds == @steps / 60
+    and result.par == @job.par
+
   receipt.write(@crusher, @alarm_went_off, @seconds(), @job.par)
 }
