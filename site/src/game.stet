@@ -103,6 +103,8 @@ fn step() {
 }
 
 fn finish() {
+  proved require @yard.is_over()
+
   (title, paper) = (copy @yard.job.title, @yard.receipt())
   @records.change(it => it.note(title, paper))
   enter(:finished(paper))

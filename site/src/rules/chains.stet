@@ -70,7 +70,11 @@ pub fn Chains.new() -> Chains { Chains { links: [], current: 0, strain: 100 } }
 pub fn Chains.holds(self, id: Size) -> Bool { @links.any(link => link.piece.id == id) }
 
 // The least current at which a link holds. It's over 100 if no current would do.
-pub fn Chains.need(self, link: Link) -> Int { need(@links, link, @strain) }
+pub fn Chains.need(self, link: Link) -> Int {
+  claim result == flag(@links, link, @strain)
+
+  need(@links, link, @strain)
+}
 
 fn need(links: [Link], link: Link, strain: Strain) -> Int {
   claim result == flag(links, link, strain)

@@ -11,6 +11,13 @@ pub data Reading { piece: Piece, need: Int }
 
 // Everything that hangs, with the weakest first.
 pub fn hanging(yard: Yard) -> List<Reading> {
+  claim result.size == yard.magnet.chains.links.size
+  claim every link in yard.magnet.chains.links {
+    result.has(Reading { piece: link.piece, need: yard.magnet.chains.need(link) })
+  }
+
+  claim every i in 1..result.size { result[i - 1].need >= result[i].need }
+
   chains = yard.magnet.chains
   chains.links
     .map(link => Reading { piece: link.piece, need: chains.need(link) })

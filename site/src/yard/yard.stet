@@ -85,6 +85,11 @@ pub fn Yard.step(edit self, levers: Levers, current: Percent) -> List<Event> {
   claim @crusher.crushed[..old @crusher.crushed.size] == old @crusher.crushed
 
   // The only forces that the physics is given are the field's, and none is on a piece without iron.
+  claim World.step.calls.size == 1
+  claim before World.step(_, forces) {
+    last Magnet.step returned pulls and identical(pulls, forces)
+  }
+
   claim before World.step(_, forces) {
     every force in forces {
       every piece in old @pieces {
@@ -97,8 +102,12 @@ pub fn Yard.step(edit self, levers: Levers, current: Percent) -> List<Event> {
     == if (old self).takes_orders() { current } else { old @magnet.chains.current }
   claim if old @alarm_went_off { @alarm_went_off }
 
-  // Crushing the blue one begins the ending, and nothing puts an ending off.
+  // Only crushing the blue one stops the clock and begins the ending, which nothing puts off.
   claim if @crusher.crushed.any(piece => piece.is_blue()) { @is_ending() and @steps == old @steps }
+  claim if not @crusher.crushed.any(piece => piece.is_blue()) {
+    @is_ending() == (old self).is_ending() and @steps == old @steps + 1
+  }
+
   claim if old @ending is some(steps) { @ending == some(steps + 1) }
 
   // A job isn't over before its time is up if a loose piece is moving, or is over the pit.
