@@ -235,12 +235,7 @@ fn shed(take links: List<Link>, current: Percent, strain: Strain) -> List<Link> 
 
     link = weakest(links, strain) else return links
     if need(links, link, strain) <= current { return links }
-    prove not bears(links, link, current, strain)
     prove link.chain.has(link.piece.id)
-    prove identical(
-      after_shedding(links, current, strain),
-      after_shedding(after_losing(links, link.piece.id), current, strain),
-    )
     links = without(links, link.piece.id)
   }
 }

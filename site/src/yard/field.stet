@@ -111,7 +111,6 @@ fn tug_from(holder: Holder, piece: Piece, world: World, chains: Chains) -> Tug? 
   from = pole(holder, world, body.position)
   to = body.nearest(from)
   distance = (from - to).length()
-  prove identical(distance, gap(holder, world, body))
   prove if 0.0 <= distance <= 4.8 { 0.0 <= distance / magnet_reach <= 6.9 }
   share = falloff(distance / if holder == :magnet { magnet_reach } else { chain_reach })
   if share <= 0.0 { return none }

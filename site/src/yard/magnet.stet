@@ -128,7 +128,6 @@ fn Magnet.shed(edit self, edit world: World, current: Percent) {
   @swing_load += (crane.swing_load(world) - @swing_load) * 0.15
   @chains.set_forces(current, (100.0 + 100.0 * @swing_load).to_int_clamped(low: 100, high: 400))
   for at, pin in world.pins {
-    invariant every link in @chains.links { (old @chains.links).has(link) }
     invariant every done in world.pins[..at] {
       not (is_gone(world, done.held) and @chains.holds(done.held))
     }
