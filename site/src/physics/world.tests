@@ -44,6 +44,12 @@ test "friction stops a slide in the distance that it should" {
   expect world.bodies[1].position.x.is_near(5.0, 0.1)
 }
 
+test "a body counts as moving if it creeps or tips, and not if it only trembles" {
+  expect Body { ..block(0.0, 0.5), velocity: xy(-0.06, 0.0) }.is_moving()
+  expect Body { ..block(0.0, 0.5), spin: -0.1 }.is_moving()
+  expect not Body { ..block(0.0, 0.5), velocity: xy(0.02, 0.0), spin: 0.02 }.is_moving()
+}
+
 test "a body that's gone is no obstacle" {
   var world = world_of([Body { ..floor(), freedom: :gone }, block(0.0, 0.5)])
   world.run(1)

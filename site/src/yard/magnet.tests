@@ -67,13 +67,36 @@ test "a piece that's dragged from its pin is torn off, with all that hangs below
   expect scene.magnet.chains.links.size == left and scene.world.pins.size == left
 }
 
-test "a steady swing that adds half to the load reads as 150%" {
+test "a swing that adds half to the load counts in full, unless it's only a jolt" {
+  (steps, strain) = each((1, 107), (60, 150))
   var scene = bench([])
 
   // The magnet is 4.9 meters below the trolley, so this adds 4.9² / (9.8 × 4.9).
   scene.world.bodies[0].velocity = xy(4.91, 0.0)
-  for _ in 0..60 { _ = scene.magnet.step([], edit scene.world, 50) }
-  expect scene.magnet.chains.strain == 150
+  for _ in 0..steps { _ = scene.magnet.step([], edit scene.world, 50) }
+  expect scene.magnet.chains.strain == strain
+}
+
+test "a chain grows as long as it can bear" {
+  // The top pipe can bear 200 kg, which is five of these and not six.
+  scene = lifted(List.filled_by(6, i => (Kind.pipe, 3.0, 0.13 + 0.26 * F64(i))), 100)
+  expect scene.magnet.chains.links.map(link => link.chain.size) == [1, 2, 3, 4, 5]
+}
+
+test "a girder brings up all eight of the springs that it's lying on" {
+  springs = List.filled_by(8, i => (Kind.spring, 1.25 + 0.5 * F64(i), 0.4))
+  scene = lifted(springs + [(Kind.girder, 3.0, 1.03)], 100)
+  expect scene.magnet.chains.links.size == 9 and scene.airborne().size == 9
+}
+
+test "a hanging piece pulls on steel, with the strength of the link that they would make" {
+  // The drum is 45 cm below the girder's end, where it gets 49% of 90% of its grip of 470 kg.
+  var scene = bench([(:girder, 3.0, 6.975), (:drum, 5.0, 5.775)])
+  scene.magnet.chains.set_forces(100, 100)
+  expect scene.magnet.chains.cling(scene.pieces[0], :magnet)
+  [tug] = field.tugs(scene.pieces, scene.world, scene.magnet.chains, [])
+    else panic("there isn't one pull")
+  expect tug.holder == :piece(0) and (tug.force / 9.8).is_near(207.27, 0.01)
 }
 
 test "clutter comes too, and a dip drops it and keeps the car" {

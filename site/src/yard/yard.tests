@@ -1,5 +1,5 @@
 import ../rules/pieces { Kind }
-import ./job { Placement }
+import ./job { Block, Placement }
 import ./field
 import ./jobs
 import ./operator { Operator }
@@ -100,6 +100,19 @@ test "a piece at the top of its flight isn't taken to be at rest" {
   yard.world.bodies[0].velocity.y = 9.8
   _ = yard.idle(60)
   expect not yard.body(yard.pieces[0]).is_moving() and not yard.is_over()
+}
+
+test "a piece that's lodged over the pit is given the whole eight seconds to fall" {
+  var yard = Yard(Job {
+    title: "",
+    brief: "",
+    par: 30,
+    heap: [Placement { kind: :crate, x: 28.0 }],
+    blocks: [Block { left: 27.0, right: 29.0, height: 1.0 }],
+  })
+
+  yard.clock_out()
+  expect yard.idle_to_the_end() == 480 and kinds_on(yard).is_empty()
 }
 
 test "a job ends after eight seconds, even if a piece never stops falling" {
