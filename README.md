@@ -26,37 +26,65 @@ the clutter's flags, and stop short of the blue one. A swing makes everything he
 flags up, so catch it by moving the way that the load leans.
 
 ## The rules that it keeps
+The proofs are about calls that return. Indexes and overflow are checked at run time wherever the
+compiler can't rule them out.
 
 **A piece hangs on only while its chain can bear the load, and anything below it falls with it.**
-These are proved of the record of what hangs, in `rules/chains.stet`:
+These are proved, in `rules/chains.stet` and `yard/magnet.stet`:
 - Every hanging piece is joined to the magnet, directly or through other hanging pieces.
 - Every link can bear its own piece and all that's below it, at the present current and swing.
-- When the current or the swing changes, a piece falls only if some link in its chain is overloaded.
-  If one overloaded link is weaker than all the others, it goes. Switching off drops everything.
+- A piece on the magnet gets the whole field, and any other gets the share that its holder hands on.
+  Its link has that much of its grip. A hanging piece offers a link to any loose steel for which
+  that comes to a kilogram or more.
+- The cab's list has a flag for every hanging piece, at the least current that bears its load.
+- Overloaded links go one at a time, the highest flag first, until the rest can hold. So a dip in
+  stages ends as a sudden one does, and a car on the magnet that could hold on alone is never lost
+  for the sake of weaker clutter. Switching off drops everything.
+- Otherwise a piece falls only if it, or one above it, is torn off or crushed.
+- The physics has a joint for every link, and no other joints.
 
-How strong each link is, how much a swing adds, and the order of the losses after the first are only
-tested. So is the physics that follows that record: tests drive the crane carelessly, and check at
-every step that the joints match the chains and that the field alone keeps nothing in the air.
+Each kind's weight, grip and share of the field, how much a swing adds, when a piece is torn off,
+and that touching steel is picked up, are only tested. So is how the bodies move: tests drive the
+crane carelessly, and check at every step that the joints hold and that the field alone keeps
+nothing in the air.
 
-**Pieces without iron are never attracted.** It's proved that none ever hangs, and that the field
-never lists a pull on one. Turning those pulls into movement is only tested, as is the other half of
-the rule, that every kind of steel is pulled from a distance.
+**The magnet pulls on all the steel nearby, and pieces without iron are never attracted.** It's
+proved that no piece without iron ever hangs, and that no force of the field is on one. It's also
+proved that while the current is on, the physics is given a force for every loose piece of steel
+within 4.8 meters of the magnet's face, however many there are. Measuring that distance, the size
+and direction of each force, the pull of a hanging piece, and turning forces into movement are only
+tested.
 
-**The receipt lists each crushed object exactly once.** It's proved that the crusher takes every
-piece that's down among its teeth when it looks, and no other, that a receipt has one line for each
-piece taken and none for anything else, and that its total is their prices plus any charge for the
-alarm. Where the teeth are, that the job waits for what's still falling, and that the page prints
-what the receipt says, are only tested.
+**The receipt lists each crushed object exactly once.** These are proved, in `yard/yard.stet` and
+`rules/receipt.stet`:
+- The crusher takes every piece that ends a step among its teeth, and no other. It gives none back.
+- A piece leaves the yard just when the crusher takes it, and is off the magnet by the next step.
+- The receipt has one line for each piece that has left, in the order that they were taken, and none
+  for anything else. Its total is their prices plus any charge for the alarm.
+
+Where the teeth are, each price, when the alarm goes off and which stars are earned are only tested.
+So is that the page prints what the receipt says, for receipts of up to ten lines.
+
+**Every job comes to its receipt, and waits for what's still falling.** It's proved that crushing
+the blue one or clocking out begins the ending, that nothing puts it off, and that the job is over
+two to eight seconds later. Before the eight are up, it's never over while a loose piece is moving
+or is over the pit, and the page finishes a job only once it's over. What counts as moving, and that
+the page does then show the receipt, are only tested. At eight seconds the job ends whatever is
+moving. Nothing can be dropped by hand in the last six, and a test shows that the last such drop
+lands in time, but a piece that the swinging magnet knocks loose at the very end can miss the
+receipt.
 
 It's also proved that saving a result never lowers a job's stars. A test plays each of the seven
-jobs to three stars with the levers and the dial that a player has. Overtime's heaps are tested
-only for a quiet start, so some may not allow three stars. No test listens to the sound.
+jobs to three stars with the levers and the dial that a player has. Overtime's heaps are tested only
+for a quiet start, so some may not allow three stars. No test listens to the sound.
 
 ## Where the brief was silent
 - The field weakens down a chain, most of all through a car. So clutter on a car goes before the car
   does, and clutter on the magnet's own face usually doesn't.
-- A piece clings only with 3% of current to spare, and can't cling again for a moment after it falls.
-  One that's scraped hard against something is torn off. One that's in the mud takes 75%.
+- Flags are whole percents. If two tie, the piece that has hung longer goes first, so a car falls
+  with clutter whose flag is no higher than its own. The cab warns of that.
+- A piece clings only with 3% of current to spare, and can't cling again for a moment after it
+  falls. One that's scraped hard against something is torn off. One that's in the mud takes 75%.
 - A loose piece can ride on top of a load, as it would on any shelf. The cab warns of that.
 - A job begins to end when the blue one is crushed, or at Clock out on the pause sheet. The crane
   takes orders for two more seconds, and then its motors stop and its current stays as it is. The
