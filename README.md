@@ -30,16 +30,16 @@ The proofs are about calls that return. Indexes and overflow are checked at run 
 compiler can't rule them out.
 
 **A piece hangs on only while its chain can bear the load, and anything below it falls with it.**
-These are proved, in `rules/chains.stet` and `yard/magnet.stet`:
+These are proved, in `rules/chains.stet`, `yard/magnet.stet` and `yard/readings.stet`:
 - Every hanging piece is joined to the magnet, directly or through other hanging pieces.
 - Every link can bear its own piece and all that's below it, at the present current and swing.
 - A piece on the magnet gets the whole field, and any other gets the share that its holder hands on.
   Its link has that much of its grip. A hanging piece offers a link to any loose steel for which
   that comes to a kilogram or more.
 - The cab's list has a flag for every hanging piece, at the least current that bears its load.
-- Overloaded links go one at a time, the highest flag first, until the rest can hold. So a dip in
-  stages ends as a sudden one does, and a car on the magnet that could hold on alone is never lost
-  for the sake of weaker clutter. Switching off drops everything.
+- Overloaded links go one at a time, the highest flag first, until the rest can hold. So at the same
+  swing, a dip in stages ends as a sudden one does. A car on the magnet that could hold on alone
+  stays on, if each piece of its clutter would let go sooner by itself. Switching off drops all.
 - Otherwise a piece falls only if it, or one above it, is torn off or crushed.
 - The physics has a joint for every link, and no other joints.
 

@@ -83,10 +83,11 @@ test "a chain grows as long as it can bear" {
   expect scene.magnet.chains.links.map(link => link.chain.size) == [1, 2, 3, 4, 5]
 }
 
-test "a girder brings up all eight of the springs that it's lying on" {
-  springs = List.filled_by(8, i => (Kind.spring, 1.25 + 0.5 * F64(i), 0.4))
-  scene = lifted(springs + [(Kind.girder, 3.0, 1.03)], 100)
-  expect scene.magnet.chains.links.size == 9 and scene.airborne().size == 9
+test "a girder brings up the eight springs that it's lying on, and then the pipes under them" {
+  pipes = List.filled_by(3, i => (Kind.pipe, 1.4 + 1.6 * F64(i), 0.13))
+  springs = List.filled_by(8, i => (Kind.spring, 1.25 + 0.5 * F64(i), 0.66))
+  scene = lifted(pipes + springs + [(Kind.girder, 3.0, 1.29)], 100)
+  expect scene.magnet.chains.links.size == 12 and scene.airborne().size == 12
 }
 
 test "a hanging piece pulls on steel, with the strength of the link that they would make" {

@@ -54,6 +54,7 @@ pub type Yard {
 
 pub fn Yard.new(job: Job) -> Yard {
   claim result.pieces.size == job.heap.size and result.crusher.crushed.is_empty()
+  claim not result.is_ending() and not result.alarm_went_off
 
   count = job.heap.size
   pieces =
@@ -108,7 +109,8 @@ pub fn Yard.step(edit self, levers: Levers, current: Percent) -> List<Event> {
     @is_ending() == (old self).is_ending() and @steps == old @steps + 1
   }
 
-  claim if old @ending is some(steps) { @ending == some(steps + 1) }
+  claim if @is_ending() { @ending == some(((old @ending) else 0) + 1) }
+  claim if (old self).is_ending() { @is_ending() }
 
   // A job isn't over before its time is up if a loose piece is moving, or is over the pit.
   claim if @is_over() and (@ending else 0) < 8 * 60 {
