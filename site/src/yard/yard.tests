@@ -204,6 +204,22 @@ test "a piece that's lowered into the teeth is taken off the magnet, and listed 
   expect operator.held().is_empty() and kinds_on(operator.yard) == [:girder]
 }
 
+// Steers as a click in the yard does.
+fn Yard.head_for(edit self, x: F64, y: F64, current: Percent, seconds: Int) {
+  for _ in 0..seconds * 60 {
+    _ = @step(crane.levers_toward(@world, Vector { x, y }), current)
+  }
+}
+
+test "a magnet that's sent down after the blue safe stays out of the shaft, and comes back up" {
+  var yard = Yard(jobs.all[4])
+  x = each(12.5, 12.8, 13.5)
+  yard.head_for(x, 6.0, 0, 15)
+  yard.head_for(x, 0.5, 100, 8)
+  yard.head_for(x, 8.0, 100, 8)
+  expect yard.magnet_body().position.y > 7.0 and yard.magnet.chains.links.is_empty()
+}
+
 // Two seconds of careless driving: somewhere to head for, and a current.
 type Lurch { x: u8, y: u8, current: Percent }
 
