@@ -220,6 +220,46 @@ test "a magnet that's sent down after the blue safe stays out of the shaft, and 
   expect yard.magnet_body().position.y > 7.0 and yard.magnet.chains.links.is_empty()
 }
 
+// Switches off, brings the trolley over the magnet and winds it in. Returns whether it came up.
+fn Yard.hoist_clear(edit self) -> Bool {
+  for _ in 0..40 {
+    magnet = copy @magnet_body().position
+    if magnet.y > 7.0 { return true }
+    @head_for(magnet.x, 9.0, 0, 1)
+  }
+
+  false
+}
+
+test "a magnet that's lowered onto any part of any wall never gets between two, and comes back up" {
+  set_time_limit(2m)
+  job = each(jobs.all.filter(job => not job.blocks.is_empty()))
+  block = each(job.blocks)
+  var above = Yard(job)
+  above.head_for(block.left - 0.75, 7.0, 0, 10)
+  for quarter in -3..=6 {
+    x = block.left + F64(quarter) / 4.0
+    above.head_for(x, 7.0, 0, 3)
+    var yard = copy above
+    yard.head_for(x, 0.3, 0, 5)
+    magnet = copy yard.magnet_body().position
+    hemming = job.blocks.filter(wall => {
+      wall.height > magnet.y + 0.5 and wall.left - 1.0 < magnet.x < wall.right + 1.0
+    })
+
+    expect hemming.size < 2
+    expect yard.hoist_clear()
+  }
+}
+
+test "a magnet that has been flung into the shaft on its side can be pulled out" {
+  var yard = Yard(jobs.all[4])
+  yard.head_for(13.0, 4.5, 0, 15)
+  yard.let_fall(yard.world.cable.body, 13.0, 2.2)
+  yard.world.bodies[yard.world.cable.body].angle = each(-1.2, 1.2)
+  expect yard.hoist_clear()
+}
+
 // Two seconds of careless driving: somewhere to head for, and a current.
 type Lurch { x: u8, y: u8, current: Percent }
 
@@ -245,7 +285,7 @@ fn expect_sound(yard: Yard) {
   }
 }
 
-test "however the crane is driven, only a chain keeps a piece in the air, and the receipt is right" (
+test "however it's driven, only a chain keeps a piece up, the receipt is right and the crane is free" (
   pick: u8,
   lurches: [Lurch; 12],
 ) {
@@ -265,4 +305,6 @@ test "however the crane is driven, only a chain keeps a piece in the air, and th
       }
     }
   }
+
+  expect yard.is_ending() or yard.hoist_clear()
 }
