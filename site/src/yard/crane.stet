@@ -22,6 +22,9 @@ const shortest_cable = 1.2
 const longest_cable = layout.rail_height - 1.25
 const most_slack = 0.25
 
+// In radians. The magnet would fit down the safe's shaft at a little over twice this.
+const steepest_landing = 0.35
+
 // Each lever runs from -1 to 1. Positive is to the right for `drive`, and up for `hoist`.
 pub data Levers { drive: F64 = 0.0, hoist: F64 = 0.0 }
 
@@ -37,7 +40,7 @@ pub fn operate(edit world: World, levers: Levers) {
   claim is_built_alike(world, old world)
 
   drive(edit world.cable, levers.drive)
-  wind(edit world.cable, levers.hoist, world.cable.slack(world.bodies))
+  wind(edit world.cable, levers.hoist, world.cable.slack(world.bodies), is_tipping(world))
   damp_swing(edit world.bodies[world.cable.body], world.cable.top_velocity)
 }
 
@@ -50,14 +53,24 @@ fn drive(edit cable: Cable, lever: F64) {
 }
 
 // The winch stops paying out once the magnet has landed, and slips when its load is snagged.
-fn wind(edit cable: Cable, lever: F64, slack: F64) {
+fn wind(edit cable: Cable, lever: F64, slack: F64, is_tipping: Bool) {
   wanted = (-lever * winch_speed).clamp(
     -stopping_speed(cable.length - shortest_cable, winch_acceleration),
     stopping_speed(longest_cable - cable.length, winch_acceleration),
   )
   cable.payout = ease(cable.payout, wanted, winch_acceleration)
-  if slack > most_slack { cable.payout = min(cable.payout, 0.0) }
+  if slack > most_slack or is_tipping { cable.payout = min(cable.payout, 0.0) }
   if slack < -most_slack { cable.length -= slack + most_slack }
+}
+
+// A magnet that lands with one end on a wall keeps its cable taut, by turning on its side. The
+// walls are the bodies that come after it.
+fn is_tipping(world: World) -> Bool {
+  magnet = world.cable.body
+  world.bodies[magnet].angle.cos() < steepest_landing.cos() and world.contacts.any(contact => {
+    is_wall = contact.other(magnet) is some(other) and other > magnet
+    is_wall and contact.is_touching() and contact.normal_from(magnet).y < -0.3
+  })
 }
 
 // A speed from which a motor can still stop comfortably within a distance.

@@ -21,6 +21,9 @@ pub data Block { left: F64, right: F64, height: F64 }
 
 pub fn Block.shape(self) -> Polygon { polygon.between(@left, 0.0, @right, @height) }
 
+// It's smooth, so that whatever gets wedged between two blocks can be pulled out again.
+fn Block.body(self) -> Body { Body { ..Body.wall(@shape()), friction: 0.1 } }
+
 // `par` is the time to beat, in seconds. A job that isn't done by lifting the blue one straight up
 // has a `tip`, which the cab shows.
 pub data Job {
@@ -32,11 +35,13 @@ pub data Job {
   tip: Text? = none,
 }
 
-pub fn Job.walls(self) -> List<Polygon> { layout.bounds + @blocks.map(block => block.shape()) }
+pub fn Job.walls(self) -> List<Body> {
+  layout.bounds.map(Body.wall) + @blocks.map(block => block.body())
+}
 
 // A body for each placement, in the same order.
 pub fn Job.bodies(self) -> List<Body> {
-  var obstacles = @walls(), bodies = List<Body>()
+  var obstacles = @walls().flat_map(wall => wall.outline), bodies = List<Body>()
   for placement in @heap {
     body = lowered(placement, obstacles)
     obstacles.extend(body.parts())
