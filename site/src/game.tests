@@ -130,8 +130,7 @@ test "clocking out after bumping the manager's car gets a bill and no stars" {
   tab = start()
   send_to(tab, 21.5, 7.0, 7s)
   hold(tab, "down", 4s)
-  tab.press("p")
-  tab.click("Clock out")
+  give_up(tab)
   wait(3s)
   expect tab.is_visible("Nothing went in the crusher.") and tab.count(role(:img, "Missed")) == 3
   expect tab.texts(css(".line")) == ["Upsetting the manager −$150", "Total −$150"]
@@ -143,8 +142,7 @@ test "a job that's waiting for a car to land takes no more current, and then get
   set_time_limit(2m)
   tab = start()
   lift_the_car(tab, 50)
-  tab.press("p")
-  tab.click("Clock out")
+  give_up(tab)
   wait(1600ms)
   tab.press("space")
   wait(600ms)
@@ -153,6 +151,22 @@ test "a job that's waiting for a car to land takes no more current, and then get
   expect tab.value("Current") == "0" and not tab.is_visible("Nothing went in the crusher.")
   wait(3s)
   expect tab.is_visible("Nothing went in the crusher.")
+}
+
+fn give_up(tab: BrowserTab) {
+  tab.press("p")
+  tab.click("Clock out")
+}
+
+fn shows_receipt(tab: BrowserTab) -> Bool { tab.count(role(:dialog, "Receipt")) == 1 }
+
+test "a drop that comes just too late doesn't throw away the receipt" {
+  tab = start()
+  give_up(tab)
+  wait(2400ms)
+  expect shows_receipt(tab)
+  tab.press("space")
+  expect shows_receipt(tab)
 }
 
 test "leaving the tab pauses the job, and forgets a key whose release is never heard" {
