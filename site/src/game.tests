@@ -169,6 +169,28 @@ test "a drop that comes just too late doesn't throw away the receipt" {
   expect shows_receipt(tab)
 }
 
+test "the receipt stays up through any key that's held or pressed for the job, until Enter" {
+  set_time_limit(2m)
+  keys = ["space", "left", "right", "up", "down", "w", "s", "p", "r", "j", "m"]
+  tab = start()
+  give_up(tab)
+  for key in keys[..7] { tab.key_down(key) }
+  wait(3s)
+  for key in keys[..7] {
+    tab.key_repeat(key)
+    tab.key_up(key)
+    expect (key, shows_receipt(tab)) == (key, true)
+  }
+
+  for key in keys {
+    tab.press(key)
+    expect (key, shows_receipt(tab)) == (key, true)
+  }
+
+  tab.press("enter")
+  expect clock(tab) == ["0:00"] and tab.count(role(:dialog)) == 0
+}
+
 test "leaving the tab pauses the job, and forgets a key whose release is never heard" {
   tab = start()
   tab.key_down("right")
