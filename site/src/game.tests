@@ -63,6 +63,8 @@ test "a clean job gets a receipt with one line and three stars" {
   deliver(tab)
   expect tab.texts(css(".line")) == ["Blue hatchback $500", "Total $500"]
   expect tab.count(role(:img, "Earned")) == 3 and clock(tab) == ["0:28"]
+  tab.press("enter")
+  expect tab.texts(css("h2")) == ["Hangers-on"] and tab.is_visible("Start the job")
 }
 
 test "clutter is on the receipt too, with a line for each piece in the order that it went in" {
@@ -189,6 +191,18 @@ test "the receipt stays up through any key that's held or pressed for the job, u
 
   tab.press("enter")
   expect clock(tab) == ["0:00"] and tab.count(role(:dialog)) == 0
+}
+
+test "on a short screen, the receipt opens at its top, with its buttons in view" {
+  tab = start()
+  tab.resize(740, 340)
+  give_up(tab)
+  wait(4s)
+  slip = tab.bounding_box(css(".slip"))
+  for target in [css(".slip h2"), "Try again"] {
+    box = tab.bounding_box(target)
+    expect slip.y <= box.y and box.y + box.height <= slip.y + slip.height
+  }
 }
 
 test "leaving the tab pauses the job, and forgets a key whose release is never heard" {

@@ -15,6 +15,7 @@
 @keyframes print { from { clip-path: inset(0 0 100% 0) } to { clip-path: inset(0) } }
 
 header { display: block; margin: 0; text-align: center }
+header:focus-visible { outline: none; box-shadow: none }
 h2 { font-size: 1.8rem }
 p, li { margin: 0 }
 
@@ -37,4 +38,16 @@ p, li { margin: 0 }
   rotate: -2.5deg;
 }
 
-footer { display: flex; flex-wrap: wrap; justify-content: center; gap: 0.5rem; margin: 0; font-family: var(--font-sans) }
+/* The buttons stay in view when the receipt is too long for the screen. */
+footer {
+  position: sticky;
+  bottom: -1.8rem;
+  display: flex;
+  flex-wrap: wrap;
+  justify-content: center;
+  gap: 0.5rem;
+  margin: -0.5rem 0 -1.8rem;
+  padding: 0.5rem 0 1.8rem;
+  background: inherit;
+  font-family: var(--font-sans);
+}

@@ -3,9 +3,16 @@ import widgets/dialog
 import ./game
 import ./rules/receipt { Receipt, Star, dollars, minutes }
 
+// Does what the highlighted button does.
+fn carry_on(paper: Receipt) {
+  if paper.has_the_blue_one() { game.open_next() } else { game.start_again() }
+}
+
 pub view ReceiptSlip(title: Str, paper: Receipt) {
   <dialog.AlertDialog class="slip" aria-label="Receipt" on.close={game.show_board()}>
-    <header>
+    // The receipt comes up by itself, perhaps while Space is being pressed to drop something. So
+    // the focus starts here, and not on a button.
+    <header tabindex="-1" autofocus on.keydown.enter.prevent={carry_on(paper)}>
       <h2>"Rusty's Salvage"</h2>
       <p>"{title} · {minutes(paper.seconds)}"</p>
     </header>
@@ -40,9 +47,9 @@ pub view ReceiptSlip(title: Str, paper: Receipt) {
     <footer>
       is_done = paper.has_the_blue_one()
       if is_done {
-        <button class="primary" autofocus on.click={game.open_next()}>"Next job"</button>
+        <button class="primary" on.click={game.open_next()}>"Next job"</button>
       }
-      <button class.primary={not is_done} autofocus={not is_done} on.click={game.start_again()}>
+      <button class.primary={not is_done} on.click={game.start_again()}>
         "Try again"
       </button>
       <button on.click={game.show_board()}>"All jobs"</button>
