@@ -1,5 +1,5 @@
 import test_tabs { BrowserTab, css, open_blank_tab, wait }
-import ./driver { deliver, is_blue_at, lift_the_car, start }
+import ./driver { deliver, is_blue_at, lift_the_car, send_to, start }
 
 with test_tabs
 
@@ -24,6 +24,20 @@ test "a finished job is on the board, and a reload goes on from the next" {
   expect tab.texts(css("h2")) == ["Hangers-on"]
   tab.reload()
   expect tab.texts(css("h2")) == ["Hangers-on"]
+}
+
+test "a job that's won is saved, even if the player leaves while the crusher is still chewing" {
+  set_time_limit(2m)
+  tab = start()
+  lift_the_car(tab, 50)
+  send_to(tab, 28.0, 7.0, 14s)
+  tab.press("space")
+  wait(2s)
+  expect tab.is_visible("That's the end of the job.") and tab.count(css(".slip")) == 0
+  tab.press("r")
+  tab.reload()
+  tab.click("All jobs")
+  expect results(tab)[0] == "★★★ 0:28"
 }
 
 test "the board shows each job's own stars and time" {
