@@ -31,8 +31,15 @@ fn first_job_to_do(done: Records) -> Job {
 
 pub fn fresh_overtime() -> Job { overtime.generate(Random.below(1_000_000_000)) }
 
+// Whether the job has begun to end, and hasn't had its receipt.
+fn is_receipt_due() -> Bool { @yard.is_ending() and @phase is not :finished(_) }
+
 // Sets a job out afresh, and shows its work order.
 pub fn open(job: Job) {
+  if is_receipt_due() {
+    panic("a job was about to be thrown away before its receipt")
+  }
+
   @yard = Yard(job)
   @effects = Effects()
   @is_board_open = false

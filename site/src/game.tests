@@ -205,6 +205,31 @@ test "on a short screen, the receipt opens at its top, with its buttons in view"
   }
 }
 
+type Exit = key(Text) | button(Text) | hide_tab
+
+test "whichever way a job is left once it has begun to end, its receipt comes first" {
+  set_time_limit(2m)
+  exits: List<Exit> = [
+    :key("r"), :key("j"), :key("p"), :key("escape"), :button("Start again"), :button("Job board"),
+    :button("Pause"), :hide_tab,
+  ]
+  tab = start()
+  for exit in exits {
+    give_up(tab)
+    match exit {
+      :key(key) => tab.press(key)
+      :button(label) => tab.click(label)
+      :hide_tab => {
+        tab.hide()
+        tab.show()
+      }
+    }
+
+    expect (exit, shows_receipt(tab)) == (exit, true)
+    tab.click("Try again")
+  }
+}
+
 test "leaving the tab pauses the job, and forgets a key whose release is never heard" {
   tab = start()
   tab.key_down("right")
