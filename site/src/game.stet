@@ -6,6 +6,7 @@ import ./picture/effects { Effects }
 import ./rules/receipt { Receipt }
 import ./rules/records { Records }
 import ./sound
+import ./yard/crane { Levers }
 import ./yard/job { Job }
 import ./yard/jobs
 import ./yard/overtime
@@ -48,6 +49,7 @@ pub fn open(job: Job) {
 }
 
 pub fn start_again() {
+  if is_receipt_due() { return skip_to_receipt() }
   open(@yard.job)
   work()
 }
@@ -58,6 +60,7 @@ pub fn open_next() {
 }
 
 pub fn show_board() {
+  if is_receipt_due() { return skip_to_receipt() }
   pause()
   @is_board_open = true
 }
@@ -70,6 +73,7 @@ pub fn work() {
 }
 
 pub fn pause() {
+  if is_receipt_due() { return skip_to_receipt() }
   if @phase == :working { enter(:paused) }
 }
 
@@ -107,6 +111,12 @@ fn step() {
   // The fader mustn't show a current that the magnet isn't getting.
   if not @yard.takes_orders() { controls.set_current(@yard.magnet.chains.current) }
   if @yard.is_over() { finish() }
+}
+
+// Plays out the rest of the ending at once, with no more orders for the crane.
+fn skip_to_receipt() {
+  while not @yard.is_over() { _ = @yard.step(Levers {}, controls.current) }
+  finish()
 }
 
 fn finish() {

@@ -230,6 +230,17 @@ test "whichever way a job is left once it has begun to end, its receipt comes fi
   }
 }
 
+test "a car that's still falling when the player skips to the receipt is on it" {
+  set_time_limit(2m)
+  tab = start()
+  lift_the_car(tab, 50)
+  send_to(tab, 28.0, 7.0, 14s)
+  give_up(tab)
+  tab.press("space")
+  tab.press("j")
+  expect tab.texts(css(".line")) == ["Blue hatchback $500", "Total $500"]
+}
+
 test "leaving the tab pauses the job, and forgets a key whose release is never heard" {
   tab = start()
   tab.key_down("right")
