@@ -36,6 +36,16 @@ test "following the advice gets the blue one to the crusher by itself" {
   expect advice(operator.yard) == "Drop it!"
 }
 
+test "the cab doesn't say to drop a car that would land on the manager's" {
+  var operator = operator_of([blue_car, Placement { kind: :managers_car, x: 22.9 }])
+  operator.lift(7.7, 60)
+  operator.go(25.6, 6.0)
+  expect advice(operator.yard) == "Steady it over the middle of the crusher."
+  operator.dial(0)
+  operator.finish()
+  expect operator.yard.alarm_went_off
+}
+
 test "the cab says when the magnet has the wrong thing" {
   var operator = operator_of([blue_car, Placement { kind: :washer, x: 7.5 }])
   operator.lift(7.5, 30)
