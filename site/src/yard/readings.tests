@@ -1,4 +1,6 @@
+import ../physics/vector { xy }
 import ../rules/pieces { Kind }
+import ./crane
 import ./job { Job, Placement }
 import ./operator { Operator }
 
@@ -44,6 +46,45 @@ test "the cab doesn't say to drop a car that would land on the manager's" {
   operator.dial(0)
   operator.finish()
   expect operator.yard.alarm_went_off
+}
+
+// Steers for a place for twenty seconds, and tries out a drop on a copy of the yard as soon as the
+// cab calls for one, and each second after that. Returns whether it ever did.
+fn tries_each_drop(take yard: Yard, x: F64, height: F64) -> Bool {
+  var last_try: Int? = none
+  for step in 0..1200 {
+    _ = yard.step(crane.levers_toward(yard.world, xy(x, height)), 100)
+    if advice(yard) != "Drop it!" or (last_try is some(last) and step < last + 60) { continue }
+    last_try = step
+    var operator = Operator { yard }
+    operator.finish()
+    paper = operator.yard.receipt()
+    expect paper.earns(:only_blue) and paper.alarm_went_off == yard.alarm_went_off
+  }
+
+  last_try is not none
+}
+
+test "whenever the cab says to drop it, the blue one goes in and harms nothing" (
+  pick: u8,
+  grab: u8,
+  place: u8,
+  height: u8,
+) {
+  set_time_limit(2m)
+  kind = [Kind.hatchback, :sedan, :van, :safe][pick % 4]
+  var operator =
+    operator_of([Placement { ..blue_car, kind }, Placement { kind: :managers_car, x: 22.9 }])
+  operator.lift(7.0 + F64(grab % 21) / 10.0, 100, height: 8.0)
+  _ = tries_each_drop(operator.yard, 25.0 + F64(place % 13) / 2.0, 6.0 + F64(height % 5))
+}
+
+test "over the middle of the crusher, the cab does say to drop any car, however it's held" {
+  kind = each(Kind.hatchback, :sedan, :van)
+  var operator = operator_of([Placement { ..blue_car, kind }])
+  operator.lift(each(6.5, 8.0, 9.5), 100, height: 8.0)
+  operator.go(28.0, 8.0)
+  expect tries_each_drop(operator.yard, 28.0, 8.0)
 }
 
 test "the cab says when the magnet has the wrong thing" {
