@@ -1,4 +1,6 @@
 // What the cab tells the player about the yard.
+import ../physics/body { Body }
+import ../physics/world { gravity }
 import ../rules/pieces { Piece }
 import ./layout
 import ./yard { Yard }
@@ -55,9 +57,21 @@ fn about_carrying(yard: Yard, blue: Reading) -> Text {
   swing = (body.position.x - trolley.x).hypot(body.velocity.x * 0.7)
   if swing > 1.0 {
     "Catch the swing: nudge the trolley the way that the load is leaning."
-  } else {
+  } else if would_fall_clear(body) {
     "Drop it!"
+  } else {
+    "Steady it over the middle of the crusher."
   }
+}
+
+// Whether a body that's let go now would miss both edges of the pit, however it turns as it falls.
+fn would_fall_clear(body: Body) -> Bool {
+  rising = body.velocity.y
+  seconds =
+    (rising + (rising * rising + 2.0 * gravity * max(body.position.y, 0.0)).sqrt()) / gravity
+  [body.position.x, body.position.x + body.velocity.x * seconds].all(x => {
+    layout.pit_left + body.radius < x < layout.pit_right - body.radius
+  })
 }
 
 // Whether a loose piece is resting on the magnet or its load, and on nothing else.
