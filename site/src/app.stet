@@ -1,33 +1,23 @@
 // The page: a bar along the top, the yard, the cab, and whichever sheet of paper is on top of them.
 import icons { Icon }
-import widgets/shortcuts { Command }
+import widgets/shortcuts
 import widgets/tooltips
 import ./board { Board }
 import ./cab { Cab }
 import ./controls
 import ./game
+import ./hotkeys
 import ./receipt_slip { ReceiptSlip }
 import ./rules/receipt { minutes }
 import ./sound
 import ./stage { Stage }
 import ./work_order { WorkOrder }
 
-type Shortcut = drop | pause | start_again | board | sound
-
-const commands = [
-  Command { id: Shortcut.drop, label: "Drop", keys: "space" },
-  Command { id: Shortcut.pause, label: "Pause", keys: "p" },
-  Command { id: Shortcut.pause, label: "Pause", keys: "escape" },
-  Command { id: Shortcut.start_again, label: "Start again", keys: "r" },
-  Command { id: Shortcut.board, label: "Job board", keys: "j" },
-  Command { id: Shortcut.sound, label: "Sound", keys: "m" },
-]
-
 var listener = shortcuts.Listener()
 
 fn press(event: KeyEvent) {
   if game.phase != :working { return }
-  shortcut = @listener.press(event, commands) else return controls.press(event)
+  shortcut = hotkeys.find(edit @listener, event) else return controls.press(event)
   if event.repeat { return }
   match shortcut {
     :drop => controls.set_current(0)

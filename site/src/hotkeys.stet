@@ -1,0 +1,17 @@
+// The keys that do something once, unlike the crane's, which are held.
+import widgets/shortcuts { Command, Listener }
+
+pub type Shortcut = drop | pause | start_again | board | sound
+
+const commands = [
+  Command { id: Shortcut.drop, label: "Drop", keys: "space" },
+  Command { id: Shortcut.pause, label: "Pause", keys: "p" },
+  Command { id: Shortcut.pause, label: "Pause", keys: "escape" },
+  Command { id: Shortcut.start_again, label: "Start again", keys: "r" },
+  Command { id: Shortcut.board, label: "Job board", keys: "j" },
+  Command { id: Shortcut.sound, label: "Sound", keys: "m" },
+]
+
+pub fn find(edit listener: Listener, event: KeyEvent) -> Shortcut? {
+  listener.press(event, commands)
+}
