@@ -49,9 +49,7 @@ pub view ReceiptSlip(title: Str, paper: Receipt) {
       if is_done {
         <button class="primary" on.click={game.open_next()}>"Next job"</button>
       }
-      <button class.primary={not is_done} on.click={game.start_again()}>
-        "Try again"
-      </button>
+      <button class.primary={not is_done} on.click={game.start_again()}>"Try again"</button>
       <button on.click={game.show_board()}>"All jobs"</button>
     </footer>
   </dialog.AlertDialog>
