@@ -57,6 +57,8 @@ pub fn aim(camera: Camera) {
   if @grip is some(grip) { @target = camera.in_yard(grip.pixel) }
 }
 
+pub fn works_the_crane(event: KeyEvent) -> Bool { key_of(event) is not none }
+
 fn key_of(event: KeyEvent) -> Key? { Key.all.first_where(key => key.code == event.code) }
 
 pub fn press(event: KeyEvent) {

@@ -1,5 +1,6 @@
 // The keys that do something once, unlike the crane's, which are held.
 import widgets/shortcuts { Command, Listener }
+import ./controls
 
 pub type Shortcut = drop | pause | start_again | board | sound
 
@@ -13,5 +14,8 @@ const commands = [
 ]
 
 pub fn find(edit listener: Listener, event: KeyEvent) -> Shortcut? {
+  // The crane's keys go by their place, and do nothing else whatever letter a layout puts there.
+  claim if controls.works_the_crane(event) { result is none }
+
   listener.press(event, commands)
 }
