@@ -17,7 +17,7 @@ var listener = shortcuts.Listener()
 
 fn press(event: KeyEvent) {
   if game.phase != :working { return }
-  shortcut = hotkeys.find(edit @listener, event) else return controls.press(event)
+  shortcut = hotkeys.find(edit @listener, event, hotkeys.commands) else return controls.press(event)
   if event.repeat { return }
   match shortcut {
     :drop => controls.set_current(0)

@@ -4,7 +4,7 @@ import ./controls
 
 pub type Shortcut = drop | pause | start_again | board | sound
 
-const commands = [
+pub const commands = [
   Command { id: Shortcut.drop, label: "Drop", keys: "space" },
   Command { id: Shortcut.pause, label: "Pause", keys: "p" },
   Command { id: Shortcut.pause, label: "Pause", keys: "escape" },
@@ -13,9 +13,10 @@ const commands = [
   Command { id: Shortcut.sound, label: "Sound", keys: "m" },
 ]
 
-pub fn find(edit listener: Listener, event: KeyEvent) -> Shortcut? {
+pub fn find(edit listener: Listener, event: KeyEvent, among: [Command<Shortcut>]) -> Shortcut? {
   // The crane's keys go by their place, and do nothing else whatever letter a layout puts there.
   claim if controls.works_the_crane(event) { result is none }
 
-  listener.press(event, commands)
+  if controls.works_the_crane(event) { return none }
+  listener.press(event, among)
 }
