@@ -12,6 +12,18 @@ It's written in Stet. Stet's pages are experimental, and this one has been tried
     stet prove
     stet release        # writes the site to site/dist
 
+## Questions for the owner
+1. **Should a piece that rides on a load count toward its weight?** It doesn't today, so a van with a
+   crate on its roof hangs at 40%, which is 1,360 kg on a link that bears 1,320. Counting it would
+   keep the brief's rule to the letter, but a buried car's flag would then move with the heap on it.
+2. **Should a job that's abandoned halfway get a receipt?** Starting again or picking another job
+   gives none today, even if clutter has been crushed, unless the job had begun to end.
+3. **Is eight seconds the right limit for an ending?** It makes every job end, but a piece that's
+   still moving then is left off the receipt, even if it would have fallen in.
+4. **Should "weakest first" be finer than a whole percent?** When two flags tie, the piece that has
+   hung longer goes, even if the other is a fraction weaker and losing that would have saved it.
+5. **Must every overtime heap allow three stars?** Nothing checks that one does.
+
 ## How to play
 
 | To | Keyboard | Mouse or finger |
@@ -20,6 +32,7 @@ It's written in Stet. Stet's pages are experimental, and this one has been tried
 | Raise and lower the current | W and S | The fader, or the wheel |
 | Drop everything | Space | The red button |
 | Pause, start again, pick a job, mute | P or Escape, R, J, M | The top bar |
+| Go on from the receipt | Enter | Its buttons |
 
 Each hanging piece puts a flag on the fader, at the current below which it lets go. Ease down past
 the clutter's flags, and stop short of the blue one. A swing makes everything heavier and moves the
@@ -32,7 +45,8 @@ compiler can't rule them out.
 **A piece hangs on only while its chain can bear the load, and anything below it falls with it.**
 These are proved, in `rules/chains.stet`, `yard/magnet.stet` and `yard/readings.stet`:
 - Every hanging piece is joined to the magnet, directly or through other hanging pieces.
-- Every link can bear its own piece and all that's below it, at the present current and swing.
+- Every link can bear its own piece and all that hangs below it, at the present current and swing.
+  A loose piece that rides on top isn't counted.
 - A piece on the magnet gets the whole field, and any other gets the share that its holder hands on.
   Its link has that much of its grip. A hanging piece offers a link to any loose steel for which
   that comes to a kilogram or more.
@@ -45,8 +59,8 @@ These are proved, in `rules/chains.stet`, `yard/magnet.stet` and `yard/readings.
 
 Each kind's weight, grip and share of the field, how much a swing adds, when a piece is torn off,
 and that touching steel is picked up, are only tested. So is how the bodies move: tests drive the
-crane carelessly, and check at every step that the joints hold and that the field alone keeps
-nothing in the air.
+crane carelessly, check at every step that the joints hold and that the field alone keeps nothing in
+the air, and then hoist the magnet clear.
 
 **The magnet pulls on all the steel nearby, and pieces without iron are never attracted.** It's
 proved that no piece without iron ever hangs, and that no force of the field is on one. It's also
@@ -65,18 +79,21 @@ tested.
 Where the teeth are, each price, when the alarm goes off and which stars are earned are only tested.
 So is that the page prints what the receipt says, for receipts of up to ten lines.
 
-**Every job comes to its receipt, and waits for what's still falling.** It's proved that crushing
-the blue one or clocking out begins the ending, that nothing puts it off, and that the job is over
-two to eight seconds later. Before the eight are up, it's never over while a loose piece is moving
-or is over the pit, and the page finishes a job only once it's over. What counts as moving, and that
-the page does then show the receipt, are only tested. At eight seconds the job ends whatever is
-moving. Nothing can be dropped by hand in the last six, and a test shows that the last such drop
-lands in time, but a piece that the swinging magnet knocks loose at the very end can miss the
-receipt.
+**A job that begins to end comes to its receipt, and waits for what's still falling.** It's proved
+that crushing the blue one or clocking out begins the ending, that nothing puts it off, and that the
+job is over two to eight seconds later by the yard's clock. Before the eight are up, it's never over
+while a loose piece is moving or is over the pit, and the page finishes a job only once it's over.
+That no job is set out while a receipt is due is checked on every call. What counts as moving, and
+that the page does then show the receipt and keep it up, are only tested. The job doesn't wait for a
+load that's still hanging, and at eight seconds it ends whatever is moving. Nothing can be dropped
+by hand in the last six, and a test shows that the last such drop lands in time, but a piece that
+the swinging magnet knocks loose at the very end can miss the receipt.
 
-It's also proved that saving a result never lowers a job's stars. A test plays each of the seven
-jobs to three stars with the levers and the dial that a player has. Overtime's heaps are tested only
-for a quiet start, so some may not allow three stars. No test listens to the sound.
+It's also proved that saving a result never lowers a job's stars, and that no key of the crane is a
+shortcut too, on any keyboard layout. That a better result is saved is only tested, and so is the
+cab's advice, including that a load goes in cleanly whenever it says "Drop it!". A test plays each
+of the seven jobs to three stars with the levers and the dial that a player has. Overtime's heaps
+are tested only for a quiet start. No test listens to the sound.
 
 ## Where the brief was silent
 - The field weakens down a chain, most of all through a car. So clutter on a car goes before the car
@@ -85,14 +102,19 @@ for a quiet start, so some may not allow three stars. No test listens to the sou
   with clutter whose flag is no higher than its own. The cab warns of that.
 - A piece clings only with 3% of current to spare, and can't cling again for a moment after it
   falls. One that's scraped hard against something is torn off. One that's in the mud takes 75%.
-- A loose piece can ride on top of a load, as it would on any shelf. The cab warns of that.
+- A loose piece can ride on top of a load, as it would on any shelf. The cab warns of that once the
+  blue one is all that hangs.
+- The winch stops paying out when the magnet lands, or when a wall begins to tip it over. A wild
+  swing can still throw it down the safe's shaft on its side, and it can then be pulled out.
 - A job begins to end when the blue one is crushed, or at Clock out on the pause sheet. The crane
   takes orders for two more seconds, and then its motors stop and its current stays as it is. The
   receipt comes once every loose piece is at rest and clear of the pit, or at eight seconds.
-  Starting again, or picking another job, throws the attempt away without a receipt.
+  Pausing, starting again, opening the board or leaving the window in that time skips to it.
 - The blue one pays $500, and anything else is charged for. The manager's alarm goes off if the car
   is touched or rolls 20 cm, and costs $150, which is listed apart from what was crushed.
 - There are no stars without the blue one. Every job is open from the start.
+- W and S go by their place on a US keyboard. Where a layout has a shortcut's letter there, as
+  Colemak has R, the key works the crane.
 - Leaving the window pauses the job. On a narrow screen the view follows the trolley.
 
 ## The code
@@ -104,7 +126,7 @@ Everything is in `site/src`. The first three folders have no vars or views.
 | `physics/` | Rigid bodies, contacts, pins and a cable, which know nothing of magnets |
 | `yard/` | The crane, the field, the jobs and the cab's advice, which join those two together |
 | `picture/` | The drawing |
-| `game`, `controls`, `sound` | The page's state |
+| `game`, `controls`, `hotkeys`, `sound` | The page's state, and its keys |
 | `app`, `stage`, `cab`, `work_order`, `receipt_slip`, `board` | The views |
 
 Of Stet's parts it uses the look, icons, dialogs, tooltips and shortcuts. The crane's keys aren't
