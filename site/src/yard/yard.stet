@@ -60,6 +60,7 @@ pub fn Yard.new(job: Job) -> Yard {
   pieces =
     List.filled_by(count, id => Piece { id, kind: job.heap[id].kind, paint: job.heap[id].paint })
   bodies = job.bodies() + [crane.new_magnet()] + job.walls()
+  prove bodies.size > count
   var world = World { bodies, cable: crane.new_cable(count) }
   for _ in 0..steps_to_settle { world.step([]) }
   for id, placement in job.heap {
