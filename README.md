@@ -12,18 +12,6 @@ It's written in Stet. Stet's pages are experimental, and this one has been tried
     stet prove
     stet release        # writes the site to site/dist
 
-## Questions for the owner
-1. **Should a piece that rides on a load count toward its weight?** It doesn't today, so a van with a
-   crate on its roof hangs at 40%, which is 1,360 kg on a link that bears 1,320. Counting it would
-   keep the brief's rule to the letter, but a buried car's flag would then move with the heap on it.
-2. **Should a job that's abandoned halfway get a receipt?** Starting again or picking another job
-   gives none today, even if clutter has been crushed, unless the job had begun to end.
-3. **Is eight seconds the right limit for an ending?** It makes every job end, but a piece that's
-   still moving then is left off the receipt, even if it would have fallen in.
-4. **Should "weakest first" be finer than a whole percent?** When two flags tie, the piece that has
-   hung longer goes, even if the other is a fraction weaker and losing that would have saved it.
-5. **Must every overtime heap allow three stars?** Nothing checks that one does.
-
 ## How to play
 
 | To | Keyboard | Mouse or finger |
@@ -46,7 +34,7 @@ compiler can't rule them out.
 These are proved, in `rules/chains.stet`, `yard/magnet.stet` and `yard/readings.stet`:
 - Every hanging piece is joined to the magnet, directly or through other hanging pieces.
 - Every link can bear its own piece and all that hangs below it, at the present current and swing.
-  A loose piece that rides on top isn't counted.
+  That's its whole load: a piece that only rides on top doesn't count.
 - A piece on the magnet gets the whole field, and any other gets the share that its holder hands on.
   Its link has that much of its grip. A hanging piece offers a link to any loose steel for which
   that comes to a kilogram or more.
@@ -84,22 +72,21 @@ that crushing the blue one or clocking out begins the ending, that nothing puts 
 job is over two to eight seconds later by the yard's clock. Before the eight are up, it's never over
 while a loose piece is moving or is over the pit, and the page finishes a job only once it's over.
 That no job is set out while a receipt is due is checked on every call. What counts as moving, and
-that the page does then show the receipt and keep it up, are only tested. The job doesn't wait for a
-load that's still hanging, and at eight seconds it ends whatever is moving. Nothing can be dropped
-by hand in the last six, and a test shows that the last such drop lands in time, but a piece that
-the swinging magnet knocks loose at the very end can miss the receipt.
+that the page does then show the receipt and keep it up, are only tested. So is that the last drop
+that can be made by hand lands in time.
 
 It's also proved that saving a result never lowers a job's stars, and that no key of the crane is a
 shortcut too, on any keyboard layout. That a better result is saved is only tested, and so is the
 cab's advice, including that a load goes in cleanly whenever it says "Drop it!". A test plays each
-of the seven jobs to three stars with the levers and the dial that a player has. Overtime's heaps
-are tested only for a quiet start. No test listens to the sound.
+of the seven jobs to three stars with the levers and the dial that a player has. An overtime heap
+isn't promised to allow three stars, and is tested only for a quiet start. No test listens to the
+sound.
 
 ## Where the brief was silent
 - The field weakens down a chain, most of all through a car. So clutter on a car goes before the car
   does, and clutter on the magnet's own face usually doesn't.
-- Flags are whole percents. If two tie, the piece that has hung longer goes first, so a car falls
-  with clutter whose flag is no higher than its own. The cab warns of that.
+- Whole percents decide which link is weakest. If two tie, the piece that has hung longer goes
+  first, so a car falls with clutter that's no weaker than it is. The cab warns of that.
 - A piece clings only with 3% of current to spare, and can't cling again for a moment after it
   falls. One that's scraped hard against something is torn off. One that's in the mud takes 75%.
 - A loose piece can ride on top of a load, as it would on any shelf. The cab warns of that once the
@@ -107,15 +94,24 @@ are tested only for a quiet start. No test listens to the sound.
 - The winch stops paying out when the magnet lands, or when a wall begins to tip it over. A wild
   swing can still throw it down the safe's shaft on its side, and it can then be pulled out.
 - A job begins to end when the blue one is crushed, or at Clock out on the pause sheet. The crane
-  takes orders for two more seconds, and then its motors stop and its current stays as it is. The
-  receipt comes once every loose piece is at rest and clear of the pit, or at eight seconds.
-  Pausing, starting again, opening the board or leaving the window in that time skips to it.
+  takes orders for two more seconds, and then its motors stop and its current stays as it is.
+  Pausing, starting again, opening the board or leaving the window then skips to the receipt.
+- An ending waits for every loose piece to be at rest and clear of the pit, but lasts eight seconds
+  at most, and doesn't wait for a hanging load. The receipt has what fell in by then.
+- A job that's abandoned before it begins to end gets no receipt. Clock out is the way to get one.
 - The blue one pays $500, and anything else is charged for. The manager's alarm goes off if the car
   is touched or rolls 20 cm, and costs $150, which is listed apart from what was crushed.
 - There are no stars without the blue one. Every job is open from the start.
 - W and S go by their place on a US keyboard. Where a layout has a shortcut's letter there, as
   Colemak has R, the key works the crane.
-- Leaving the window pauses the job. On a narrow screen the view follows the trolley.
+- Leaving the window pauses the job.
+- No number on the fader is partly covered, and equal numbers share a flag. If there isn't room for
+  all, the blue one's and the highest always show. A screen reader hears every piece's number.
+- In the yard, the blue one and the first piece to go are tagged with their numbers. A tag covers no
+  hanging piece, and no other tag.
+- On a narrow screen the view follows the trolley. While the blue one, the manager's car or the
+  crusher is wholly out of view, a marker names it at that side of the canvas. Markers cover neither
+  each other nor the scrap on the ground, and a crushed piece has none.
 
 ## The code
 Everything is in `site/src`. The first three folders have no vars or views.
