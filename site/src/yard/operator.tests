@@ -43,6 +43,12 @@ pub fn Operator.dial(edit self, current: Percent) {
   for _ in 0..20 { _ = @yard.step(Levers {}, @current) }
 }
 
+// Waits for ten seconds, by when a small swing adds nothing to the load.
+pub fn Operator.steady(edit self) {
+  for _ in 0..600 { _ = @yard.step(Levers {}, @current) }
+  expect @yard.magnet.chains.strain == 100
+}
+
 // Comes down on a place, and lifts whatever that current will take from there.
 pub fn Operator.lift(edit self, x: F64, current: Percent, height: F64 = 6.0) {
   @go(x, height)

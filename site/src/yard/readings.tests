@@ -1,7 +1,8 @@
 import ../physics/vector { xy }
-import ../rules/pieces { Kind }
+import ../rules/pieces { Kind, Percent }
 import ./crane
 import ./job { Job, Placement }
+import ./jobs
 import ./operator { Operator }
 
 const blue_car = Placement { kind: :hatchback, x: 8.0, paint: :blue }
@@ -99,4 +100,48 @@ test "the cab warns of a piece that's lying on the car" {
   operator.lift(8.1, 60)
   expect advice(operator.yard)
     == "The wooden crate is riding along on top. Swing it off, or it goes in too."
+}
+
+// Lifts the car in Hangers-on, with a radiator and a cog at its back, and a drum and a spring at
+// its front.
+fn with_hangers_on() -> Operator {
+  var operator = Operator(jobs.all[1])
+  operator.lift(8.7, 100)
+  operator.steady()
+  operator
+}
+
+fn flags(operator: Operator) -> List<Text> {
+  hanging(operator.yard).map(reading => "{reading.piece.name()} {reading.need}")
+}
+
+test "in Hangers-on, each piece holds at its flag and falls just below it" {
+  var operator = with_hangers_on()
+  all_five: List<Text> = ["radiator 80", "cog 80", "oil drum 63", "spring 63", "blue hatchback 30"]
+  expect flags(operator) == all_five
+  expect advice(operator.yard) == "Ease the current below 80% to shed the radiator."
+  dips: List<(Percent, Int)> = [(80, 5), (79, 3), (63, 3), (62, 1), (30, 1), (29, 0)]
+  for (current, left) in dips {
+    operator.dial(current)
+    operator.steady()
+    expect flags(operator) == all_five[5 - left..]
+  }
+}
+
+test "in Gone fishing, the girder's flag is where it falls once the safe has gone" {
+  var operator = Operator(jobs.all[4])
+  operator.lift(6.5, 60, height: 8.5)
+  operator.lift(13.0, 90, height: 10.0)
+  operator.steady()
+  expect flags(operator) == ["blue safe 52", "girder 15"]
+  expect advice(operator.yard) == "Over the crusher, ease below 52% to drop only the blue one."
+}
+
+test "a car that hangs from a girder has the girder's flag" {
+  var operator = operator_of([blue_car, Placement { kind: :girder, x: 7.6 }])
+  operator.lift(7.6, 100)
+  operator.steady()
+  expect flags(operator) == ["girder 68", "blue hatchback 68"]
+  expect advice(operator.yard)
+    == "The whole chain would fall with the blue one. Set it down, and take it by itself."
 }
