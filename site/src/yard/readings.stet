@@ -1,7 +1,8 @@
 // What the cab tells the player about the yard.
 import ../physics/body { Body }
 import ../physics/world { gravity }
-import ../rules/pieces { Piece }
+import ../rules/chains { after_shedding }
+import ../rules/pieces { Percent, Piece }
 import ./layout
 import ./yard { Yard }
 
@@ -16,6 +17,16 @@ pub fn hanging(yard: Yard) -> List<Reading> {
   claim result.size == yard.magnet.chains.links.size
   claim every link in yard.magnet.chains.links {
     result.has(Reading { piece: link.piece, need: yard.magnet.chains.need(link) })
+  }
+
+  // At the same swing, a dip to a piece's flag keeps it, and any deeper dip drops it.
+  claim every reading in result {
+    any link in yard.magnet.chains.links {
+      link.piece == reading.piece and every current: Percent {
+        after_shedding(yard.magnet.chains.links, current, yard.magnet.chains.strain).has(link)
+          == (current >= reading.need)
+      }
+    }
   }
 
   claim every i in 1..result.size { result[i - 1].need >= result[i].need }
