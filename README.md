@@ -22,24 +22,27 @@ It's written in Stet. Stet's pages are experimental, and this one has been tried
 | Pause, start again, pick a job, mute | P or Escape, R, J, M | The top bar |
 | Go on from the receipt | Enter | Its buttons |
 
-Each hanging piece puts a flag on the fader, at the current below which it lets go. Ease down past
-the clutter's flags, and stop short of the blue one. A swing makes everything heavier and moves the
-flags up, so catch it by moving the way that the load leans.
+Each hanging piece puts a flag on the fader, at the least current at which it would still hang if
+you dipped to it now. Pieces that would fall together have the same number, and the cab names the one
+that takes the others down. Ease down past the clutter's flags, and stop short of the blue one. A
+swing makes everything heavier and moves the flags up, so catch it by moving the way that the load
+leans.
 
 ## The rules that it keeps
 The proofs are about calls that return. Indexes and overflow are checked at run time wherever the
 compiler can't rule them out.
 
 **A piece hangs on only while its chain can bear the load, and anything below it falls with it.**
-These are proved, in `rules/chains.stet`, `yard/magnet.stet` and `yard/readings.stet`:
+These are proved, in `rules/chains.stet` and `yard/magnet.stet`:
 - Every hanging piece is joined to the magnet, directly or through other hanging pieces.
 - Every link can bear its own piece and all that hangs below it, at the present current and swing.
   That's its whole load: a piece that only rides on top doesn't count.
 - A piece on the magnet gets the whole field, and any other gets the share that its holder hands on.
   Its link has that much of its grip. A hanging piece offers a link to any loose steel for which
   that comes to a kilogram or more.
-- The cab's list has a flag for every hanging piece, at the least current that bears its load.
-- Overloaded links go one at a time, the highest flag first, until the rest can hold. So at the same
+- Every hanging piece has a flag. At the same swing, a dip to its flag keeps it, and any deeper dip
+  drops it. That the page shows those numbers is only tested.
+- Overloaded links go one at a time, the weakest first, until the rest can hold. So at the same
   swing, a dip in stages ends as a sudden one does. A car on the magnet that could hold on alone
   stays on, if each piece of its clutter would let go sooner by itself. Switching off drops all.
 - Otherwise a piece falls only if it, or one above it, is torn off or crushed.

@@ -1,15 +1,16 @@
 // The panel under the yard, where the current is set.
 import ./controls
 import ./game
-import ./yard/readings { Reading }
+import ./rules/chains { Flag }
+import ./yard/readings
 
-live hanging = readings.hanging(game.yard)
+live flags = game.yard.magnet.chains.flags()
 
 pub view Cab() {
   <section class="cab" aria-label="The crane's cab">
     <div class="readout"><span>"Current"</span><strong>"{controls.current}%"</strong></div>
     <div class="fader" style.--level="{controls.current}%">
-      for reading in @hanging key reading.piece.id { <Flag reading={reading}/> }
+      for flag in @flags key flag.piece.id { <Pole flag={flag}/> }
       <input
         type="range"
         aria-label="Current"
@@ -28,14 +29,14 @@ pub view Cab() {
 }
 
 // Marks the place on the fader below which a piece lets go.
-view Flag(reading: Reading) {
+view Pole(flag: Flag) {
   <span
     class="flag"
-    class.blue={reading.piece.is_blue()}
-    style.--need={reading.need}
+    class.blue={flag.piece.is_blue()}
+    style.--need={flag.need}
     role="img"
-    aria-label="{reading.piece.title()} lets go below {reading.need}%"
+    aria-label="{flag.piece.title()} lets go below {flag.need}%"
   >
-    "{reading.need}"
+    "{flag.need}"
   </span>
 }

@@ -1,4 +1,4 @@
-import test_tabs { BrowserTab, css, wait }
+import test_tabs { BrowserTab, css, role, wait }
 import ./driver { has_landed_near, hold, is_blue_at, lift_the_car, send_to, start }
 
 with test_tabs
@@ -49,13 +49,14 @@ test "easing the fader past each flag sheds that piece and what hangs from it" {
   send_to(tab, 8.7, 7.5, 4s)
 
   // A cog hangs from a radiator at the back of the car, and a spring from a drum at the front. The
-  // radiator has 115 kg on a strength of 144, the drum 105 on 169, the spring 25 on 42, the cog 45
-  // on 81, and the car 1,020 on 2,700.
-  expect tab.texts(css(".flag")) == ["80", "63", "60", "56", "38"]
+  // radiator has 115 kg on a strength of 144, the drum 105 on 169, and the car, once they've gone,
+  // 800 on 2,700.
+  expect tab.texts(css(".flag")) == ["80", "80", "63", "63", "30"]
+  expect tab.count(role(:img, "Cog lets go below 80%")) == 1
   expect advice(tab) == ["Ease the current below 80% to shed the radiator."]
   tab.type("Current", "79")
   wait(400ms)
-  expect tab.texts(css(".flag")) == ["63", "60", "34"]
+  expect tab.texts(css(".flag")) == ["63", "63", "30"]
   tab.type("Current", "40")
   wait(2s)
   expect tab.texts(css(".flag")) == ["30"] and tab.texts(css(".flag.blue")) == ["30"]

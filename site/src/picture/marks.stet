@@ -4,9 +4,9 @@ import math { tau }
 import ../physics/body { Body }
 import ../physics/vector { Vector, xy }
 import ../physics/world { gravity }
+import ../rules/chains { Flag }
 import ../rules/pieces { Percent }
 import ../yard/field { Tug }
-import ../yard/readings { Reading }
 import ../yard/yard { Yard }
 import ./brush { Brush, alarm_red, amber, cream, ink }
 
@@ -68,12 +68,12 @@ pub fn draw_links(brush: Brush, yard: Yard) {
     brush.disc("white", at.x, at.y, 0.07)
   }
 
-  for rank, reading in readings.hanging(yard) {
-    if rank > 0 and not reading.piece.is_blue() { continue }
-    body = yard.body(reading.piece)
+  for rank, flag in yard.magnet.chains.flags() {
+    if rank > 0 and not flag.piece.is_blue() { continue }
+    body = yard.body(flag.piece)
     bottom = heights(body).min() else body.position.y
-    is_close = yard.magnet.chains.current - reading.need < close_margin
-    draw_tag(brush, reading, xy(body.position.x, bottom - 0.4), is_close)
+    is_close = yard.magnet.chains.current - flag.need < close_margin
+    draw_tag(brush, flag, xy(body.position.x, bottom - 0.4), is_close)
   }
 }
 
@@ -81,9 +81,9 @@ fn heights(body: Body) -> List<F64> {
   body.parts().flat_map(part => part.corners).map(corner => corner.y)
 }
 
-fn draw_tag(brush: Brush, reading: Reading, at: Vector, is_close: Bool) {
+fn draw_tag(brush: Brush, flag: Flag, at: Vector, is_close: Bool) {
   brush.rounded(if is_close { alarm_red } else { ink }, at.x - 0.52, at.y - 0.25, 1.04, 0.5, 0.14)
-  brush.text(if is_close { "white" } else { amber }, "{reading.need}%", at, 0.42)
+  brush.text(if is_close { "white" } else { amber }, "{flag.need}%", at, 0.42)
 }
 
 // An arrow bobs over the blue one until it's picked up, so that it can be found without its color.

@@ -69,15 +69,9 @@ pub fn Chains.new() -> Chains { Chains { links: [], current: 0, strain: 100 } }
 
 pub fn Chains.holds(self, id: Size) -> Bool { @links.any(link => link.piece.id == id) }
 
-// The least current at which a link holds. It's over 100 if no current would do.
-pub fn Chains.need(self, link: Link) -> Int {
-  claim result == flag(@links, link, @strain)
-
-  need(@links, link, @strain)
-}
-
+// The least current at which a link bears its present load. It's over 100 if no current would do.
 fn need(links: [Link], link: Link, strain: Strain) -> Int {
-  claim result == flag(links, link, strain)
+  claim result == least_current(links, link, strain)
   claim every current: Percent { (result <= current) == bears(links, link, current, strain) }
 
   (load(links, link.piece.id) * strain).ceil_div(link.strength)
@@ -159,27 +153,27 @@ fn without(links: [Link], id: Size) -> List<Link> {
   links.filter(link => not link.chain.has(id))
 }
 
-// The least current at which a link bears its load, which is the number on its flag.
-spec fn flag(links: [Link], link: Link, strain: Strain) -> Int {
+spec fn least_current(links: [Link], link: Link, strain: Strain) -> Int {
   claim every current: Percent { (result <= current) == bears(links, link, current, strain) }
 
   (weight_on(links, link.piece.id) * strain).ceil_div(link.strength)
 }
 
-// The link with the highest flag. Of several that tie, it's the one that has hung the longest.
+// The link that needs the most current. Of several that tie, it's the one that has hung longest.
 spec fn first_to_go(links: [Link], strain: Strain) -> Link? {
   opaque
 
   claim (result is none) == links.is_empty()
   claim if result is some(found) {
-    links.has(found)
-      and every link in links { flag(links, link, strain) <= flag(links, found, strain) }
+    links.has(found) and every link in links {
+      least_current(links, link, strain) <= least_current(links, found, strain)
+    }
   }
 
-  proof some_flag_is_highest(links, links, strain)
+  proof some_link_is_weakest(links, links, strain)
 
   links.first_where(link => every other in links {
-    flag(links, other, strain) <= flag(links, link, strain)
+    least_current(links, other, strain) <= least_current(links, link, strain)
   })
 }
 
@@ -205,7 +199,7 @@ spec fn outlasts_its_clutter(links: [Link], car: Link, current: Percent, strain:
     and car.piece.kind.weight * strain <= car.strength * current
     and every other in links {
       if other != car and other.chain.has(car.piece.id) {
-        other.piece.kind.weight * strain > other.strength * flag(links, car, strain)
+        other.piece.kind.weight * strain > other.strength * least_current(links, car, strain)
       }
     }
 }
@@ -215,8 +209,9 @@ fn weakest(links: [Link], strain: Strain) -> read Link? {
   claim result == first_to_go(links, strain)
   claim (result is none) == links.is_empty()
   claim if result is some(found) {
-    links.has(found)
-      and every link in links { flag(links, link, strain) <= flag(links, found, strain) }
+    links.has(found) and every link in links {
+      least_current(links, link, strain) <= least_current(links, found, strain)
+    }
   }
 
   links.max_by(link => need(links, link, strain))
@@ -264,9 +259,9 @@ pub fn Chains.set_forces(edit self, current: Percent, strain: Strain) {
   claim every i, link in old @links {
     is_weakest = every j, other in old @links {
       if j < i {
-        flag(old @links, other, strain) < flag(old @links, link, strain)
+        least_current(old @links, other, strain) < least_current(old @links, link, strain)
       } else {
-        flag(old @links, other, strain) <= flag(old @links, link, strain)
+        least_current(old @links, other, strain) <= least_current(old @links, link, strain)
       }
     }
 
@@ -288,4 +283,52 @@ pub fn Chains.set_forces(edit self, current: Percent, strain: Strain) {
   }
 
   self = Chains { links: shed(@links, current, strain), current, strain }
+}
+
+// A hanging piece, and the least current at which it would still hang after a dip.
+pub data Flag { piece: Piece, need: Int }
+
+// Whether a dip to this current keeps a link, and any deeper dip drops it.
+spec fn falls_below(need: Int, link: Link, links: [Link], strain: Strain) -> Bool {
+  opaque
+
+  every current: Percent {
+    after_shedding(links, current, strain).has(link) == (current >= need)
+  }
+}
+
+// A flag for each piece, in the order that a dip would shed them. A piece that takes others down
+// with it comes just before them.
+pub fn Chains.flags(self) -> List<Flag> {
+  decreases @links.size
+  claim result.size == @links.size
+  claim every link in @links {
+    any flag in result { flag.piece == link.piece }
+  }
+
+  claim every flag in result {
+    any link in @links {
+      link.piece == flag.piece and falls_below(flag.need, link, @links, @strain)
+    }
+  }
+
+  claim every i in 1..result.size { result[i - 1].need >= result[i].need }
+  claim every flag in result {
+    any link in @links { flag.need <= least_current(@links, link, @strain) }
+  }
+
+  weak = weakest(@links, @strain) else return []
+  needed = need(@links, weak, @strain)
+  falling = @links.filter(link => link.chain.has(weak.piece.id))
+  rest = Chains { ..self, links: without(@links, weak.piece.id) }
+  proof the_weakest_goes_at_its_need(@links, weak, @strain)
+  proof losing_splits(@links, weak.piece.id)
+  prove every link in falling { falls_below(needed, link, @links, @strain) }
+  prove every link in rest.links {
+    every need: Int {
+      falls_below(need, link, @links, @strain) == falls_below(need, link, rest.links, @strain)
+    }
+  }
+
+  falling.map(link => Flag { piece: link.piece, need: needed }) + rest.flags()
 }

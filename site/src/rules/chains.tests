@@ -13,6 +13,11 @@ fn hung(pieces: [(Kind, Holder)]) -> Chains {
 
 fn ids(chains: Chains) -> List<Size> { chains.links.map(link => link.piece.id) }
 
+// What each link needs for its present load.
+fn needs(chains: Chains) -> List<Int> {
+  chains.links.map(link => need(chains.links, link, chains.strain))
+}
+
 // A car, with a drum and a cog on it, and a spring dangling from the drum.
 fn cluttered_car() -> Chains {
   hung([(:hatchback, :magnet), (:drum, :piece(0)), (:spring, :piece(1)), (:cog, :piece(0))])
@@ -22,7 +27,7 @@ test "a link needs current for all that hangs below it, in a field that fades do
   chains = cluttered_car()
 
   // These are 950 kg on 2700, 105 kg on 169, 25 kg on 42 and 45 kg on 97.
-  expect chains.links.map(link => chains.need(link)) == [36, 63, 60, 47]
+  expect needs(chains) == [36, 63, 60, 47]
 }
 
 test "a slow dip sheds the weakest first, along with what hangs below it" {
@@ -47,9 +52,9 @@ test "a sudden dip keeps a car that can hold once its clutter has gone" {
   expect ids(chains) == [0]
 }
 
-test "when two flags tie, the piece that has hung longer goes, and takes the other with it" {
+test "when two links tie, the piece that has hung longer goes, and takes the other with it" {
   var chains = hung([(:girder, :magnet), (:radiator, :piece(0))])
-  expect chains.links.map(link => chains.need(link)) == [20, 20]
+  expect needs(chains) == [20, 20]
   chains.set_forces(19, 100)
   expect ids(chains).is_empty()
 }
@@ -88,8 +93,8 @@ test "the magnet takes just the kinds that have iron" (kind: Kind) {
     == (kind is not (:tire | :crate | :boiler | :dinghy))
 }
 
-// These are the flags that a player learns. The first is for the piece on the magnet, and the
-// second for a spring that hangs from it.
+// The first current is what the piece needs on the magnet, and the second what a spring needs to
+// hang from it.
 test "each kind of steel lets go at its own current, and hands on its own share of the field" {
   figures: List<(Kind, Int, Int, Int)> = [
     (:hatchback, 800, 30, 47),
@@ -109,25 +114,46 @@ test "each kind of steel lets go at its own current, and hands on its own share 
   expect figures.map(row => row.0) == Kind.all.filter(kind => kind.has_iron)
   for (kind, weight, flag, flag_below) in figures {
     (alone, pair) = (hung([(kind, :magnet)]), hung([(kind, :magnet), (:spring, :piece(0))]))
-    expect (kind, kind.weight, alone.need(alone.links[0]), pair.need(pair.links[1]))
-      == (kind, weight, flag, flag_below)
+    expect (kind, kind.weight, needs(alone)[0], needs(pair)[1]) == (kind, weight, flag, flag_below)
   }
 }
 
-test "a sudden dip ends as a slow one does" (pieces: [(Kind, u8)], current: Percent) {
-  var sudden = hung([])
+// Offers each piece to the magnet, or to one of the first four that hang, as its number says.
+pub fn heaped(pieces: [(Kind, u8)], blue_id: Int? = none) -> Chains {
+  var chains = hung([])
   for id, (kind, pick) in pieces {
-    holder: Holder = if sudden.links.get(pick % 4) is some(link) {
+    holder: Holder = if chains.links.get(pick % 4) is some(link) {
       :piece(link.piece.id)
     } else {
       :magnet
     }
 
-    _ = sudden.cling(Piece { id, kind }, holder)
+    _ = chains.cling(Piece { id, kind, paint: if id == blue_id { :blue } else { :bare } }, holder)
   }
 
+  chains
+}
+
+test "a sudden dip ends as a slow one does" (pieces: [(Kind, u8)], current: Percent) {
+  var sudden = heaped(pieces)
   var slow = copy sudden
   for step in reverse current..=100 { slow.set_forces(step, 100) }
   sudden.set_forces(current, 100)
   expect ids(sudden) == ids(slow)
+}
+
+test "at any swing, a dip to a flag keeps its piece, and one percent less drops it" (
+  pieces: [(Kind, u8)],
+  strain: Strain,
+) {
+  var chains = heaped(pieces)
+  chains.set_forces(100, strain)
+  expect chains.flags().map(flag => flag.piece.id).sorted() == ids(chains)
+  for flag in chains.flags() {
+    var dipped = copy chains
+    dipped.set_forces(flag.need, strain)
+    expect dipped.holds(flag.piece.id)
+    dipped.set_forces(flag.need - 1, strain)
+    expect not dipped.holds(flag.piece.id)
+  }
 }

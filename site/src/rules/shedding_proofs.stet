@@ -1,13 +1,15 @@
 // What follows from shedding the weakest link first. Each lemma goes one loss at a time.
 part of chains
 
-proof fn some_flag_is_highest(links: [Link], among: [Link], strain: Strain) {
+proof fn some_link_is_weakest(links: [Link], among: [Link], strain: Strain) {
   decreases among.size
   claim among.is_empty() or any link in among {
-    every other in among { flag(links, other, strain) <= flag(links, link, strain) }
+    every other in among {
+      least_current(links, other, strain) <= least_current(links, link, strain)
+    }
   }
 
-  if among.size > 0 { some_flag_is_highest(links, among[..among.size - 1], strain) }
+  if among.size > 0 { some_link_is_weakest(links, among[..among.size - 1], strain) }
 }
 
 proof fn losing_leaves_sound_chains(links: [Link], id: Size) {
@@ -92,7 +94,7 @@ proof fn shedding_spares_the_car(links: [Link], car: Link, current: Percent, str
     spec left = after_losing(links, weak.piece.id)
     losing_leaves_sound_chains(links, weak.piece.id)
     losing_lightens(links, weak.piece.id)
-    prove flag(left, car, strain) <= flag(links, car, strain)
+    prove least_current(left, car, strain) <= least_current(links, car, strain)
     shedding_spares_the_car(left, car, current, strain)
   }
 }
@@ -114,4 +116,42 @@ pub proof fn a_sudden_dip_ends_as_a_slow_one(
       and weak.chain.has(weak.piece.id) {
     a_sudden_dip_ends_as_a_slow_one(after_losing(links, weak.piece.id), pause, current, strain)
   }
+}
+
+// The weakest link, and all below it, go just when the current is less than it needs. The rest fare
+// as if those had gone already, and none of them then needs more.
+proof fn the_weakest_goes_at_its_need(links: [Link], weak: Link, strain: Strain) {
+  require is_joined_up(links), first_to_go(links, strain) == weak
+
+  spec left = after_losing(links, weak.piece.id)
+  claim every link in left {
+    least_current(left, link, strain) <= least_current(links, weak, strain)
+  }
+
+  claim every link in links {
+    every current: Percent {
+      after_shedding(links, current, strain).has(link)
+        == if link.chain.has(weak.piece.id) {
+          current >= least_current(links, weak, strain)
+        } else {
+          after_shedding(left, current, strain).has(link)
+        }
+    }
+  }
+
+  prove weak.chain.has(weak.piece.id)
+  losing_lightens(links, weak.piece.id)
+  prove every link in left {
+    least_current(left, link, strain) <= least_current(links, link, strain)
+  }
+
+  prove every current: Percent {
+    every link in after_shedding(left, current, strain) { left.has(link) }
+  } by {
+    shedding_adds_nothing(left, current, strain)
+  }
+}
+
+proof fn losing_splits(links: [Link], id: Size) {
+  claim links.filter(link => link.chain.has(id)).size + after_losing(links, id).size == links.size
 }

@@ -1,55 +1,28 @@
 // What the cab tells the player about the yard.
 import ../physics/body { Body }
 import ../physics/world { gravity }
-import ../rules/chains { after_shedding }
-import ../rules/pieces { Percent, Piece }
+import ../rules/chains { Chains, Flag }
+import ../rules/pieces { Piece }
 import ./layout
 import ./yard { Yard }
 
 // How near the magnet has to be, in meters, for the cab to size a piece up.
 const inspecting_distance = 1.3
 
-// A hanging piece, and the least current at which it stays on.
-pub data Reading { piece: Piece, need: Int }
-
-// Everything that hangs, with the weakest first.
-pub fn hanging(yard: Yard) -> List<Reading> {
-  claim result.size == yard.magnet.chains.links.size
-  claim every link in yard.magnet.chains.links {
-    result.has(Reading { piece: link.piece, need: yard.magnet.chains.need(link) })
-  }
-
-  // At the same swing, a dip to a piece's flag keeps it, and any deeper dip drops it.
-  claim every reading in result {
-    any link in yard.magnet.chains.links {
-      link.piece == reading.piece and every current: Percent {
-        after_shedding(yard.magnet.chains.links, current, yard.magnet.chains.strain).has(link)
-          == (current >= reading.need)
-      }
-    }
-  }
-
-  claim every i in 1..result.size { result[i - 1].need >= result[i].need }
-
-  chains = yard.magnet.chains
-  chains.links
-    .map(link => Reading { piece: link.piece, need: chains.need(link) })
-    .sorted_by(reading => -reading.need)
-}
-
 // One sentence about what to do next.
 pub fn advice(yard: Yard) -> Text {
   if yard.is_ending() { return "That's the end of the job." }
-  readings = hanging(yard)
-  if readings.first_where(reading => reading.piece.is_blue()) is some(blue) {
-    return if readings.size == 1 {
+  chains = yard.magnet.chains
+  flags = chains.flags()
+  if flags.first_where(flag => flag.piece.is_blue()) is some(blue) {
+    return if flags.size == 1 {
       about_carrying(yard, blue)
     } else {
-      about_clutter(yard, blue, readings)
+      about_clutter(chains, blue, flags)
     }
   }
 
-  if readings.last() is some(held) {
+  if flags.last_where(flag => chain_to(chains, flag.piece).size == 1) is some(held) {
     return yard.job.tip else "You have the {held.piece.name()}, which isn't the blue one."
   }
 
@@ -57,7 +30,12 @@ pub fn advice(yard: Yard) -> Text {
   yard.job.tip else "Lower the magnet to the blue one, and turn up the current."
 }
 
-fn about_carrying(yard: Yard, blue: Reading) -> Text {
+// The ids of the pieces from the magnet down to this one.
+fn chain_to(chains: Chains, piece: Piece) -> List<Size> {
+  chains.links.first_where(link => link.piece == piece)?.chain else []
+}
+
+fn about_carrying(yard: Yard, blue: Flag) -> Text {
   if yard.pieces.first_where(piece => is_riding(yard, piece)) is some(rider) {
     return "The {rider.name()} is riding along on top. Swing it off, or it goes in too."
   }
@@ -95,10 +73,10 @@ fn is_riding(yard: Yard, piece: Piece) -> Bool {
   not chains.holds(piece.id) and not supports.is_empty() and is_on_load
 }
 
-fn about_clutter(yard: Yard, blue: Reading, readings: [Reading]) -> Text {
-  chain = yard.magnet.chains.links.first_where(link => link.piece.is_blue())?.chain else []
-  clutter = readings.first_where(reading => not chain.has(reading.piece.id))
-    else return about_fishing(blue, readings)
+fn about_clutter(chains: Chains, blue: Flag, flags: [Flag]) -> Text {
+  chain = chain_to(chains, blue.piece)
+  clutter =
+    flags.first_where(flag => not chain.has(flag.piece.id)) else return about_fishing(blue, flags)
 
   if clutter.need > blue.need {
     "Ease the current below {clutter.need}% to shed the {clutter.piece.name()}."
@@ -108,8 +86,8 @@ fn about_clutter(yard: Yard, blue: Reading, readings: [Reading]) -> Text {
 }
 
 // The blue one is at the end of a chain, and nothing else is hanging.
-fn about_fishing(blue: Reading, readings: [Reading]) -> Text {
-  if readings.all(other => other.piece == blue.piece or other.need < blue.need) {
+fn about_fishing(blue: Flag, flags: [Flag]) -> Text {
+  if flags.all(other => other.piece == blue.piece or other.need < blue.need) {
     "Over the crusher, ease below {blue.need}% to drop only the blue one."
   } else {
     "The whole chain would fall with the blue one. Set it down, and take it by itself."

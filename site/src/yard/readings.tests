@@ -1,4 +1,5 @@
 import ../physics/vector { xy }
+import ../rules/chains { heaped }
 import ../rules/pieces { Kind, Percent }
 import ./crane
 import ./job { Job, Placement }
@@ -9,6 +10,10 @@ const blue_car = Placement { kind: :hatchback, x: 8.0, paint: :blue }
 
 fn operator_of(heap: [Placement]) -> Operator {
   Operator(Job { title: "", brief: "", par: 30, heap })
+}
+
+fn flags_of(operator: Operator) -> List<Text> {
+  operator.yard.magnet.chains.flags().map(flag => "{flag.piece.name()} {flag.need}")
 }
 
 fn advice_over(placement: Placement) -> Text {
@@ -30,8 +35,7 @@ test "following the advice gets the blue one to the crusher by itself" {
   var operator = operator_of([blue_car, Placement { kind: :drum, x: 10.2 }])
   expect advice(operator.yard) == "Lower the magnet to the blue one, and turn up the current."
   operator.lift(7.7, 80)
-  expect hanging(operator.yard).map(reading => (reading.piece.kind, reading.need))
-    == [(Kind.drum, 48), (Kind.hatchback, 33)]
+  expect flags_of(operator) == ["oil drum 48", "blue hatchback 30"]
   expect advice(operator.yard) == "Ease the current below 48% to shed the oil drum."
   operator.dial(47)
   expect advice(operator.yard) == "Only the blue one! Carry it to the crusher."
@@ -94,6 +98,15 @@ test "the cab says when the magnet has the wrong thing" {
   expect advice(operator.yard) == "You have the washing machine, which isn't the blue one."
 }
 
+test "of a wrong load that would all fall together, the cab names the piece that holds the rest" {
+  var operator =
+    operator_of([Placement { kind: :radiator, x: 8.0 }, Placement { kind: :washer, x: 8.0 }])
+  operator.lift(8.0, 100)
+  operator.steady()
+  expect flags_of(operator) == ["washing machine 34", "radiator 34"]
+  expect advice(operator.yard) == "You have the washing machine, which isn't the blue one."
+}
+
 test "the cab warns of a piece that's lying on the car" {
   var operator =
     operator_of([Placement { ..blue_car, kind: :van }, Placement { kind: :crate, x: 6.6 }])
@@ -111,20 +124,16 @@ fn with_hangers_on() -> Operator {
   operator
 }
 
-fn flags(operator: Operator) -> List<Text> {
-  hanging(operator.yard).map(reading => "{reading.piece.name()} {reading.need}")
-}
-
 test "in Hangers-on, each piece holds at its flag and falls just below it" {
   var operator = with_hangers_on()
   all_five: List<Text> = ["radiator 80", "cog 80", "oil drum 63", "spring 63", "blue hatchback 30"]
-  expect flags(operator) == all_five
+  expect flags_of(operator) == all_five
   expect advice(operator.yard) == "Ease the current below 80% to shed the radiator."
   dips: List<(Percent, Int)> = [(80, 5), (79, 3), (63, 3), (62, 1), (30, 1), (29, 0)]
   for (current, left) in dips {
     operator.dial(current)
     operator.steady()
-    expect flags(operator) == all_five[5 - left..]
+    expect flags_of(operator) == all_five[5 - left..]
   }
 }
 
@@ -133,7 +142,7 @@ test "in Gone fishing, the girder's flag is where it falls once the safe has gon
   operator.lift(6.5, 60, height: 8.5)
   operator.lift(13.0, 90, height: 10.0)
   operator.steady()
-  expect flags(operator) == ["blue safe 52", "girder 15"]
+  expect flags_of(operator) == ["blue safe 52", "girder 15"]
   expect advice(operator.yard) == "Over the crusher, ease below 52% to drop only the blue one."
 }
 
@@ -141,7 +150,30 @@ test "a car that hangs from a girder has the girder's flag" {
   var operator = operator_of([blue_car, Placement { kind: :girder, x: 7.6 }])
   operator.lift(7.6, 100)
   operator.steady()
-  expect flags(operator) == ["girder 68", "blue hatchback 68"]
+  expect flags_of(operator) == ["girder 68", "blue hatchback 68"]
   expect advice(operator.yard)
     == "The whole chain would fall with the blue one. Set it down, and take it by itself."
+}
+
+test "a dip that the cab calls for sheds the piece that it names, and not that piece's holder" (
+  pieces: [(Kind, u8); 8],
+  blue_id: u8,
+) {
+  var chains = heaped(pieces, blue_id: blue_id % 3)
+  flags = chains.flags()
+  blue = flags.first_where(flag => flag.piece.is_blue()) else return
+  said = about_clutter(chains, blue, flags)
+  named = flags.first_where(flag => {
+    said == "Ease the current below {flag.need}% to shed the {flag.piece.name()}."
+  })
+
+  if named is none {
+    expect not said.starts_with("Ease") and flags[0].need == blue.need
+  }
+
+  clutter = named else return
+  holders = chain_to(chains, clutter.piece).filter(id => id != clutter.piece.id)
+  chains.set_forces(clutter.need - 1, 100)
+  expect not chains.holds(clutter.piece.id) and chains.holds(blue.piece.id)
+  expect holders.all(id => chains.holds(id))
 }
