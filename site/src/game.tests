@@ -28,6 +28,32 @@ test "Escape pauses, and Escape again carries on" {
   expect not tab.is_visible("Paused")
 }
 
+test "a held Escape pauses until it's pressed again, and skips to a receipt that stays up" {
+  tab = start()
+  tab.key_down("escape")
+  for _ in 0..5 {
+    tab.key_repeat("escape")
+    expect tab.is_visible("Paused")
+  }
+
+  tab.key_up("escape")
+  wait(3s)
+  expect tab.is_visible("Paused") and clock(tab) == ["0:00"]
+  tab.press("escape")
+  wait(1400ms)
+  expect not tab.is_visible("Paused") and clock(tab) == ["0:01"]
+
+  give_up(tab)
+  tab.key_down("escape")
+  for _ in 0..5 {
+    tab.key_repeat("escape")
+    expect shows_receipt(tab)
+  }
+
+  tab.key_up("escape")
+  expect shows_receipt(tab)
+}
+
 test "a key that's let go during a pause isn't still held afterward" {
   tab = start()
   tab.key_down("right")
