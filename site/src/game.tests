@@ -219,6 +219,58 @@ test "the receipt stays up through any key that's held or pressed for the job, u
   expect clock(tab) == ["0:00"] and tab.count(role(:dialog)) == 0
 }
 
+type Screen = work_order | job | ending | pause_sheet | receipt | board
+
+// Sets the first job out afresh, from any screen, and goes on to another. In the yard the current
+// is on, so that a drop shows.
+fn bring_up(tab: BrowserTab, screen: Screen) {
+  if tab.count(role(:dialog)) == 0 { tab.press("p") }
+  if tab.count(role(:dialog, "Job board")) == 0 { tab.press_in("All jobs", "enter") }
+  tab.press_in(css(".ticket:first-child"), "enter")
+  if screen != :work_order { tab.press("enter") }
+  match screen {
+    :work_order => {}
+    :job => tab.press("w")
+    :ending => {
+      give_up(tab)
+      tab.press("w")
+    }
+    :pause_sheet => tab.press("p")
+    :receipt => {
+      give_up(tab)
+      tab.press("p")
+    }
+    :board => tab.press("j")
+  }
+}
+
+test "on every screen, a key that's held acts once, and its repeats do nothing" {
+  set_time_limit(3m)
+  places: List<(Screen, Text)> = [
+    (:work_order, "All jobs"), (:job, "Drop"), (:job, "Pause"), (:ending, "Pause"),
+    (:pause_sheet, "Carry on"), (:receipt, "Try again"), (:board, "Back"),
+  ]
+  tab = start()
+  tab.set_frame_rate(1)
+  for (screen, target) in places {
+    for key in ["enter", "escape", "space"] {
+      bring_up(tab, screen)
+      tab.focus(target)
+      before = tab.screen()
+      tab.key_down(key)
+      at_first = tab.screen()
+      for _ in 0..2 {
+        tab.key_repeat(key)
+        expect (target, key, tab.screen()) == (target, key, at_first)
+      }
+
+      // Space presses a button as it's let go, and the others act as they go down.
+      tab.key_up(key)
+      expect (target, key, at_first != before) == (target, key, tab.screen() == at_first)
+    }
+  }
+}
+
 test "on a short screen, the receipt opens at its top, with its buttons in view" {
   tab = start()
   tab.resize(740, 340)
