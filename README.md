@@ -105,6 +105,8 @@ sound.
 - The blue one pays $500, and anything else is charged for. The manager's alarm goes off if the car
   is touched or rolls 20 cm, and costs $150, which is listed apart from what was crushed.
 - There are no stars without the blue one. Every job is open from the start.
+- One press of a key acts once, however long it's held, so a held key never closes the sheet that it
+  opened. Only the crane's keys, Tab and the keys that scroll or slide go on while they're held.
 - W and S go by their place on a US keyboard. Where a layout has a shortcut's letter there, as
   Colemak has R, the key works the crane.
 - Leaving the window pauses the job.

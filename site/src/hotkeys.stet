@@ -1,4 +1,5 @@
 // The keys that do something once, unlike the crane's, which are held.
+import browser
 import widgets/shortcuts { Command, Listener }
 import ./controls
 
@@ -19,4 +20,15 @@ pub fn find(edit listener: Listener, event: KeyEvent, among: [Command<Shortcut>]
 
   if controls.works_the_crane(event) { return none }
   listener.press(event, among)
+}
+
+// These keys open and close sheets, so a repeat would undo its own press. A sheet keeps its keys
+// from the page's handler, and so they're stopped at the window, wherever the focus is.
+pub fn ignore_repeats() {
+  window.on_keydown(event => {
+    if event.repeat and event.key is "Escape" | "Enter" | " " {
+      event.prevent_default()
+      event.stop_propagation()
+    }
+  }, capture: true)
 }
