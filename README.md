@@ -109,6 +109,8 @@ sound.
   opened. Only the crane's keys, Tab and the keys that scroll or slide go on while they're held.
 - W and S go by their place on a US keyboard. Where a layout has a shortcut's letter there, as
   Colemak has R, the key works the crane.
+- P, R, J and M go by the letter that's typed. A key that types a letter that isn't Latin, or a vowel
+  or tone sign of such a script, works the shortcut of its place on a US keyboard.
 - Leaving the window pauses the job.
 - No number on the fader is partly covered, and equal numbers share a flag. If there isn't room for
   all, the blue one's and the highest always show. A screen reader hears every piece's number.

@@ -1,5 +1,6 @@
 // The keys that do something once, unlike the crane's, which are held.
 import browser
+import unicode
 import widgets/shortcuts { Command, Listener }
 import ./controls
 
@@ -19,7 +20,20 @@ pub fn find(edit listener: Listener, event: KeyEvent, among: [Command<Shortcut>]
   claim if controls.works_the_crane(event) { result is none }
 
   if controls.works_the_crane(event) { return none }
-  listener.press(event, among)
+  listener.press(in_latin(event), among)
+}
+
+// A key that types a letter of another script stands for the one in its place on a US keyboard.
+fn in_latin(event: KeyEvent) -> KeyEvent {
+  place = event.code.strip_prefix("Key") else return event
+  if not event.key.chars.any(is_of_another_script) { return event }
+  KeyEvent { ..event, key: place.lower_ascii() }
+}
+
+// Marks count as letters, since Hindi and Thai have vowels and tones on keys of their own.
+fn is_of_another_script(typed: Char) -> Bool {
+  (unicode.is_letter(typed) or unicode.mark_category(typed) is not none)
+    and unicode.script(typed) is not (:latin | :common | :inherited)
 }
 
 // These keys open and close sheets, so a repeat would undo its own press. A sheet keeps its keys
