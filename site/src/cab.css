@@ -66,32 +66,31 @@
 
 .drop:active { translate: 0 3px; box-shadow: 0 1px 0 #741d15 }
 
-.flag {
+.flags {
   --color: #e4d3bf;
+  --number-width: calc(3ch + 0.375rem);
   position: absolute;
-  top: 0;
-  left: calc(var(--thumb) / 2 + (100% - var(--thumb)) * var(--need) / 100);
-  translate: -50% 0;
-  padding: 0 0.3rem;
-  border: 1px solid var(--panel);
-  border-radius: 4px;
-  background: var(--color);
-  color: var(--ink);
+  inset: 0 calc(var(--thumb) / 2) auto;
+  height: var(--number-width);
   font: 700 0.9rem/1.25rem var(--font-heading);
+  font-variant-numeric: tabular-nums;
   pointer-events: none;
 }
 
-.flag::after {
-  content: "";
-  position: absolute;
-  top: 100%;
-  left: calc(50% - 1px);
-  width: 2px;
-  height: 1.5rem;
-  background: var(--color);
-}
+.flags > * { position: absolute; translate: -50% 0; background: var(--color) }
+.flags > .blue { --color: var(--blue) }
 
-.flag.blue { --color: var(--blue); z-index: 1 }
+.flag { top: calc(1.25rem + 1px); left: calc(var(--need) * 1%); width: 2px; height: 1.5rem }
+.flag.blue { z-index: 1 }
+
+.flags b {
+  left: calc(var(--place) * 0.1%);
+  width: var(--number-width);
+  border: 1px solid var(--panel);
+  border-radius: 4px;
+  color: var(--ink);
+  text-align: center;
+}
 
 .advice, .swing { margin: 0; grid-row: 2 }
 .advice { grid-column: 1 / 3; padding-right: 11rem; font-size: 1rem }

@@ -5,6 +5,13 @@ with test_tabs
 
 fn advice(tab: BrowserTab) -> List<Text> { tab.texts(css(".advice")) }
 
+// The numbers on the fader from left to right, none of which may overlap another.
+fn numbers(tab: BrowserTab) -> List<Text> {
+  (texts, boxes) = (tab.texts(css(".flags b")), tab.bounding_boxes(css(".flags b")))
+  expect boxes.all(box => boxes.count(other => other.overlaps(box)) == 1)
+  List.filled_by(texts.size, i => i).sorted_by(i => boxes[i].x).map(i => texts[i])
+}
+
 test "a flag on the fader marks the current below which the car lets go" {
   set_time_limit(2m)
   tab = start()
@@ -16,6 +23,8 @@ test "a flag on the fader marks the current below which the car lets go" {
   expect tab.name_of(css(".flag")) == "Blue hatchback lets go below 30%"
   (flag, fader) = (tab.bounding_box(css(".flag")), tab.bounding_box("Current"))
   expect ((flag.x + flag.width / 2.0 - fader.x) / fader.width).is_near(0.3, 0.01)
+  number = tab.bounding_box(css(".flags b", text: "30"))
+  expect (number.x + number.width / 2.0).is_near(flag.x + flag.width / 2.0, 0.5)
 
   tab.type("Current", "30")
   wait(1s)
@@ -35,12 +44,17 @@ test "a swing shows in the cab, and shakes off a car that was only just held" {
   expect tab.texts(css(".swing b")) != ["0%"] and tab.count(css(".flag")) == 0
 }
 
-test "easing the fader past each flag sheds that piece and what hangs from it" {
-  set_time_limit(2m)
+fn start_hangers_on() -> BrowserTab {
   tab = start()
   tab.press("j")
   tab.click(css(".ticket strong", text: "Hangers-on"))
   tab.click("Start the job")
+  tab
+}
+
+test "easing the fader past each flag sheds that piece and what hangs from it" {
+  set_time_limit(2m)
+  tab = start_hangers_on()
   send_to(tab, 8.7, 5.0, 12s)
   send_to(tab, 8.7, 1.4, 3s)
   expect advice(tab) == ["The blue hatchback is stuck in the mud, and takes 75% to pull out."]
@@ -51,13 +65,37 @@ test "easing the fader past each flag sheds that piece and what hangs from it" {
   // A cog hangs from a radiator at the back of the car, and a spring from a drum at the front. The
   // radiator has 115 kg on a strength of 144, the drum 105 on 169, and the car, once they've gone,
   // 800 on 2,700.
-  expect tab.texts(css(".flag")) == ["80", "80", "63", "63", "30"]
-  expect tab.count(role(:img, "Cog lets go below 80%")) == 1
+  expect numbers(tab) == ["30", "63", "80"]
+  tab.resize(390, 800)
+  wait(400ms)
+  expect numbers(tab) == ["30", "63", "80"]
+  heard = [("Radiator", 80), ("Cog", 80), ("Oil drum", 63), ("Spring", 63), ("Blue hatchback", 30)]
+  for (piece, need) in heard {
+    expect tab.count(role(:img, "{piece} lets go below {need}%")) == 1
+  }
+
   expect advice(tab) == ["Ease the current below 80% to shed the radiator."]
   tab.type("Current", "79")
   wait(400ms)
-  expect tab.texts(css(".flag")) == ["63", "63", "30"]
+  expect numbers(tab) == ["30", "63"] and tab.count(css(".flag")) == 3
   tab.type("Current", "40")
   wait(2s)
-  expect tab.texts(css(".flag")) == ["30"] and tab.texts(css(".flag.blue")) == ["30"]
+  expect numbers(tab) == ["30"] and tab.texts(css(".flags b.blue")) == ["30"]
+}
+
+test "a number that has no room on a phone is left off the fader, and is still heard" {
+  set_time_limit(2m)
+  tab = start_hangers_on()
+  send_to(tab, 6.5, 5.0, 9s)
+  send_to(tab, 6.5, 0.3, 3s)
+  tab.type("Current", "100")
+  wait(1s)
+  send_to(tab, 6.5, 7.0, 6s)
+
+  // The magnet has a radiator, a cog with a spring, and the car with a drum and a spring.
+  expect numbers(tab) == ["18", "26", "30", "63"]
+  tab.resize(390, 800)
+  wait(400ms)
+  expect numbers(tab) == ["18", "30", "63"]
+  expect tab.count(role(:img, "Cog lets go below 26%")) == 1
 }
