@@ -1,5 +1,5 @@
 import test_tabs { BrowserTab, css, role, wait }
-import ./driver { has_landed_near, hold, is_blue_at, lift_the_car, send_to, start }
+import ./driver { has_landed_near, hold, is_blue_at, is_tag_at, lift_the_car, send_to, start }
 
 with test_tabs
 
@@ -66,6 +66,9 @@ test "easing the fader past each flag sheds that piece and what hangs from it" {
   // radiator has 115 kg on a strength of 144, the drum 105 on 169, and the car, once they've gone,
   // 800 on 2,700.
   expect numbers(tab) == ["30", "63", "80"]
+
+  // The radiator's tag is out to its left, and not below it, where the cog hangs.
+  expect is_tag_at(tab, 4.9, 5.9) and not is_tag_at(tab, 6.7, 4.8) and is_tag_at(tab, 8.9, 5.1)
   tab.resize(390, 800)
   wait(400ms)
   expect numbers(tab) == ["30", "63", "80"]

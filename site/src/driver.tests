@@ -25,6 +25,9 @@ pub fn is_trolley_at(tab: BrowserTab, x: F64) -> Bool {
   color.r > 190 and color.g < 80
 }
 
+// A tag is amber on ink, and both have less blue in them than the sky and the far heaps do.
+pub fn is_tag_at(tab: BrowserTab, x: F64, y: F64) -> Bool { color_at(tab, x, y).b < 60 }
+
 pub fn start() -> BrowserTab {
   tab = open_tab("/")
   tab.resize(1100, 560)

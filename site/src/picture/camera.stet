@@ -1,6 +1,7 @@
 // Which part of the yard the canvas shows.
 import ../physics/vector { Vector, xy }
 import ../yard/layout
+import ./area { Area }
 
 const lowest = -3.2
 const height_needed = 17.2
@@ -28,6 +29,8 @@ pub fn Camera.new(width: F64, height: F64, follow_x: F64) -> Camera {
 }
 
 pub fn Camera.right(self) -> F64 { @left + @width / @scale }
+
+pub fn Camera.view(self) -> Area { Area { left: @left, bottom: lowest, right: @right(), top: @top } }
 
 pub fn Camera.in_yard(self, pixel: Vector) -> Vector {
   xy(@left + pixel.x / @scale, @top - pixel.y / @scale)

@@ -4,14 +4,11 @@ import math { tau }
 import ../physics/body { Body }
 import ../physics/vector { Vector, xy }
 import ../physics/world { gravity }
-import ../rules/chains { Flag }
 import ../rules/pieces { Percent }
 import ../yard/field { Tug }
 import ../yard/yard { Yard }
-import ./brush { Brush, alarm_red, amber, cream, ink }
-
-// A link with less than this much current to spare is shown in red.
-const close_margin = 5
+import ./area
+import ./brush { Brush, cream }
 
 // Ripples run in toward the magnet's face, from further out as the current rises.
 pub fn draw_field(brush: Brush, magnet: Body, current: Percent, seconds: F64) {
@@ -59,36 +56,18 @@ pub fn draw_target(brush: Brush, target: Vector) {
   brush.disc(cream, target.x, target.y, 0.06)
 }
 
-// Each link glows. The blue one and the weakest piece are tagged with the current below which they
-// let go.
+// Each link glows.
 pub fn draw_links(brush: Brush, yard: Yard) {
   for pin in yard.world.pins {
     at = pin.position(yard.world.bodies)
     brush.glow("255 240 170", 0.95, at, 0.42)
     brush.disc("white", at.x, at.y, 0.07)
   }
-
-  for rank, flag in yard.magnet.chains.flags() {
-    if rank > 0 and not flag.piece.is_blue() { continue }
-    body = yard.body(flag.piece)
-    bottom = heights(body).min() else body.position.y
-    is_close = yard.magnet.chains.current - flag.need < close_margin
-    draw_tag(brush, flag, xy(body.position.x, bottom - 0.4), is_close)
-  }
-}
-
-fn heights(body: Body) -> List<F64> {
-  body.parts().flat_map(part => part.corners).map(corner => corner.y)
-}
-
-fn draw_tag(brush: Brush, flag: Flag, at: Vector, is_close: Bool) {
-  brush.rounded(if is_close { alarm_red } else { ink }, at.x - 0.52, at.y - 0.25, 1.04, 0.5, 0.14)
-  brush.text(if is_close { "white" } else { amber }, "{flag.need}%", at, 0.42)
 }
 
 // An arrow bobs over the blue one until it's picked up, so that it can be found without its color.
 pub fn draw_pointer(brush: Brush, body: Body, seconds: F64) {
-  top = heights(body).max() else body.position.y
+  top = area.around(body).top
   brush.at(xy(body.position.x - 0.2, top + 0.3 + (seconds * 4.0).sin() * 0.1), 0.0, () => {
     brush.shape("#1f86ff", [(0.0, 0.0), (0.32, 0.45), (-0.32, 0.45)])
     brush.pen.close_path()

@@ -10,6 +10,7 @@ import ./marks
 import ./scenery
 import ./scrap
 import ./signs
+import ./tags
 
 // `seconds` drives whatever moves by itself, such as the crusher's rollers.
 pub fn draw(
@@ -28,11 +29,14 @@ pub fn draw(
   effects.draw_crushings(brush)
   scenery.draw_ground(brush, camera)
   for block in yard.job.blocks { scenery.draw_block(brush, block) }
+  tagged = tags.lay_out(yard, camera.view())
+  tags.draw_strings(brush, tagged, yard)
   draw_pieces(brush, yard, seconds)
   draw_crane(brush, yard)
   machines.draw_crusher(brush, seconds)
   marks.draw_tugs(brush, yard.magnet.tugs, seconds)
   marks.draw_links(brush, yard)
+  tags.draw(brush, tagged, yard.magnet.chains.current)
   effects.draw_sparks(brush)
   if target is some(point) { marks.draw_target(brush, point) }
 }
