@@ -29,7 +29,12 @@ fn press(event: KeyEvent) {
 }
 
 view Page() {
-  <main class="game light" on.mount={hotkeys.ignore_repeats()} on.keydown={press(event)} on.keyup={controls.release(event)}>
+  <main
+    class="game light"
+    on.mount={hotkeys.ignore_repeats()}
+    on.keydown={press(event)}
+    on.keyup={controls.release(event)}
+  >
     <TopBar/>
     <Stage/>
     <Cab/>
