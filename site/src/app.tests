@@ -1,5 +1,5 @@
-import test_tabs { css, open_blank_tab, open_tab, wait }
-import ./driver { color_at, is_blue_at }
+import test_tabs { BrowserTab, css, open_blank_tab, open_tab, wait }
+import ./driver { color_at, is_blue_at, hold, start }
 
 with test_tabs
 
@@ -31,4 +31,21 @@ test "on a phone everything fits, and a finger at the edge takes the view along 
   wait(9s)
   tab.cancel_touch()
   expect tab.color_at(css("canvas"), 220.0, height - 58.0).g < 25
+}
+
+// Which rows of markers are painted at a distance from the left of a phone's canvas. They're much
+// greener than the dark sky behind them.
+fn rows_marked(tab: BrowserTab, x: F64) -> List<Int> {
+  [0, 1, 2].filter(row => tab.color_at(css("canvas"), x, 131.0 + 23.0 * F64(row)).g > 150)
+}
+
+test "on a phone, markers point to the manager's car and the crusher, and then back to the blue one" {
+  set_time_limit(2m)
+  tab = start()
+  tab.resize(390, 800)
+  wait(400ms)
+  expect rows_marked(tab, 12.0).is_empty() and rows_marked(tab, 378.0) == [1, 2]
+  hold(tab, "right", 6200ms)
+  wait(2s)
+  expect rows_marked(tab, 12.0) == [0] and rows_marked(tab, 378.0).is_empty()
 }

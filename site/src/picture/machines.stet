@@ -13,6 +13,9 @@ import ./scrap { draw_outlined }
 const steel = "#3b2a2c"
 const gantry_paint = "#d99a26"
 
+// How thick the striped wall is on each side of the crusher.
+pub const pit_wall = 0.6
+
 pub fn draw_gantry(brush: Brush) {
   for left in [-0.65, layout.width + 0.05] {
     draw_truss(brush, xy(left + 0.6, 0.0), tau / 4.0, rail_height + 0.4, 0.6)
@@ -104,8 +107,8 @@ pub fn draw_crusher(brush: Brush, seconds: F64) {
     })
   }
 
-  for left in [pit_left - 0.6, pit_right] {
-    brush.box("#54444a", left, -4.0, 0.6, 4.0)
-    brush.stripes(left, -1.0, 0.6, 1.0)
+  for left in [pit_left - pit_wall, pit_right] {
+    brush.box("#54444a", left, -4.0, pit_wall, 4.0)
+    brush.stripes(left, -1.0, pit_wall, 1.0)
   }
 }

@@ -6,6 +6,7 @@ import ./brush { Brush }
 import ./camera { Camera }
 import ./effects { Effects }
 import ./machines
+import ./markers
 import ./marks
 import ./scenery
 import ./scrap
@@ -36,6 +37,7 @@ pub fn draw(
   machines.draw_crusher(brush, seconds)
   marks.draw_tugs(brush, yard.magnet.tugs, seconds)
   marks.draw_links(brush, yard)
+  for marker in markers.lay_out(yard, camera.view()) { markers.draw(brush, marker) }
   tags.draw(brush, tagged, yard.magnet.chains.current)
   effects.draw_sparks(brush)
   if target is some(point) { marks.draw_target(brush, point) }
