@@ -78,14 +78,18 @@ fn about_clutter(chains: Chains, blue: Flag, flags: [Flag]) -> Text {
   clutter =
     flags.first_where(flag => not chain.has(flag.piece.id)) else return about_fishing(blue, flags)
 
+  first = flags[0].piece
   if clutter.need > blue.need {
     "Ease the current below {clutter.need}% to shed the {clutter.piece.name()}."
+  } else if clutter.need == blue.need and first != blue.piece and chain.has(first.id) {
+    // A piece above the blue one takes them both down, so moving the clutter wouldn't help.
+    about_fishing(blue, flags)
   } else {
     "The {clutter.piece.name()} holds on better than the blue one. Set them down, and move it first."
   }
 }
 
-// The blue one is at the end of a chain, and nothing else is hanging.
+// The blue one hangs from another piece, and there's no clutter to deal with first.
 fn about_fishing(blue: Flag, flags: [Flag]) -> Text {
   if flags.all(other => other.piece == blue.piece or other.need < blue.need) {
     "Over the crusher, ease below {blue.need}% to drop only the blue one."

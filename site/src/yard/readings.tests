@@ -155,6 +155,28 @@ test "a car that hangs from a girder has the girder's flag" {
     == "The whole chain would fall with the blue one. Set it down, and take it by itself."
 }
 
+// The second piece is the blue one.
+fn advice_for(pieces: [(Kind, u8)]) -> Text {
+  chains = heaped(pieces, blue_id: 1)
+  flags = chains.flags()
+  about_clutter(
+    chains,
+    flags.first_where(flag => flag.piece.is_blue()) else panic("it isn't hanging"),
+    flags,
+  )
+}
+
+test "the cab says that clutter holds on better, unless a piece above takes it down with the blue one" {
+  // A spring hangs from the car, which hangs from a girder. All three fall below 70%.
+  expect advice_for([(:girder, 3), (:hatchback, 0), (:spring, 1)])
+    == "The whole chain would fall with the blue one. Set it down, and take it by itself."
+
+  // The spring is on the magnet, and then under a safe that would go before it.
+  warning = "The spring holds on better than the blue one. Set them down, and move it first."
+  expect advice_for([(:girder, 3), (:hatchback, 0), (:spring, 3)]) == warning
+  expect advice_for([(:tire, 3), (:safe, 3), (:spring, 0)]) == warning
+}
+
 test "a dip that the cab calls for sheds the piece that it names, and not that piece's holder" (
   pieces: [(Kind, u8); 8],
   blue_id: u8,
