@@ -39,13 +39,14 @@ fn free_place(piece: Area, taken: [Area], view: Area) -> Area {
     + taken.map(other => xy(other.left - reach.x, middle.y))
     + taken.map(other => xy(other.right + reach.x, middle.y))
     + taken.map(other => xy(middle.x, other.top + reach.y))
-  middles
-      .map(at => Area(at, tag_size))
-      .filter(place => taken.all(other => place.gap_to(other) >= clearance / 2.0))
-      .min_by(
-        place => (not view.holds(place), (place.gap_to(piece) / clearance).round().to_int_clamped())
-      )
-    else panic("there's always room below the lowest piece")
+  free = middles
+    .map(at => Area(at, tag_size))
+    .filter(place => taken.all(other => place.gap_to(other) >= clearance / 2.0))
+  nearest = free.min_by(place => {
+    (not view.holds(place), (place.gap_to(piece) / clearance).round().to_int_clamped())
+  })
+
+  nearest else panic("there's always room below the lowest piece")
 }
 
 // A string ties each tag to its piece, since another piece may be just as near.
