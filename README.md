@@ -23,10 +23,10 @@ It's written in Stet. Stet's pages are experimental, and this one has been tried
 | Go on from the receipt | Enter | Its buttons |
 
 Each hanging piece puts a flag on the fader, at the least current at which it would still hang if
-you dipped to it now. Pieces that would fall together have the same number, and the cab names the one
-that takes the others down. Ease down past the clutter's flags, and stop short of the blue one. A
-swing makes everything heavier and moves the flags up, so catch it by moving the way that the load
-leans.
+you dipped to it now. Pieces that would fall together have the same number, and when the cab calls
+for a dip, it names the one that takes the others down. Ease down past the clutter's flags, and stop
+short of the blue one. A swing makes everything heavier and moves the flags up, so catch it by
+moving the way that the load leans.
 
 ## The rules that it keeps
 The proofs are about calls that return. Indexes and overflow are checked at run time wherever the
@@ -78,6 +78,11 @@ That no job is set out while a receipt is due is checked on every call. What cou
 that the page does then show the receipt and keep it up, are only tested. So is that the last drop
 that can be made by hand lands in time.
 
+**The fader's numbers can be read.** It's proved, in `fader.stet`, that the numbers it shows are a
+number's width apart, that the blue one's and the highest are among them, and that any other is left
+out only for want of room. Measuring that width and putting each number by its pole are only tested.
+So are the tags, the markers and held keys. Other keyboard layouts are tested with made-up events.
+
 It's also proved that saving a result never lowers a job's stars, and that no key of the crane is a
 shortcut too, on any keyboard layout. That a better result is saved is only tested, and so is the
 cab's advice, including that a load goes in cleanly whenever it says "Drop it!". A test plays each
@@ -109,8 +114,8 @@ sound.
   opened. Only the crane's keys, Tab and the keys that scroll or slide go on while they're held.
 - W and S go by their place on a US keyboard. Where a layout has a shortcut's letter there, as
   Colemak has R, the key works the crane.
-- P, R, J and M go by the letter that's typed. A key that types a letter that isn't Latin, or a vowel
-  or tone sign of such a script, works the shortcut of its place on a US keyboard.
+- P, R, J and M go by the letter that's typed. A key that types a letter that isn't Latin, or a
+  vowel or tone sign of such a script, works the shortcut of its place on a US keyboard.
 - Leaving the window pauses the job.
 - No number on the fader is partly covered, and equal numbers share a flag. If there isn't room for
   all, the blue one's and the highest always show. A screen reader hears every piece's number.
@@ -128,7 +133,8 @@ Everything is in `site/src`. The first three folders have no vars or views.
 | `rules/` | The pieces, the chains, the crusher, the receipt and the best results, in whole numbers |
 | `physics/` | Rigid bodies, contacts, pins and a cable, which know nothing of magnets |
 | `yard/` | The crane, the field, the jobs and the cab's advice, which join those two together |
-| `picture/` | The drawing |
+| `picture/` | The drawing, and where its tags and markers go |
+| `fader` | Which numbers the fader has room for |
 | `game`, `controls`, `hotkeys`, `sound` | The page's state, and its keys |
 | `app`, `stage`, `cab`, `work_order`, `receipt_slip`, `board` | The views |
 
