@@ -30,7 +30,9 @@ pub fn Camera.new(width: F64, height: F64, follow_x: F64) -> Camera {
 
 pub fn Camera.right(self) -> F64 { @left + @width / @scale }
 
-pub fn Camera.view(self) -> Area { Area { left: @left, bottom: lowest, right: @right(), top: @top } }
+pub fn Camera.view(self) -> Area {
+  Area { left: @left, bottom: lowest, right: @right(), top: @top }
+}
 
 pub fn Camera.in_yard(self, pixel: Vector) -> Vector {
   xy(@left + pixel.x / @scale, @top - pixel.y / @scale)
