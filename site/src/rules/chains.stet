@@ -313,6 +313,8 @@ pub fn Chains.flags(self) -> List<Flag> {
   }
 
   claim every i in 1..result.size { result[i - 1].need >= result[i].need }
+
+  // No flag is above the weakest link's need, which is how the rest are known to come after it.
   claim every flag in result {
     any link in @links { flag.need <= least_current(@links, link, @strain) }
   }
