@@ -3,7 +3,8 @@
 A scrapyard crane game on a 2D canvas. Swing the magnet, feather its current, and get the blue one
 into the crusher without the clutter that wants to come too, and without upsetting the manager,
 whose car is steel like any other. There are seven jobs, and then overtime, which has a new heap
-each time. Each ends with a receipt and up to three stars, and the browser keeps your best.
+each time. Each ends with a receipt and up to three stars, and the browser keeps your best. A night
+shift is six blue ones in one yard, against the clock, for pay.
 
 It's written in Stet. Stet's pages are experimental, and this one has been tried only in Chromium.
 
@@ -27,6 +28,24 @@ you dipped to it now. Pieces that would fall together have the same number, and 
 for a dip, it names the one that takes the others down. Ease down past the clutter's flags, and stop
 short of the blue one. A swing makes everything heavier and moves the flags up, so catch it by
 moving the way that the load leans.
+
+## The night shift
+- Shifts are numbered from 1 to 9999, and the number alone decides the yard and what's in each load.
+  The board opens the shift last started, or else shift 1, and the work order has a field for
+  another. While shift 12 is open the address has `?shift=12`, which is how to share it.
+- Six loads come, and the first is there at the start. Each is a blue car and four or five pieces of
+  clutter, at least three of them steel.
+- Crushing a blue one brings the next load two seconds later, or as soon after that as the magnet
+  and all that hangs are wholly right of the wall.
+- A load is tipped left of the wall, on whatever lies there. The car sinks in the mud wherever
+  there's enough bare ground, with steel at its ends, and otherwise lies loose on the heap.
+- Prices are as in a job. Each load resets the alarm, from where the manager's car then stands.
+- The shift begins to end at 4:00, at Clock out, or when the sixth blue one or the manager's car is
+  crushed. It then ends as a job does, and no more loads come. Only 4:00 and the sixth blue one stop
+  the clock.
+- There's one receipt for the whole shift, and the top bar always shows what it would total.
+- The browser keeps a best result for each number: more pay wins, and then less time. A shift that's
+  abandoned, or has no blue one crushed, saves nothing.
 
 ## The rules that it keeps
 The proofs are about calls that return. Indexes and overflow are checked at run time wherever the
