@@ -25,9 +25,9 @@ pub view ReceiptSlip(title: Str, paper: Receipt) {
     </ol>
     if paper.lines.is_empty() { <p class="nothing">"Nothing went in the crusher."</p> }
     <div class="sums">
-      if paper.alarm_went_off {
+      if paper.alarms > 0 {
         <p class="line">
-          <span>"Upsetting the manager"</span>" "<span>{dollars(receipt.alarm_charge)}</span>
+          <span>"Upsetting the manager"</span>" "<span>{dollars(paper.charge_for_alarms())}</span>
         </p>
       }
       <p class="line total"><span>"Total"</span>" "<span>{dollars(paper.total())}</span></p>

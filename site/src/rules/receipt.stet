@@ -3,7 +3,7 @@ import ./crusher { Crusher }
 import ./pieces { Kind, Piece }
 
 const fee = 500
-pub const alarm_charge = -150
+const alarm_charge = -150
 
 table charge(kind: Kind) -> Int {
   :managers_car                                    => 9000
@@ -21,24 +21,25 @@ pub fn price(piece: Piece) -> Int {
 
 pub data Line { piece: Piece, amount: Int }
 
-// `seconds` is how long the job took, and `par` is how long it should take.
-pub data Receipt { lines: List<Line>, alarm_went_off: Bool, seconds: Int, par: Int }
+// `alarms` is how many times the manager's alarm went off, `seconds` is how long the job took, and
+// `par` is how long it should take.
+pub data Receipt { lines: List<Line>, alarms: Int, seconds: Int, par: Int }
 
-pub fn write(crusher: Crusher, alarm_went_off: Bool, seconds: Int, par: Int) -> Receipt {
+pub fn write(crusher: Crusher, alarms: Int, seconds: Int, par: Int) -> Receipt {
   claim result.lines.map(line => line.piece) == crusher.crushed
   claim every id: Size {
     result.lines.count(line => line.piece.id == id) == if crusher.has(id) { 1 } else { 0 }
   }
 
-  claim result.total() == crusher.crushed.sum(price) + if alarm_went_off { alarm_charge } else { 0 }
+  claim result.total() == crusher.crushed.sum(price) - 150 * alarms
 
   lines = crusher.crushed.map(piece => Line { piece, amount: price(piece) })
-  Receipt { lines, alarm_went_off, seconds, par }
+  Receipt { lines, alarms, seconds, par }
 }
 
-pub fn Receipt.total(self) -> Int {
-  @lines.sum(line => line.amount) + if @alarm_went_off { alarm_charge } else { 0 }
-}
+pub fn Receipt.charge_for_alarms(self) -> Int { @alarms * alarm_charge }
+
+pub fn Receipt.total(self) -> Int { @lines.sum(line => line.amount) + @charge_for_alarms() }
 
 pub fn Receipt.has_the_blue_one(self) -> Bool { @lines.any(line => line.piece.is_blue()) }
 
@@ -48,7 +49,7 @@ pub type Star = only_blue | no_alarm | on_time
 pub fn Receipt.earns(self, star: Star) -> Bool {
   @has_the_blue_one() and match star {
     :only_blue => @lines.all(line => line.piece.is_blue())
-    :no_alarm => not @alarm_went_off
+    :no_alarm => @alarms == 0
     :on_time => @seconds <= @par
   }
 }

@@ -4,10 +4,10 @@ const blue_car = Piece { id: 0, kind: :hatchback, paint: :blue }
 const drum = Piece { id: 1, kind: :drum }
 const other_drum = Piece { id: 2, kind: :drum }
 
-fn receipt_for(pieces: [Piece], alarm_went_off: Bool = false, seconds: Int = 30) -> Receipt {
+fn receipt_for(pieces: [Piece], alarms: Int = 0, seconds: Int = 30) -> Receipt {
   var crusher = Crusher()
   for piece in pieces { _ = crusher.swallow(piece) }
-  write(crusher, alarm_went_off, seconds, 30)
+  write(crusher, alarms, seconds, 30)
 }
 
 test "a piece that's reported twice gets one line, and two that look alike get one each" {
@@ -32,8 +32,9 @@ test "every kind has its charge, unless it's the blue one" {
 }
 
 test "the alarm costs money, but isn't a crushed thing" {
-  receipt = receipt_for([blue_car], alarm_went_off: true)
+  receipt = receipt_for([blue_car], alarms: 1)
   expect receipt.lines.size == 1 and receipt.total() == 350
+  expect receipt_for([blue_car], alarms: 2).total() == 200
 }
 
 fn earned(receipt: Receipt) -> List<Star> { Star.all.filter(star => receipt.earns(star)) }
@@ -41,7 +42,7 @@ fn earned(receipt: Receipt) -> List<Star> { Star.all.filter(star => receipt.earn
 test "each star is lost by its own mistake" {
   expect receipt_for([blue_car]).stars() == 3
   expect earned(receipt_for([blue_car, drum])) == [:no_alarm, :on_time]
-  expect earned(receipt_for([blue_car], alarm_went_off: true)) == [:only_blue, :on_time]
+  expect earned(receipt_for([blue_car], alarms: 1)) == [:only_blue, :on_time]
   expect earned(receipt_for([blue_car], seconds: 31)) == [:only_blue, :no_alarm]
 }
 
@@ -57,8 +58,7 @@ test "the manager remarks on the worst thing that happened" {
   expect receipt_for([blue_car, Piece { id: 3, kind: :managers_car }]).remark()
     == "See me in my office."
   expect receipt_for([drum]).remark() == "And the blue one?"
-  expect receipt_for([blue_car, drum], alarm_went_off: true).remark() == "I said ONLY the blue one."
-  expect receipt_for([blue_car], alarm_went_off: true, seconds: 99).remark()
-    == "I heard that alarm."
+  expect receipt_for([blue_car, drum], alarms: 1).remark() == "I said ONLY the blue one."
+  expect receipt_for([blue_car], alarms: 1, seconds: 99).remark() == "I heard that alarm."
   expect receipt_for([blue_car], seconds: 99).remark() == "Tidy. Took your time, though."
 }

@@ -64,7 +64,7 @@ fn tries_each_drop(take yard: Yard, x: F64, height: F64) -> Bool {
     var operator = Operator { yard }
     operator.finish()
     paper = operator.yard.receipt()
-    expect paper.earns(:only_blue) and paper.alarm_went_off == yard.alarm_went_off
+    expect paper.earns(:only_blue) and paper.alarms == yard.receipt().alarms
   }
 
   last_try is not none

@@ -41,6 +41,7 @@ pub type Yard {
   pub readonly magnet: Magnet = Magnet {},
   pub readonly crusher: Crusher = Crusher(),
   pub readonly alarm_went_off: Bool = false,
+  alarms: Int = 0,
   parked_at: List<Vector>,
   steps: Int = 0,
   ending: Int? = none,
@@ -51,6 +52,7 @@ pub type Yard {
   // A piece is out of the yard just when the crusher has it, and the crusher has nothing else.
   claim every piece in @pieces { is_gone(@world, piece.id) == @crusher.has(piece.id) }
   claim every piece in @crusher.crushed { @pieces.has(piece) }
+  claim @alarms == if @alarm_went_off { 1 } else { 0 }
 
 pub fn Yard.new(job: Job) -> Yard {
   claim result.pieces.size == job.heap.size and result.crusher.crushed.is_empty()
@@ -134,6 +136,7 @@ pub fn Yard.step(edit self, levers: Levers, current: Percent) -> List<Event> {
   @crush(edit events)
   if not @alarm_went_off and @pieces.any(piece => @trips_alarm(piece)) {
     @alarm_went_off = true
+    @alarms += 1
     events.push(:alarm)
   }
 
@@ -224,9 +227,7 @@ pub fn Yard.receipt(self) -> Receipt {
   }
 
   claim result.lines.map(line => line.piece) == @crusher.crushed
-  claim result.alarm_went_off == @alarm_went_off
-    and result.seconds == @steps / 60
-    and result.par == @job.par
+  claim result.alarms == @alarms and result.seconds == @steps / 60 and result.par == @job.par
 
-  receipt.write(@crusher, @alarm_went_off, @seconds(), @job.par)
+  receipt.write(@crusher, @alarms, @seconds(), @job.par)
 }

@@ -168,7 +168,7 @@ test "the alarm goes off once, when something lands on the manager's car" {
     yard_of([Placement { kind: :managers_car, x: 20.0 }, Placement { kind: :spring, x: 9.0 }])
   expect yard.idle(120).is_empty()
   yard.let_fall(1, 20.0, 3.0)
-  expect yard.idle(120).count(event => event == :alarm) == 1 and yard.receipt().alarm_went_off
+  expect yard.idle(120).count(event => event == :alarm) == 1 and yard.receipt().alarms == 1
 }
 
 test "the manager's car can roll 19 cm either way, and the alarm goes off at 21" {
