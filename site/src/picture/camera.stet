@@ -1,7 +1,7 @@
 // Which part of the yard the canvas shows.
 import ../physics/vector { Vector, xy }
+import ../yard/area { Area }
 import ../yard/layout
-import ./area { Area }
 
 const lowest = -3.2
 const height_needed = 17.2

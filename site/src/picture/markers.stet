@@ -1,9 +1,9 @@
 // Markers at the sides of the canvas, which point to what's out of view.
 import browser
 import ../physics/vector { xy }
+import ../yard/area { Area }
 import ../yard/layout { pit_left, pit_right }
 import ../yard/yard { Yard }
-import ./area { Area }
 import ./brush { Brush, amber, cream, ink }
 import ./machines { pit_wall }
 

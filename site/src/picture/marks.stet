@@ -5,9 +5,9 @@ import ../physics/body { Body }
 import ../physics/vector { Vector, xy }
 import ../physics/world { gravity }
 import ../rules/pieces { Percent }
+import ../yard/area
 import ../yard/field { Tug }
 import ../yard/yard { Yard }
-import ./area
 import ./brush { Brush, cream }
 
 // Ripples run in toward the magnet's face, from further out as the current rises.

@@ -2,8 +2,8 @@
 import browser
 import ../physics/vector { Vector, xy }
 import ../rules/chains { Flag }
+import ../yard/area { Area }
 import ../yard/yard { Yard }
-import ./area { Area }
 import ./brush { Brush, alarm_red, amber, ink }
 
 const tag_size = xy(1.04, 0.5)

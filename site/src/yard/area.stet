@@ -1,4 +1,4 @@
-// An upright rectangle of the yard, for keeping one thing in the picture clear of another.
+// An upright rectangle of the yard, for keeping one thing clear of another.
 import ../physics/body { Body }
 import ../physics/vector { Vector, xy }
 
