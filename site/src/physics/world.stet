@@ -37,6 +37,27 @@ pub spec fn is_built_alike(one: World, other: World) -> Bool {
     })
 }
 
+// Where a body goes in the list when `count` others are put in at `at`.
+pub fn renumbered(body: Size, at: Size, count: Size) -> Size {
+  if body < at { body } else { body + count }
+}
+
+// Puts bodies into the list. The cable, the pins and the contacts follow those that have to move
+// up.
+pub fn World.insert(edit self, at: Size, added: [Body]) {
+  @bodies = @bodies[..at] + added + @bodies[at..]
+  @cable.body = renumbered(@cable.body, at, added.size)
+  for edit pin in @pins {
+    pin.holder = renumbered(pin.holder, at, added.size)
+    pin.held = renumbered(pin.held, at, added.size)
+  }
+
+  for edit each in @contacts {
+    each.key.a = renumbered(each.key.a, at, added.size)
+    each.key.b = renumbered(each.key.b, at, added.size)
+  }
+}
+
 pub fn World.step(edit self, forces: [Force]) -> ignorable List<Bump> {
   claim is_built_alike(self, old self)
 

@@ -83,3 +83,21 @@ test "a pin carries a body, unless that takes more than its greatest force" {
   expect pinned_pair(1100.0).bodies[1].position.y.is_near(9.0, 0.02)
   expect pinned_pair(800.0).bodies[1].position.y < 8.5
 }
+
+test "a body that's put in anywhere in the list makes no difference to those far from it" {
+  // The first block swings on the cable with the second pinned to it, and the last two are stacked.
+  var plain = world_of(
+    [block(3.0, 16.0), block(3.0, 15.0), floor(), block(9.0, 0.5), block(9.1, 1.5)],
+    length: 5.0,
+  )
+  plain.pins.push(Pin { ..Pin(plain.bodies, 0, 1, xy(3.0, 15.5)), max_force: 9000.0 })
+  plain.run(1)
+
+  at = each(0..=5)
+  var grown = copy plain
+  grown.insert(at, [block(-30.0, 20.0), block(-40.0, 20.0)])
+  plain.run(1)
+  grown.run(1)
+  expect grown.bodies[..at] + grown.bodies[at + 2..] == plain.bodies
+  expect grown.bodies[at].position.y.is_near(15.1, 0.02)
+}
