@@ -7,6 +7,10 @@ pub const rail_height = 12.4
 pub const pit_left = 25.2
 pub const pit_right = 30.8
 
+// Overtime and the night shift have a wall here, with the heap to its left.
+pub const wall_left = 16.4
+pub const wall_right = 17.3
+
 // The crusher has whatever gets its middle below this.
 pub const teeth_height = -1.3
 

@@ -3,6 +3,7 @@ import random { Rng }
 import ../rules/pieces { Kind, Paint }
 import ./job { Block, Job, Placement }
 import ./jobs { at, in_mud }
+import ./layout { wall_left, wall_right }
 
 pub const title = "Overtime"
 
@@ -37,7 +38,7 @@ pub fn generate(seed: Int) -> Job {
     brief: "A fresh load has just come in, and there's a blue {blue.kind.noun} in it. You know what to do.",
     par: if is_buried { 150 } else { 110 },
     heap,
-    blocks: [Block { left: 16.4, right: 17.3, height: between(edit rng, 3.0, 5.0) }],
+    blocks: [Block { left: wall_left, right: wall_right, height: between(edit rng, 3.0, 5.0) }],
   }
 }
 
