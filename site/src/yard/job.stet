@@ -4,8 +4,14 @@ import ../physics/contact
 import ../physics/polygon { Polygon }
 import ../physics/vector { xy }
 import ../rules/pieces { Kind, Paint }
+import ../rules/shifts { ShiftNumber, loads_in_a_shift }
+import ./area
 import ./layout
+import ./load { Load }
 import ./shapes
+
+// A piece is lowered from this height, or from above the highest scrap if that's in the way.
+const lowering_height = 10.0
 
 // A piece is lowered at `x` until it meets the ground or what was put down before it.
 pub data Placement {
@@ -24,8 +30,10 @@ pub fn Block.shape(self) -> Polygon { polygon.between(@left, 0.0, @right, @heigh
 // It's smooth, so that whatever gets wedged between two blocks can be pulled out again.
 fn Block.body(self) -> Body { Body { ..Body.wall(@shape()), friction: 0.1 } }
 
+pub data Shift { number: ShiftNumber, loads: List<Load> } where loads.size == loads_in_a_shift
+
 // `par` is the time to beat, in seconds. A job that isn't done by lifting the blue one straight up
-// has a `tip`, which the cab shows.
+// has a `tip`, which the cab shows. A night shift's scrap comes in its loads, and not in its heap.
 pub data Job {
   title: Text,
   brief: Text,
@@ -33,27 +41,25 @@ pub data Job {
   heap: List<Placement>,
   blocks: List<Block> = [],
   tip: Text? = none,
+  shift: Shift? = none,
 }
 
 pub fn Job.walls(self) -> List<Body> {
   layout.bounds.map(Body.wall) + @blocks.map(block => block.body())
 }
 
-// A body for each placement, in the same order.
-pub fn Job.bodies(self) -> List<Body> {
-  var obstacles = @walls().flat_map(wall => wall.outline), bodies = List<Body>()
-  for placement in @heap {
-    body = lowered(placement, obstacles)
-    obstacles.extend(body.parts())
-    bodies.push(body)
-  }
-
+// A body for each placement, in the same order, put down on top of any that are already `lying`.
+pub fn Job.bodies(self, placements: [Placement], lying: [Body]) -> List<Body> {
+  var bodies = List<Body>()
+  for placement in placements { bodies.push(lowered(placement, @walls(), lying + bodies)) }
   bodies
 }
 
-fn lowered(placement: Placement, obstacles: [Polygon]) -> Body {
+fn lowered(placement: Placement, walls: [Body], scrap: [Body]) -> Body {
+  obstacles = walls.flat_map(wall => wall.outline) + scrap.flat_map(other => other.parts())
+  highest = scrap.map(other => area.around(other).top).max() else 0.0
   var body = shapes.body(placement.kind)
-  body.position = xy(placement.x, 10.0)
+  body.position = xy(placement.x, max(lowering_height, highest + body.radius))
   body.angle = placement.degrees.to_radians()
 
   // Long strides find the place roughly, and short ones finish.

@@ -3,6 +3,7 @@ import ../physics/vector { Vector, xy }
 import ../rules/pieces { Percent }
 import ./crane { Levers }
 import ./job { Job }
+import ./readings { advice }
 import ./yard { Yard }
 
 pub data Operator { yard: Yard, current: Percent = 0 }
@@ -80,4 +81,20 @@ pub fn Operator.finish(edit self) {
 
 pub fn Operator.held(self) -> List<Text> {
   @yard.magnet.chains.links.map(link => link.piece.name())
+}
+
+pub fn Operator.blue_one_x(self) -> F64 {
+  blue = @yard.pieces.last_where(piece => piece.is_blue()) else panic("there's no blue one")
+  @yard.body(blue).position.x
+}
+
+pub fn Operator.is_told(self, words: Str) -> Bool { advice(@yard).contains(words) }
+
+// Eases the current below each number that the cab calls for.
+pub fn Operator.dip_as_advised(edit self) {
+  loop {
+    said = advice(@yard)
+    rest = said.strip_prefix("Ease the current below ") else return
+    @dial((rest.cut('%').0.to_int() else panic("it named no current")) - 1)
+  }
 }

@@ -7,10 +7,10 @@ import ./layout { wall_left, wall_right }
 
 pub const title = "Overtime"
 
-const cars: List<Kind> = [:hatchback, :sedan, :van]
+pub const cars: List<Kind> = [:hatchback, :sedan, :van]
 const paints: List<Paint> = [:red, :green, :yellow]
 
-const clutter: List<Kind> = [
+pub const clutter: List<Kind> = [
   :drum, :drum, :cog, :cog, :spring, :spring, :pipe, :radiator, :washer, :fridge, :tire, :crate,
   :boiler,
 ]
@@ -21,7 +21,7 @@ pub fn generate(seed: Int) -> Job {
   blue = at(between(edit rng, 7.5, 11.5), pick(edit rng, cars), paint: :blue)
   var heap: List<Placement> = [
     if rng.chance(0.5) { in_mud(blue) } else { blue },
-    at(between(edit rng, 20.5, 22.8), :managers_car),
+    park_the_manager(edit rng),
   ]
 
   is_buried = rng.chance(0.4)
@@ -38,10 +38,18 @@ pub fn generate(seed: Int) -> Job {
     brief: "A fresh load has just come in, and there's a blue {blue.kind.noun} in it. You know what to do.",
     par: if is_buried { 150 } else { 110 },
     heap,
-    blocks: [Block { left: wall_left, right: wall_right, height: between(edit rng, 3.0, 5.0) }],
+    blocks: [build_wall(edit rng)],
   }
 }
 
-fn between(edit rng: Rng, low: F64, high: F64) -> F64 { low + rng.float() * (high - low) }
+pub fn park_the_manager(edit rng: Rng) -> Placement {
+  at(between(edit rng, 20.5, 22.8), :managers_car)
+}
 
-fn pick<T: Copy>(edit rng: Rng, choices: [T]) -> T { choices[rng.below(choices.size)] }
+pub fn build_wall(edit rng: Rng) -> Block {
+  Block { left: wall_left, right: wall_right, height: between(edit rng, 3.0, 5.0) }
+}
+
+pub fn between(edit rng: Rng, low: F64, high: F64) -> F64 { low + rng.float() * (high - low) }
+
+pub fn pick<T: Copy>(edit rng: Rng, choices: [T]) -> T { choices[rng.below(choices.size)] }

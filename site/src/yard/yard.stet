@@ -5,9 +5,11 @@ import ../physics/world { World }
 import ../rules/crusher { Crusher }
 import ../rules/pieces { Percent, Piece }
 import ../rules/receipt { Receipt }
+import ./area
 import ./crane { Levers }
 import ./job { Job }
 import ./layout
+import ./load { Load }
 import ./magnet { Magnet, is_gone, is_laid_out, is_pinned }
 
 const steps_a_second = 60
@@ -40,6 +42,7 @@ pub type Yard {
   pub readonly world: World,
   pub readonly magnet: Magnet = Magnet {},
   pub readonly crusher: Crusher = Crusher(),
+  pub readonly loads_come: Size = 0,
   pub readonly alarm_went_off: Bool = false,
   alarms: Int = 0,
   parked_at: List<Vector>,
@@ -55,13 +58,14 @@ pub type Yard {
   claim @alarms == if @alarm_went_off { 1 } else { 0 }
 
 pub fn Yard.new(job: Job) -> Yard {
-  claim result.pieces.size == job.heap.size and result.crusher.crushed.is_empty()
+  claim if job.shift is none { result.pieces.size == job.heap.size }
+  claim result.crusher.crushed.is_empty()
   claim not result.is_ending() and not result.alarm_went_off
 
   count = job.heap.size
   pieces =
     List.filled_by(count, id => Piece { id, kind: job.heap[id].kind, paint: job.heap[id].paint })
-  bodies = job.bodies() + [crane.new_magnet()] + job.walls()
+  bodies = job.bodies(job.heap, []) + [crane.new_magnet()] + job.walls()
   prove bodies.size > count
   var world = World { bodies, cable: crane.new_cable(count) }
   for _ in 0..steps_to_settle { world.step([]) }
@@ -69,7 +73,24 @@ pub fn Yard.new(job: Job) -> Yard {
     if placement.is_in_mud { world.bodies[id].freedom = :fixed }
   }
 
-  Yard { job, pieces, parked_at: world.bodies.map(body => body.position), world }
+  var yard = Yard { job, pieces, parked_at: world.bodies.map(body => body.position), world }
+  if job.shift is some(shift) { yard.tip(shift.loads[0]) }
+  yard
+}
+
+// Puts a load down left of the wall, on whatever lies there.
+fn Yard.tip(edit self, load: Load) {
+  count = @pieces.size
+  lying = @world.bodies[..count].filter(body => body.freedom != :gone)
+  placements = load.placements(lying.map(area.around))
+  var bodies = @job.bodies(placements, lying)
+  for i, placement in placements {
+    @pieces.push(Piece { id: count + i, kind: placement.kind, paint: placement.paint })
+    if placement.is_in_mud { bodies[i].freedom = :fixed }
+  }
+
+  @world.insert(count, bodies)
+  @loads_come += 1
 }
 
 pub fn Yard.body(self, piece: Piece) -> read Body { @world.bodies[piece.id] }
