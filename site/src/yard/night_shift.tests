@@ -1,6 +1,6 @@
 import ./operator { Operator }
 
-fn loads_of(number: ShiftNumber) -> List<Load> { generate(number).shift?.loads else [] }
+pub fn loads_of(number: ShiftNumber) -> List<Load> { generate(number).shift?.loads else [] }
 
 test "every shift has its own six loads, of a car and four or five pieces, three or more of steel" {
   var seen = Set<List<List<Kind>>>()

@@ -5,12 +5,15 @@ import ../physics/world { World }
 import ../rules/crusher { Crusher }
 import ../rules/pieces { Percent, Piece }
 import ../rules/receipt { Receipt }
+import ../rules/shifts { loads_in_a_shift, seconds_in_a_shift }
 import ./area
 import ./crane { Levers }
 import ./job { Job }
 import ./layout
 import ./load { Load }
 import ./magnet { Magnet, is_gone, is_laid_out, is_pinned }
+
+part tipping
 
 const steps_a_second = 60
 const steps_to_settle = 120
@@ -35,7 +38,8 @@ pub type Event =
 
 // The world's bodies are the pieces, then the magnet, and then the walls. `parked_at` is where each
 // piece began, `ending` counts the steps since the job was finished or given up, and
-// `steps_at_rest` counts those since a loose piece was last moving, or over the pit.
+// `steps_at_rest` counts those since a loose piece was last moving, or over the pit. Only a night
+// shift has loads, and `steps_waited` counts those since the crusher took its latest blue one.
 pub type Yard {
   pub readonly job: Job,
   pub readonly pieces: List<Piece>,
@@ -49,6 +53,7 @@ pub type Yard {
   steps: Int = 0,
   ending: Int? = none,
   steps_at_rest: Int = 0,
+  steps_waited: Int = 0,
 }
   claim is_laid_out(@pieces, @world) and is_pinned(@pieces, @world, @magnet.chains)
 
@@ -78,35 +83,27 @@ pub fn Yard.new(job: Job) -> Yard {
   yard
 }
 
-// Puts a load down left of the wall, on whatever lies there.
-fn Yard.tip(edit self, load: Load) {
-  count = @pieces.size
-  lying = @world.bodies[..count].filter(body => body.freedom != :gone)
-  placements = load.placements(lying.map(area.around))
-  var bodies = @job.bodies(placements, lying)
-  for i, placement in placements {
-    @pieces.push(Piece { id: count + i, kind: placement.kind, paint: placement.paint })
-    if placement.is_in_mud { bodies[i].freedom = :fixed }
-  }
-
-  @world.insert(count, bodies)
-  @loads_come += 1
-}
-
 pub fn Yard.body(self, piece: Piece) -> read Body { @world.bodies[piece.id] }
 pub fn Yard.magnet_body(self) -> read Body { @world.bodies[@world.cable.body] }
 pub fn Yard.seconds(self) -> Int { @steps / steps_a_second }
 
+// The blue one that's still in the yard.
+pub fn Yard.blue_one(self) -> Piece? {
+  @pieces.first_where(piece => piece.is_blue() and not @crusher.has(piece.id))
+}
+
 // Moves everything on by a sixtieth of a second.
 pub fn Yard.step(edit self, levers: Levers, current: Percent) -> List<Event> {
-  claim @pieces == old @pieces
+  claim if @job.shift is none or @is_ending() { @pieces == old @pieces }
+  claim @pieces[..old @pieces.size] == old @pieces
 
   // The crusher takes every piece that ends the step among its teeth, and no other. It gives
   // nothing back.
-  claim every piece in @pieces {
+  claim every piece in old @pieces {
     @crusher.has(piece.id) == ((old @crusher).has(piece.id) or @is_in_teeth(piece))
   }
 
+  claim every piece in @crusher.crushed { (old @pieces).has(piece) }
   claim @crusher.crushed[..old @crusher.crushed.size] == old @crusher.crushed
 
   // The only forces that the physics is given are the field's, and none is on a piece without iron.
@@ -127,12 +124,16 @@ pub fn Yard.step(edit self, levers: Levers, current: Percent) -> List<Event> {
     == if (old self).takes_orders() { current } else { old @magnet.chains.current }
   claim if old @alarm_went_off { @alarm_went_off }
 
-  // Only crushing the blue one stops the clock and begins the ending, which nothing puts off.
-  claim if @crusher.crushed.any(piece => piece.is_blue()) { @is_ending() and @steps == old @steps }
-  claim if not @crusher.crushed.any(piece => piece.is_blue()) {
+  // In a job, only crushing the blue one stops the clock and begins the ending.
+  claim if @job.shift is none and @crusher.crushed.any(piece => piece.is_blue()) {
+    @is_ending() and @steps == old @steps
+  }
+
+  claim if @job.shift is none and not @crusher.crushed.any(piece => piece.is_blue()) {
     @is_ending() == (old self).is_ending() and @steps == old @steps + 1
   }
 
+  // Nothing puts off an ending.
   claim if @is_ending() { @ending == some(((old @ending) else 0) + 1) }
   claim if (old self).is_ending() { @is_ending() }
 
@@ -162,6 +163,7 @@ pub fn Yard.step(edit self, levers: Levers, current: Percent) -> List<Event> {
   }
 
   @keep_time()
+  @bring_next_load()
   events
 }
 
@@ -197,9 +199,21 @@ fn Yard.trips_alarm(self, piece: Piece) -> Bool {
   })
 }
 
-// The clock stops when the blue one is crushed.
+// Whether the last blue one has been crushed, or a night shift's time is up.
+fn Yard.has_clock_stopped(self) -> Bool {
+  if @job.shift is none { return @crusher.crushed.any(piece => piece.is_blue()) }
+  is_cleared = @loads_come == loads_in_a_shift and @blue_one() is none
+  is_cleared or @steps >= seconds_in_a_shift * steps_a_second
+}
+
+// Crushing the manager's car ends a night shift, though not a job.
+fn Yard.is_sent_home(self) -> Bool {
+  @job.shift is not none and @crusher.crushed.any(piece => piece.kind == :managers_car)
+}
+
 fn Yard.keep_time(edit self) {
-  if @crusher.crushed.any(piece => piece.is_blue()) { @clock_out() } else { @steps += 1 }
+  if not @has_clock_stopped() { @steps += 1 }
+  if @has_clock_stopped() or @is_sent_home() { @clock_out() }
   @ending = @ending.map(steps => steps + 1)
   @steps_at_rest = if @pieces.any(piece => @may_yet_fall_in(piece)) {
     0

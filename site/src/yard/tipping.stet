@@ -1,0 +1,41 @@
+// How a night shift's loads come into the yard.
+part of yard
+
+// The least time from one blue one's crushing to the next load.
+const steps_between_loads = 2 * steps_a_second
+
+// Whether a night shift has had a blue one crushed, and has another to come.
+pub fn Yard.awaits_load(self) -> Bool {
+  @job.shift is not none and @blue_one() is none and not @is_ending()
+}
+
+fn Yard.bring_next_load(edit self) {
+  shift = @job.shift else return
+  if not @awaits_load() { return }
+  if @steps_waited >= steps_between_loads and @is_crane_right_of_wall() {
+    @tip(shift.loads[@loads_come])
+  } else {
+    @steps_waited += 1
+  }
+}
+
+fn Yard.is_crane_right_of_wall(self) -> Bool {
+  ids = [@world.cable.body] + @magnet.chains.links.map(link => link.piece.id)
+  ids.all(id => area.around(@world.bodies[id]).left >= layout.wall_right)
+}
+
+// Puts a load down left of the wall, on whatever lies there.
+fn Yard.tip(edit self, load: Load) {
+  count = @pieces.size
+  lying = @world.bodies[..count].filter(body => body.freedom != :gone)
+  placements = load.placements(lying.map(area.around))
+  var bodies = @job.bodies(placements, lying)
+  for i, placement in placements {
+    @pieces.push(Piece { id: count + i, kind: placement.kind, paint: placement.paint })
+    if placement.is_in_mud { bodies[i].freedom = :fixed }
+  }
+
+  @world.insert(count, bodies)
+  @loads_come += 1
+  @steps_waited = 0
+}

@@ -1,0 +1,141 @@
+import ../rules/shifts { ShiftNumber }
+import ./jobs
+import ./night_shift { generate, loads_of }
+import ./operator { Operator }
+
+// Takes a piece from wherever it lies, even in the mud, and lets it go over the crusher.
+fn Yard.drop_in(edit self, take piece: Piece, height: F64) {
+  @world.bodies[piece.id].freedom = :free
+  @let_fall(piece.id, 28.0, height)
+}
+
+// This takes one step.
+fn Yard.feed_crusher(edit self, take piece: Piece, current: Percent = 0) {
+  @drop_in(piece, -2.0)
+  _ = @step(Levers {}, current)
+}
+
+fn Yard.crush_blue_one(edit self, current: Percent = 0) {
+  @feed_crusher(@blue_one() else panic("there's no blue one"), current: current)
+}
+
+// The crane takes ten seconds to get over the crusher.
+fn with_crane_clear(number: ShiftNumber) -> Yard {
+  var yard = Yard(generate(number))
+  yard.head_for(28.0, 8.0, 0, 10)
+  yard
+}
+
+// Crushes blue ones alone, and waits two seconds after each.
+fn clear_loads(edit yard: Yard, count: Int) {
+  for _ in 0..count {
+    yard.crush_blue_one()
+    _ = yard.idle(120)
+  }
+}
+
+test "crushing a blue one brings the next load two seconds later, and the clock runs on" {
+  var yard = with_crane_clear(12)
+  for load in 1..=5 {
+    yard.crush_blue_one()
+    _ = yard.idle(119)
+    expect yard.loads_come == load and yard.blue_one() is none
+    _ = yard.idle(1)
+    expect yard.loads_come == load + 1 and yard.blue_one()?.kind == loads_of(12)[load].car
+  }
+
+  expect not yard.is_ending() and yard.seconds() == 20 and yard.receipt().total() == 2500
+}
+
+test "a load waits until the whole magnet is right of the wall" {
+  var yard = Yard(generate(12))
+  yard.crush_blue_one()
+  yard.head_for(16.0, 8.0, 0, 20)
+  expect yard.loads_come == 1
+  while yard.loads_come == 1 {
+    expect area.around(yard.magnet_body()).left < 17.3
+    _ = yard.step(Levers { drive: 0.1 }, 0)
+  }
+
+  // The magnet is 1.7 meters wide.
+  expect yard.magnet_body().position.x.is_near(18.15, 0.02)
+}
+
+test "a load waits for what hangs, too" {
+  var operator = Operator(Job { ..generate(12), heap: [jobs.at(21.0, :girder)] })
+  operator.lift(21.0, 60, height: 9.0)
+  operator.go(18.8, 9.0)
+
+  // The girder reaches 2.1 meters each way.
+  var yard = operator.yard
+  yard.crush_blue_one(current: 60)
+  yard.head_for(18.8, 9.0, 60, 5)
+  expect yard.loads_come == 1 and area.around(yard.magnet_body()).left > 17.3
+  yard.head_for(20.0, 9.0, 60, 8)
+  expect yard.loads_come == 2
+
+  // It's still on the magnet, though the load's bodies have been put in between the two.
+  expect yard.magnet.chains.holds(0) and yard.body(yard.pieces[0]).position.y > 8.0
+}
+
+test "the loads are the same whatever is done with the clutter, and what's left lying stays" {
+  var careless = with_crane_clear(12), tidy = with_crane_clear(12)
+  for _ in 0..5 {
+    for piece in tidy.pieces[1..].filter(piece => not piece.is_blue()) { tidy.feed_crusher(piece) }
+    clear_loads(edit tidy, 1)
+
+    _ = careless.idle(240)
+    careless.crush_blue_one()
+    _ = careless.idle(119)
+    var before = copy careless
+    _ = careless.idle(1)
+    for piece in before.pieces {
+      expect (careless.body(piece).position - before.body(piece).position).length() < 0.1
+    }
+  }
+
+  kinds = loads_of(12).flat_map(load => [load.car] + load.clutter)
+  expect careless.pieces == tidy.pieces and tidy.pieces[1..].map(piece => piece.kind) == kinds
+  expect careless.receipt().lines.size == 5
+}
+
+test "the sixth blue one stops the clock and ends the shift" {
+  var yard = with_crane_clear(12)
+  clear_loads(edit yard, 5)
+  _ = yard.idle(60)
+  yard.crush_blue_one()
+  expect yard.is_ending() and yard.idle_to_the_end() >= 119
+  expect yard.receipt().seconds == 21 and yard.receipt().total() == 3000 and yard.loads_come == 6
+}
+
+test "at 4:00 the clock stops, and a blue one that falls in during the ending still counts" {
+  set_time_limit(2m)
+  var yard = with_crane_clear(12)
+  clear_loads(edit yard, 3)
+  _ = yard.idle(240 * 60 - 600 - 3 * 121 - 1)
+  expect yard.seconds() == 239 and not yard.is_ending()
+  _ = yard.idle(1)
+  expect yard.seconds() == 240 and yard.is_ending()
+
+  _ = yard.idle(60)
+  yard.drop_in(yard.blue_one() else panic("there's no blue one"), 6.0)
+  _ = yard.idle_to_the_end()
+  paper = yard.receipt()
+  expect paper.seconds == 240 and paper.total() == 2000 and yard.loads_come == 4
+}
+
+test "clocking out ends a shift with the clock running, and calls off the load that was due" {
+  var yard = with_crane_clear(12)
+  yard.crush_blue_one()
+  _ = yard.idle(119)
+  yard.clock_out()
+  expect yard.idle_to_the_end() == 120 and yard.loads_come == 1 and yard.receipt().seconds == 14
+}
+
+test "crushing the manager's car ends a shift with the clock running" {
+  var yard = with_crane_clear(12)
+  yard.feed_crusher(yard.pieces[0])
+  expect yard.is_ending()
+  _ = yard.idle_to_the_end()
+  expect yard.receipt().total() == -9150 and yard.receipt().seconds == 12
+}
