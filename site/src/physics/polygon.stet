@@ -66,6 +66,11 @@ pub fn touches(first: Polygon, second: Polygon, margin: F64) -> List<Touch> {
   found.reversed().map(touch => Touch { ..touch, normal: -touch.normal })
 }
 
+// Unlike `touches`, this doesn't miss two corners that only just cross.
+pub fn Polygon.meets(self, other: Polygon) -> Bool {
+  @clearest_side(other).1 <= 0.0 and other.clearest_side(self).1 <= 0.0
+}
+
 // The side that the other polygon stands furthest outside of, and by how much.
 fn Polygon.clearest_side(self, other: Polygon) -> (Int, F64) {
   var best = (0, -F64.infinity())

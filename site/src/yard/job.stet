@@ -5,13 +5,9 @@ import ../physics/polygon { Polygon }
 import ../physics/vector { xy }
 import ../rules/pieces { Kind, Paint }
 import ../rules/shifts { ShiftNumber, loads_in_a_shift }
-import ./area
 import ./layout
 import ./load { Load }
 import ./shapes
-
-// A piece is lowered from this height, or from above the highest scrap if that's in the way.
-const lowering_height = 10.0
 
 // A piece is lowered at `x` until it meets the ground or what was put down before it.
 pub data Placement {
@@ -48,18 +44,21 @@ pub fn Job.walls(self) -> List<Body> {
   layout.bounds.map(Body.wall) + @blocks.map(block => block.body())
 }
 
-// A body for each placement, in the same order, put down on top of any that are already `lying`.
-pub fn Job.bodies(self, placements: [Placement], lying: [Body]) -> List<Body> {
-  var bodies = List<Body>()
-  for placement in placements { bodies.push(lowered(placement, @walls(), lying + bodies)) }
+// A body for each placement, in the same order.
+pub fn Job.bodies(self) -> List<Body> {
+  var obstacles = @walls().flat_map(wall => wall.outline), bodies = List<Body>()
+  for placement in @heap {
+    body = lowered(placement, obstacles)
+    obstacles.extend(body.parts())
+    bodies.push(body)
+  }
+
   bodies
 }
 
-fn lowered(placement: Placement, walls: [Body], scrap: [Body]) -> Body {
-  obstacles = walls.flat_map(wall => wall.outline) + scrap.flat_map(other => other.parts())
-  highest = scrap.map(other => area.around(other).top).max() else 0.0
+pub fn lowered(placement: Placement, obstacles: [Polygon], from: F64 = 10.0) -> Body {
   var body = shapes.body(placement.kind)
-  body.position = xy(placement.x, max(lowering_height, highest + body.radius))
+  body.position = xy(placement.x, from)
   body.angle = placement.degrees.to_radians()
 
   // Long strides find the place roughly, and short ones finish.

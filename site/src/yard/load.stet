@@ -1,4 +1,5 @@
 // One load of a night shift, and where it goes when it's tipped among what's already there.
+import ../physics/body { Body }
 import ../rules/pieces { Kind }
 import ./area { Area }
 import ./job { Placement }
@@ -68,4 +69,29 @@ fn around(car: Stretch, clutter: [Kind]) -> List<Placement> {
   }
 
   placed
+}
+
+// A body for each placement, in the same order, on top of the scrap that's `lying` there already.
+pub fn bodies(placements: [Placement], lying: [Body]) -> List<Body> {
+  var scrap: List<Body> = lying
+  for placement in placements {
+    body = put_down(placement, scrap)
+    scrap.push(body)
+  }
+
+  scrap[lying.size..]
+}
+
+fn put_down(placement: Placement, scrap: [Body]) -> Body {
+  obstacles = layout.bounds + scrap.flat_map(other => other.parts())
+  highest = scrap.map(other => area.around(other).top).max() else 0.0
+  var body = job.lowered(placement, obstacles, from: highest + shapes.body(placement.kind).radius)
+
+  // Lowering can leave two corners just crossed.
+  while body.parts().any(part => obstacles.any(obstacle => part.meets(obstacle))) {
+    body.position.y += 0.02
+  }
+
+  if placement.is_in_mud { body.freedom = :fixed }
+  body
 }

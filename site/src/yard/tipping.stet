@@ -24,18 +24,18 @@ fn Yard.is_crane_right_of_wall(self) -> Bool {
   ids.all(id => area.around(@world.bodies[id]).left >= layout.wall_right)
 }
 
-// Puts a load down left of the wall, on whatever lies there.
-fn Yard.tip(edit self, load: Load) {
+// Puts a load down left of the wall, on whatever lies there, and resets the alarm.
+fn Yard.tip(edit self, next: Load) {
   count = @pieces.size
   lying = @world.bodies[..count].filter(body => body.freedom != :gone)
-  placements = load.placements(lying.map(area.around))
-  var bodies = @job.bodies(placements, lying)
+  placements = next.placements(lying.map(area.around))
   for i, placement in placements {
     @pieces.push(Piece { id: count + i, kind: placement.kind, paint: placement.paint })
-    if placement.is_in_mud { bodies[i].freedom = :fixed }
   }
 
-  @world.insert(count, bodies)
+  @world.insert(count, load.bodies(placements, lying))
   @loads_come += 1
   @steps_waited = 0
+  @alarm_went_off = false
+  @parked_at = @world.bodies.map(body => body.position)
 }

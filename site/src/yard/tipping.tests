@@ -139,3 +139,103 @@ test "crushing the manager's car ends a shift with the clock running" {
   _ = yard.idle_to_the_end()
   expect yard.receipt().total() == -9150 and yard.receipt().seconds == 12
 }
+
+// Shoves the manager's car along, and returns how many times the alarm went off.
+fn Yard.bump_the_manager(edit self, meters: F64) -> Int {
+  @world.bodies[0].position.x += meters
+  @idle(30).count(event => event == :alarm)
+}
+
+test "the alarm costs once a load, and each load resets it from where the car then stands" {
+  var yard = with_crane_clear(12)
+  expect yard.bump_the_manager(-0.5) == 1 and yard.bump_the_manager(-0.5) == 0
+  expect yard.receipt().total() == -150
+  clear_loads(edit yard, 1)
+  expect yard.loads_come == 2 and not yard.alarm_went_off
+  expect yard.bump_the_manager(0.19) == 0 and yard.receipt().total() == 350
+  expect yard.bump_the_manager(0.02) == 1 and yard.bump_the_manager(0.5) == 0
+  yard.clock_out()
+  _ = yard.idle_to_the_end()
+  expect yard.receipt().alarms == 2 and yard.receipt().total() == 200
+}
+
+// How deep two convex parts are in each other, which is negative if there's a gap between them.
+fn overlap(one: [Vector], other: [Vector]) -> F64 {
+  var least = F64.infinity()
+  for (first, second) in [(one, other), (other, one)] {
+    for i, corner in first {
+      inward = (first[(i + 1) % first.size] - corner).across().unit()
+      least = min(least, second.map(point => (point - corner).dot(inward)).max() else 0.0)
+    }
+  }
+
+  least
+}
+
+fn expect_tipped_clear(yard: Yard, first_id: Int) {
+  for piece in yard.pieces[first_id..] {
+    body = yard.body(piece)
+    expect 0.0 < area.around(body).left and area.around(body).right < 16.4
+    expect body.is_free() or (piece.is_blue() and area.around(body).bottom < 0.03)
+    for id, other in yard.world.bodies {
+      if id == piece.id or other.freedom == :gone { continue }
+      for one in body.parts() {
+        expect other.parts().all(part => overlap(one.corners, part.corners) < 0.000001)
+      }
+    }
+  }
+}
+
+// A piece that's flung up left of the wall, some steps before a load comes.
+type Toss { x: u8, height: u8, turn: u8, steps_before: u8 }
+
+fn tip_among(number: ShiftNumber, tosses: [Toss]) {
+  var yard = with_crane_clear(number)
+  for toss in tosses {
+    count = yard.pieces.size
+    yard.crush_blue_one()
+    _ = yard.idle(119 - toss.steps_before % 120)
+    yard.let_fall(count - 1, 1.0 + F64(toss.x % 140) / 10.0, 7.0 + F64(toss.height % 8))
+    yard.world.bodies[count - 1].angle = F64(toss.turn)
+    while yard.pieces.size == count { _ = yard.idle(1) }
+    expect_tipped_clear(yard, count)
+  }
+}
+
+test "nothing appears inside anything else, whatever lies there or is still in the air" (
+  number: ShiftNumber,
+  tosses: [Toss; 5],
+) {
+  set_time_limit(2m)
+  tip_among(number, tosses)
+}
+
+test "a piece isn't left with its corner just inside another's" {
+  tosses: List<(u8, u8, u8, u8)> = [
+    (117, 119, 3, 34), (70, 124, 209, 243), (148, 11, 168, 186), (252, 54, 18, 161), (0, 0, 0, 0),
+  ]
+  tip_among(5460, tosses.map(((x, height, turn, steps_before)) => Toss {
+    x,
+    height,
+    turn,
+    steps_before,
+  }))
+}
+
+test "a yard that's never cleared leaves a car loose on the heap, and none of it reaches the manager" {
+  set_time_limit(2m)
+  var loose = 0
+  for number in 1..=20 {
+    var yard = with_crane_clear(number)
+    for _ in 0..5 {
+      clear_loads(edit yard, 1)
+      if yard.blue_one() is some(car) and yard.body(car).is_free() { loose += 1 }
+      _ = yard.idle(180)
+    }
+
+    left = yard.pieces[1..].filter(piece => not yard.crusher.has(piece.id))
+    expect left.all(piece => yard.body(piece).position.x < 16.4) and yard.receipt().alarms == 0
+  }
+
+  expect loose > 0
+}

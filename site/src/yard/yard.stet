@@ -37,9 +37,10 @@ pub type Event =
   | alarm
 
 // The world's bodies are the pieces, then the magnet, and then the walls. `parked_at` is where each
-// piece began, `ending` counts the steps since the job was finished or given up, and
-// `steps_at_rest` counts those since a loose piece was last moving, or over the pit. Only a night
-// shift has loads, and `steps_waited` counts those since the crusher took its latest blue one.
+// piece was when the alarm was last set, `ending` counts the steps since the job was finished or
+// given up, and `steps_at_rest` counts those since a loose piece was last moving, or over the pit.
+// Only a night shift has loads, and `steps_waited` counts those since the crusher took its latest
+// blue one.
 pub type Yard {
   pub readonly job: Job,
   pub readonly pieces: List<Piece>,
@@ -60,7 +61,13 @@ pub type Yard {
   // A piece is out of the yard just when the crusher has it, and the crusher has nothing else.
   claim every piece in @pieces { is_gone(@world, piece.id) == @crusher.has(piece.id) }
   claim every piece in @crusher.crushed { @pieces.has(piece) }
-  claim @alarms == if @alarm_went_off { 1 } else { 0 }
+
+  // The alarm is charged for once in a job, or once a load.
+  claim if @alarm_went_off {
+    1 <= @alarms <= max(@loads_come, 1)
+  } else {
+    0 <= @alarms < max(@loads_come, 1)
+  }
 
 pub fn Yard.new(job: Job) -> Yard {
   claim if job.shift is none { result.pieces.size == job.heap.size }
@@ -70,7 +77,7 @@ pub fn Yard.new(job: Job) -> Yard {
   count = job.heap.size
   pieces =
     List.filled_by(count, id => Piece { id, kind: job.heap[id].kind, paint: job.heap[id].paint })
-  bodies = job.bodies(job.heap, []) + [crane.new_magnet()] + job.walls()
+  bodies = job.bodies() + [crane.new_magnet()] + job.walls()
   prove bodies.size > count
   var world = World { bodies, cable: crane.new_cable(count) }
   for _ in 0..steps_to_settle { world.step([]) }
@@ -122,7 +129,7 @@ pub fn Yard.step(edit self, levers: Levers, current: Percent) -> List<Event> {
 
   claim @magnet.chains.current
     == if (old self).takes_orders() { current } else { old @magnet.chains.current }
-  claim if old @alarm_went_off { @alarm_went_off }
+  claim if old @alarm_went_off and @loads_come == old @loads_come { @alarm_went_off }
 
   // In a job, only crushing the blue one stops the clock and begins the ending.
   claim if @job.shift is none and @crusher.crushed.any(piece => piece.is_blue()) {
