@@ -42,7 +42,7 @@ pub fn lay_out(yard: Yard, view: Area) -> List<Marker> {
 // It's none for a piece that has been crushed.
 fn whereabouts(subject: Subject, yard: Yard) -> Area? {
   piece = try match subject {
-    :blue_one => yard.pieces.first_where(piece => piece.is_blue())
+    :blue_one => yard.blue_one()
     :managers_car => yard.pieces.first_where(piece => piece.kind == :managers_car)
     :crusher => return Area {
       left: pit_left - pit_wall,

@@ -1,4 +1,5 @@
 import ../yard/jobs
+import ../yard/night_shift
 import ../yard/operator { Operator }
 import ./camera { Camera }
 
@@ -38,6 +39,15 @@ test "a marker follows its piece, and a crushed piece has none" {
   operator.deliver()
   left = marked(operator.yard, 3.0) + marked(operator.yard, 28.0)
   expect not left.any(marker => marker.0 == subject) and left.any(marker => marker.0 == other)
+}
+
+test "in a night shift, the blue one's marker goes between loads, and comes back for the next" {
+  var operator = Operator(night_shift.generate(12))
+  operator.lift_blue_one()
+  operator.drop_off()
+  expect marked(operator.yard, 28.0).is_empty()
+  operator.await_load()
+  expect marked(operator.yard, 28.0) == [(:blue_one, :left)]
 }
 
 test "on any canvas, markers are in view at their own side, and cover no scrap and no other marker" {

@@ -73,6 +73,28 @@ pub fn Operator.deliver(edit self, height: F64 = 7.0) {
   @finish()
 }
 
+// Drops the load in the crusher, and waits until the blue one has gone.
+pub fn Operator.drop_off(edit self, height: F64 = 8.0) {
+  @go(28.0, height, within: 0.5)
+  @dial(0)
+  for _ in 0..600 {
+    if @yard.blue_one() is not none { _ = @yard.step(Levers {}, @current) }
+  }
+}
+
+// Waits up to ten seconds for a blue one to be in the yard.
+pub fn Operator.await_load(edit self) {
+  for _ in 0..600 {
+    if @yard.blue_one() is none { _ = @yard.step(Levers {}, @current) }
+  }
+}
+
+// Pulls the blue one out of the mud, and sheds what the cab says to.
+pub fn Operator.lift_blue_one(edit self) {
+  @lift(@blue_one_x() - 0.3, 85, height: 8.0)
+  @dip_as_advised()
+}
+
 pub fn Operator.finish(edit self) {
   for _ in 0..600 {
     if not @yard.is_over() { _ = @yard.step(Levers {}, @current) }
@@ -84,7 +106,7 @@ pub fn Operator.held(self) -> List<Text> {
 }
 
 pub fn Operator.blue_one_x(self) -> F64 {
-  blue = @yard.pieces.last_where(piece => piece.is_blue()) else panic("there's no blue one")
+  blue = @yard.blue_one() else panic("there's no blue one")
   @yard.body(blue).position.x
 }
 

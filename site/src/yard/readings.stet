@@ -11,7 +11,8 @@ const inspecting_distance = 1.3
 
 // One sentence about what to do next.
 pub fn advice(yard: Yard) -> Text {
-  if yard.is_ending() { return "That's the end of the job." }
+  if yard.is_ending() { return "That's the end of the {yard.job.noun()}." }
+  if yard.awaits_load() { return "Keep right of the wall for the next load." }
   chains = yard.magnet.chains
   flags = chains.flags()
   if flags.first_where(flag => flag.piece.is_blue()) is some(blue) {

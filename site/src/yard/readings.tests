@@ -4,6 +4,7 @@ import ../rules/pieces { Kind, Percent }
 import ./crane
 import ./job { Job, Placement }
 import ./jobs
+import ./night_shift
 import ./operator { Operator }
 
 const blue_car = Placement { kind: :hatchback, x: 8.0, paint: :blue }
@@ -198,4 +199,20 @@ test "a dip that the cab calls for sheds the piece that it names, and not that p
   chains.set_forces(clutter.need - 1, 100)
   expect not chains.holds(clutter.piece.id) and chains.holds(blue.piece.id)
   expect holders.all(id => chains.holds(id))
+}
+
+test "in a night shift, the cab calls for room between loads, and then follows the new blue one" {
+  var operator = Operator(night_shift.generate(12))
+  operator.lift_blue_one()
+  operator.drop_off()
+  expect advice(operator.yard) == "Keep right of the wall for the next load."
+  operator.await_load()
+  expect advice(operator.yard) == "Lower the magnet to the blue one, and turn up the current."
+
+  operator.lift(operator.blue_one_x() - 0.3, 85, height: 8.0)
+  blue = operator.yard.magnet.chains.flags().filter(flag => flag.piece.is_blue())
+  expect blue.size == 1 and blue[0].piece == operator.yard.blue_one()
+  expect operator.is_told("Ease the current below")
+  operator.yard.clock_out()
+  expect advice(operator.yard) == "That's the end of the shift."
 }

@@ -40,7 +40,7 @@ test "crushing a blue one brings the next load two seconds later, and the clock 
     yard.crush_blue_one()
     _ = yard.idle(119)
     expect yard.loads_come == load and yard.blue_one() is none
-    _ = yard.idle(1)
+    expect yard.idle(1).count(event => event is :bumped(_, _)) >= 5
     expect yard.loads_come == load + 1 and yard.blue_one()?.kind == loads_of(12)[load].car
   }
 

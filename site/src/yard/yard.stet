@@ -170,7 +170,7 @@ pub fn Yard.step(edit self, levers: Levers, current: Percent) -> List<Event> {
   }
 
   @keep_time()
-  @bring_next_load()
+  @bring_next_load(edit events)
   events
 }
 
