@@ -47,3 +47,18 @@ test "in at least 90 of the first 100 shifts, the first car brings clutter that 
   numbers = List.filled_by(100, i => i + 1)
   expect numbers.count(number => needs_and_rewards_a_dip(number, offset)) >= 90
 }
+
+test "with a player's controls, shift 1 can be cleared for $3,000 inside 4:00" {
+  set_time_limit(2m)
+  var operator = Operator(generate(1))
+  for _ in 0..6 {
+    operator.await_load()
+    operator.lift_blue_one()
+    operator.drop_off()
+  }
+
+  operator.finish()
+  paper = operator.yard.receipt()
+  expect operator.yard.is_over() and paper.total() == 3000 and paper.lines.size == 6
+  expect paper.seconds < 240
+}
