@@ -1,6 +1,7 @@
 // The receipt that ends a job. Amounts are in whole dollars, and a charge is negative.
 import ./crusher { Crusher }
 import ./pieces { Kind, Piece }
+import ./shifts { loads_in_a_shift }
 
 const fee = 500
 const alarm_charge = -150
@@ -43,6 +44,8 @@ pub fn Receipt.total(self) -> Int { @lines.sum(line => line.amount) + @charge_fo
 
 pub fn Receipt.has_the_blue_one(self) -> Bool { @lines.any(line => line.piece.is_blue()) }
 
+pub fn Receipt.blue_ones(self) -> Int { @lines.count(line => line.piece.is_blue()) }
+
 pub type Star = only_blue | no_alarm | on_time
 
 // There are no stars without the blue one.
@@ -80,4 +83,14 @@ pub fn Receipt.remark(self) -> Str {
   if not @earns(:no_alarm) { return "I heard that alarm." }
   if not @earns(:on_time) { return "Tidy. Took your time, though." }
   "Couldn't have done it better."
+}
+
+// What the manager has to say about a night shift.
+pub fn Receipt.shift_remark(self) -> Str {
+  if @lines.any(line => line.piece.kind == :managers_car) { return "See me in the morning." }
+  if @blue_ones() == 0 { return "All night, and not one blue one?" }
+  if @blue_ones() < loads_in_a_shift { return "The day shift can finish up, I suppose." }
+  if @lines.size > @blue_ones() { return "All six. But I said ONLY the blue ones." }
+  if @alarms > 0 { return "All six. But that alarm woke me up." }
+  "A perfect night. Go home to bed."
 }

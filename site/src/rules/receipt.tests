@@ -62,3 +62,15 @@ test "the manager remarks on the worst thing that happened" {
   expect receipt_for([blue_car], alarms: 1, seconds: 99).remark() == "I heard that alarm."
   expect receipt_for([blue_car], seconds: 99).remark() == "Tidy. Took your time, though."
 }
+
+test "the manager remarks on the worst thing in a night shift" {
+  six = List.filled_by(6, i => Piece { ..blue_car, id: 10 + i })
+  expect receipt_for(six + [Piece { id: 3, kind: :managers_car }]).shift_remark()
+    == "See me in the morning."
+  expect receipt_for([drum]).shift_remark() == "All night, and not one blue one?"
+  expect receipt_for(six[..5] + [drum]).shift_remark() == "The day shift can finish up, I suppose."
+  expect receipt_for(six + [drum], alarms: 1).shift_remark()
+    == "All six. But I said ONLY the blue ones."
+  expect receipt_for(six, alarms: 2).shift_remark() == "All six. But that alarm woke me up."
+  expect receipt_for(six).shift_remark() == "A perfect night. Go home to bed."
+}
