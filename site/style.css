@@ -35,6 +35,10 @@ body { margin: 0; background: var(--panel) }
 .clock b { color: var(--cream); font-size: 1.4rem; font-variant-numeric: tabular-nums }
 .clock.late b { color: var(--red) }
 
+.game > header .takings { display: flex; align-items: baseline; gap: 1rem; margin-left: auto; font: 1.1rem var(--font-heading) }
+.pay { color: var(--amber); font-size: 1.4rem; font-variant-numeric: tabular-nums }
+.game > header .takings + .clock { margin-left: 0.75rem }
+
 h1, h2 { margin: 0; font-family: var(--font-heading); text-transform: uppercase; font-weight: 700; letter-spacing: 0.02em }
 h1 { font-size: 1.4rem; white-space: nowrap }
 h1 em { color: var(--blue); font-style: normal }
@@ -49,6 +53,12 @@ dialog button { font-weight: 700 }
 dialog button:not(.primary, .plain) { background: #ecdab6 }
 dialog button:not(.primary, .plain):hover { background: #e0c99c }
 
+/* A night shift's figures need the room that the game's name takes. */
+@media (max-width: 58rem) {
+  .game > header:has(.takings) h1 { position: absolute; clip-path: inset(50%) }
+  .game > header:has(.takings) .job-title { padding-left: 0 }
+}
+
 @media (max-width: 44rem) {
   h1 { min-width: 0; overflow: hidden; font-size: 1rem; text-overflow: ellipsis }
 
@@ -56,5 +66,7 @@ dialog button:not(.primary, .plain):hover { background: #e0c99c }
   .job-title, .game > header [aria-label="Job board"] { display: none }
   .game > header { gap: 0; padding-inline: 0.6rem 0.2rem }
   .game > header .clock { margin-right: 0.2rem; padding-left: 0.5rem; font-size: 0.8rem }
-  .clock b { font-size: 1.05rem }
+  .clock b, .pay { font-size: 1.05rem }
+  .game > header .takings { flex: 1; flex-wrap: wrap; gap: 0 0.7rem; font-size: 0.95rem; line-height: 1.1 }
+  .game > header .takings + .clock { margin-left: 0 }
 }

@@ -8,7 +8,8 @@ import ./controls
 import ./game
 import ./hotkeys
 import ./receipt_slip { ReceiptSlip }
-import ./rules/receipt { minutes }
+import ./rules/receipt { dollars, minutes }
+import ./rules/shifts { loads_in_a_shift }
 import ./sound
 import ./stage { Stage }
 import ./work_order { WorkOrder }
@@ -55,6 +56,12 @@ view TopBar() {
   <header>
     <h1>"Only the " <em>"Blue"</em> " One"</h1>
     <p class="job-title">{game.yard.job.title}</p>
+    if game.shift_number is not none {
+      <p class="takings">
+        <span class="load">"Load {game.yard.loads_come} of {loads_in_a_shift}"</span>" "
+        <b class="pay">{dollars(game.yard.receipt().total())}</b>
+      </p>
+    }
     <p class="clock" class.late={@seconds > @par} role="timer">
       <b>{minutes(@seconds)}</b>" / {minutes(@par)}"
     </p>

@@ -20,6 +20,9 @@ h2 { font-size: 2.1rem }
   white-space: normal;
 }
 
+/* The night shift has a row to itself. */
+.ticket:last-child { grid-column: 1 / -1; min-height: 0 }
+
 .ticket:hover, .ticket[aria-current="true"] { border-color: #8c2f26 }
 .ticket strong { font: 700 1.2rem/1.1 var(--font-heading); text-transform: uppercase }
 .number { color: #8c2f26; font-family: var(--font-heading); text-align: left }

@@ -37,6 +37,26 @@ pub fn start() -> BrowserTab {
   tab
 }
 
+pub fn start_shift(number: Int) -> BrowserTab {
+  tab = open_tab("/?shift={number}")
+  tab.resize(1100, 560)
+  tab.set_frame_rate(5)
+  wait(400ms)
+  tab.click("Start the shift")
+  tab
+}
+
+// Goes from a work order, the pause sheet or a receipt to another work order.
+pub fn open_ticket(tab: BrowserTab, title: Str) {
+  tab.click("All jobs")
+  tab.click(css(".ticket strong", text: title))
+}
+
+// The clock, and then a night shift's load and pay.
+pub fn top_bar(tab: BrowserTab) -> List<Text> {
+  tab.texts(css(".clock")) + tab.texts(css(".load, .pay"))
+}
+
 pub fn hold(tab: BrowserTab, key: Str, time: Duration) {
   tab.key_down(key)
   wait(time)

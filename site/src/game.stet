@@ -1,30 +1,42 @@
 // The job in hand, and the clock that moves it on.
+import router
 import storage
 import ./controls
 import ./physics/softness { step_seconds }
 import ./picture/effects { Effects }
 import ./rules/receipt { Receipt }
-import ./rules/records { Records }
+import ./rules/records { Records, ShiftRecords }
+import ./rules/shifts { ShiftNumber }
 import ./sound
 import ./yard/crane { Levers }
 import ./yard/job { Job }
 import ./yard/jobs
+import ./yard/night_shift
 import ./yard/overtime
 import ./yard/yard { Yard }
 
 pub type Phase = briefing | working | paused | finished(Receipt)
 
 pub live records = storage.slot("records", Records {})
+pub live shift_records = storage.slot("shift_records", ShiftRecords {})
+pub live last_shift_started = storage.slot<ShiftNumber>("last_shift", 1)
 
 pub var phase = Phase.briefing
 pub var is_board_open = false
-pub var yard = Yard(first_job_to_do(@records.value))
+pub var yard = Yard(shift_in_address() else first_job_to_do(@records.value))
 pub var effects = Effects()
+
+// It's none unless the job in hand is a night shift.
+pub live shift_number = @yard.job.shift?.number
 
 // The time that has passed and hasn't been simulated yet. It starts at half a step, so that a
 // screen with sixty frames a second gets one step in each, even if they come a little early or
 // late.
 var seconds_owed = step_seconds / 2.0
+
+fn shift_in_address() -> Job? {
+  night_shift.generate(try shifts.parse_number(try router.query("shift")))
+}
 
 fn first_job_to_do(done: Records) -> Job {
   jobs.all.first_where(job => not done.bests.has(job.title)) else fresh_overtime()
@@ -48,6 +60,8 @@ pub fn open(job: Job) {
   enter(:briefing)
 }
 
+pub fn open_shift(number: ShiftNumber) { open(night_shift.generate(number)) }
+
 pub fn start_again() {
   if is_receipt_due() { return skip_to_receipt() }
   open(@yard.job)
@@ -69,6 +83,7 @@ pub fn close_board() { @is_board_open = false }
 
 pub fn work() {
   sound.wake()
+  if @phase == :briefing and @shift_number is some(number) { @last_shift_started.set(number) }
   enter(:working)
 }
 
@@ -125,6 +140,16 @@ fn finish() {
   (title, paper) = (copy @yard.job.title, @yard.receipt())
   @records.change(it => it.note(title, paper))
   enter(:finished(paper))
+}
+
+task show_shift_in_address {
+  restart on @shift_number
+
+  if @shift_number is some(number) {
+    router.replace("?shift={number}")
+  } else if router.query("shift") is not none {
+    router.replace("./")
+  }
 }
 
 task pause_on_leaving {

@@ -10,6 +10,12 @@ ul { margin: 0; padding: 0; list-style: none; font-size: 0.92rem }
 li { margin: 0 }
 li::before { content: "☆"; margin-right: 0.4rem; color: #a56a00 }
 
+.picker { display: flex; flex-wrap: wrap; align-items: center; gap: 0.3rem 0.6rem; margin-bottom: 0.5rem }
+.picker label { font-weight: 700 }
+.picker input { width: 5.5rem; font-size: 1rem }
+.picker p { margin: 0; color: #b52a1c; font-size: 0.92rem; font-weight: 700 }
+.best { margin: 0; font-size: 0.92rem }
+
 dl {
   display: block;
   grid-area: 1 / 2 / 3;

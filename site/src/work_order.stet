@@ -2,10 +2,17 @@
 import widgets/dialog
 import ./game
 import ./rules/receipt { Star }
+import ./rules/shifts
 import ./yard/job { Job }
 
 pub view WorkOrder(job: Job, is_paused: Bool) {
-  <dialog.AlertDialog class="order" aria-label="Work order" on.close={game.work()}>
+  var is_number_refused = false
+
+  fn start() {
+    if not @is_number_refused { game.work() }
+  }
+
+  <dialog.AlertDialog class="order" aria-label="Work order" on.close={start()}>
     <div class="sheet">
       <section>
         <p class="heading">
@@ -13,20 +20,59 @@ pub view WorkOrder(job: Job, is_paused: Bool) {
         </p>
         <h2>{job.title}</h2>
         <p class="brief">{job.brief}</p>
-        <ul>
-          for star in Star.all { <li>{star.goal(job.par)}</li> }
-        </ul>
+        if job.shift is some(shift) {
+          if not is_paused {
+            <ShiftPicker
+              first={shift.number}
+              is_refused={edit @is_number_refused}
+              on.enter={start()}
+            />
+          }
+          <p class="best">{game.shift_records.value.describe(shift.number)}</p>
+        } else {
+          <ul>
+            for star in Star.all { <li>{star.goal(job.par)}</li> }
+          </ul>
+        }
       </section>
       <Instructions/>
       <footer>
-        <button class="primary" autofocus on.click={game.work()}>
-          if is_paused { "Carry on" } else { "Start the job" }
+        <button class="primary" autofocus disabled={@is_number_refused} on.click={start()}>
+          if is_paused { "Carry on" } else { "Start the {job.noun()}" }
         </button>
         if is_paused { <button on.click={game.clock_out()}>"Clock out"</button> }
         <button on.click={game.show_board()}>"All jobs"</button>
       </footer>
     </div>
   </dialog.AlertDialog>
+}
+
+// Opens each shift as its number is typed.
+view ShiftPicker(first: Int, edit is_refused: Bool, on.enter) {
+  var typed = "{first}"
+
+  fn pick() {
+    number = shifts.parse_number(@typed)
+    @is_refused = number is none
+    if number is some(picked) { game.open_shift(picked) }
+  }
+
+  <div class="picker">
+    <label for="shift-number">"Shift number"</label>
+    <input
+      id="shift-number"
+      inputmode="numeric"
+      autocomplete="off"
+      aria-invalid={@is_refused}
+      aria-describedby="shift-refusal"
+      value={edit @typed}
+      on.input={pick()}
+      on.keydown.enter.prevent={on.enter()}
+    />
+    <p id="shift-refusal" role="alert">
+      if @is_refused { "Pick a shift from 1 to 9999." }
+    </p>
+  </div>
 }
 
 view Instructions() {

@@ -41,6 +41,11 @@ pub fn Wage.summary(self) -> Text { "{dollars(@pay)} in {minutes(@seconds)}" }
 pub data ShiftRecords { bests: Map<ShiftNumber, Wage> = Map() }
 pub ShiftRecords is Json
 
+// What the work order and the receipt say of a shift's best result.
+pub fn ShiftRecords.describe(self, number: ShiftNumber) -> Text {
+  if @bests.get(number) is some(best) { "Best: {best.summary()}" } else { "No best result yet" }
+}
+
 // Returns whether this is a new best.
 pub fn ShiftRecords.note(edit self, number: ShiftNumber, paper: Receipt) -> Bool {
   claim result

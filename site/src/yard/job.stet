@@ -40,7 +40,9 @@ pub data Job {
   shift: Shift? = none,
 }
 
-pub fn Job.noun(self) -> Str { if @shift is none { "job" } else { "shift" } }
+pub fn Job.noun(self) -> Str {
+  if @shift is none { "job" } else { "shift" }
+}
 
 pub fn Job.walls(self) -> List<Body> {
   layout.bounds.map(Body.wall) + @blocks.map(block => block.body())
