@@ -43,7 +43,11 @@ view Page() {
       _ if game.is_board_open => <Board/>
       :working => {}
       :briefing | :paused => <WorkOrder job={game.yard.job} is_paused={game.phase == :paused}/>
-      :finished(paper) => <ReceiptSlip title={game.yard.job.title} paper={paper}/>
+      :finished(paper, is_new_best) => <ReceiptSlip
+        job={game.yard.job}
+        paper={paper}
+        is_new_best={is_new_best}
+      />
     }
     <tooltips.Tooltips/>
   </main>

@@ -1,9 +1,7 @@
 import test_tabs { BrowserTab, css, role, wait }
-import ./driver { has_landed_near, hold, is_blue_at, is_tag_at, lift_the_car, send_to, start }
+import ./driver { advice, has_landed_near, hold, is_blue_at, is_tag_at, lift_the_car, send_to, start }
 
 with test_tabs
-
-fn advice(tab: BrowserTab) -> List<Text> { tab.texts(css(".advice")) }
 
 // The numbers on the fader from left to right, none of which may overlap another.
 fn numbers(tab: BrowserTab) -> List<Text> {

@@ -95,3 +95,40 @@ pub fn deliver(tab: BrowserTab) {
 pub fn has_landed_near(tab: BrowserTab, x: F64) -> Bool {
   [-1.0, 0.0, 1.0].any(offset => is_blue_at(tab, x + offset, 0.85))
 }
+
+pub fn advice(tab: BrowserTab) -> List<Text> { tab.texts(css(".advice")) }
+
+// Lifts a night shift's car from a place, high enough to clear the wall.
+pub fn lift_from(tab: BrowserTab, x: F64, current: Int) {
+  send_to(tab, x, 9.0, 11s)
+  send_to(tab, x, 0.5, 3s)
+  tab.type("Current", "{current}")
+  send_to(tab, x, 9.0, 3400ms)
+}
+
+pub fn dip_as_advised(tab: BrowserTab) {
+  while advice(tab)[0].strip_prefix("Ease the current below ") is some(rest) {
+    tab.type("Current", "{(rest.cut('%').0.to_int() else panic("it named no current")) - 1}")
+    wait(400ms)
+  }
+}
+
+pub fn drop_over_crusher(tab: BrowserTab) {
+  send_to(tab, 28.0, 9.0, 11s)
+  tab.press("space")
+}
+
+// Gets a night shift's car into the crusher by itself, and waits for the next load.
+pub fn crush_alone(tab: BrowserTab, x: F64) {
+  lift_from(tab, x, 85)
+  dip_as_advised(tab)
+  drop_over_crusher(tab)
+  wait(4s)
+}
+
+// Clocks out, and skips to the receipt.
+pub fn go_home(tab: BrowserTab) {
+  tab.press("p")
+  tab.click("Clock out")
+  tab.press("p")
+}

@@ -15,7 +15,8 @@ import ./yard/night_shift
 import ./yard/overtime
 import ./yard/yard { Yard }
 
-pub type Phase = briefing | working | paused | finished(Receipt)
+// Only a night shift's receipt tells of a new best.
+pub type Phase = briefing | working | paused | finished(paper: Receipt, is_new_best: Bool)
 
 pub live records = storage.slot("records", Records {})
 pub live shift_records = storage.slot("shift_records", ShiftRecords {})
@@ -45,7 +46,7 @@ fn first_job_to_do(done: Records) -> Job {
 pub fn fresh_overtime() -> Job { overtime.generate(Random.below(1_000_000_000)) }
 
 // Whether the job has begun to end, and hasn't had its receipt.
-fn is_receipt_due() -> Bool { @yard.is_ending() and @phase is not :finished(_) }
+fn is_receipt_due() -> Bool { @yard.is_ending() and @phase is not :finished(_, _) }
 
 // Sets a job out afresh, and shows its work order.
 pub fn open(job: Job) {
@@ -69,6 +70,7 @@ pub fn start_again() {
 }
 
 pub fn open_next() {
+  if @shift_number is some(number) { return open_shift(shifts.number_after(number)) }
   index = jobs.all.find_where(job => job.title == @yard.job.title) else jobs.all.size
   open(jobs.all.get(index + 1) else fresh_overtime())
 }
@@ -138,8 +140,13 @@ fn finish() {
   proved require @yard.is_over()
 
   (title, paper) = (copy @yard.job.title, @yard.receipt())
-  @records.change(it => it.note(title, paper))
-  enter(:finished(paper))
+  if @shift_number is some(number) {
+    is_new_best = paper.has_the_blue_one() and @shift_records.change(it => it.note(number, paper))
+    enter(:finished(paper, is_new_best))
+  } else {
+    @records.change(it => it.note(title, paper))
+    enter(:finished(paper, false))
+  }
 }
 
 task show_shift_in_address {

@@ -19,7 +19,7 @@ header:focus-visible { outline: none; box-shadow: none }
 h2 { font-size: 1.8rem }
 p, li { margin: 0 }
 
-.lines, .sums, .goals { margin: 0.7rem 0 0; padding: 0.7rem 0 0; border-top: 2px dashed #cbbfae; list-style: none }
+.lines, .sums, .goals, .outcome { margin: 0.7rem 0 0; padding: 0.7rem 0 0; border-top: 2px dashed #cbbfae; list-style: none }
 .line { display: flex; justify-content: space-between; gap: 1rem }
 .line.blue { color: #0b5fc9; font-weight: 700 }
 .total { font-size: 1.25rem; font-weight: 700; text-transform: uppercase }
@@ -29,6 +29,10 @@ p, li { margin: 0 }
 .goals li.earned { color: inherit }
 .goals span { font-size: 1.3rem; line-height: 1 }
 .earned span { color: #d98a00 }
+
+.outcome { text-align: center }
+.tally, .new-best { font-weight: 700 }
+.new-best { color: #a35f00 }
 
 .remark {
   margin: 1.1rem 0 1.2rem;
