@@ -1,5 +1,5 @@
-import test_tabs { BrowserTab, css, open_blank_tab, open_tab, wait }
-import ./driver { color_at, is_blue_at, hold, start }
+import test_tabs { css, open_blank_tab, open_tab, wait }
+import ./driver { color_at, is_blue_at, hold, rows_marked, start }
 
 with test_tabs
 
@@ -31,12 +31,6 @@ test "on a phone everything fits, and a finger at the edge takes the view along 
   wait(9s)
   tab.cancel_touch()
   expect tab.color_at(css("canvas"), 220.0, height - 58.0).g < 25
-}
-
-// Which rows of markers are painted at a distance from the left of a phone's canvas. They're much
-// greener than the dark sky behind them.
-fn rows_marked(tab: BrowserTab, x: F64) -> List<Int> {
-  [0, 1, 2].filter(row => tab.color_at(css("canvas"), x, 131.0 + 23.0 * F64(row)).g > 150)
 }
 
 test "on a phone, markers point to the manager's car and the crusher, and then back to the blue one" {

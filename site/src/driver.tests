@@ -132,3 +132,9 @@ pub fn go_home(tab: BrowserTab) {
   tab.click("Clock out")
   tab.press("p")
 }
+
+// Which rows of markers are painted at a distance from the left of a phone's canvas. They're much
+// greener than the dark sky behind them.
+pub fn rows_marked(tab: BrowserTab, x: F64) -> List<Int> {
+  [0, 1, 2].filter(row => tab.color_at(css("canvas"), x, 131.0 + 23.0 * F64(row)).g > 150)
+}
