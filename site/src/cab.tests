@@ -1,5 +1,7 @@
 import test_tabs { BrowserTab, css, role, wait }
-import ./driver { advice, has_landed_near, hold, is_blue_at, is_tag_at, lift_the_car, send_to, start }
+import ./driver {
+  advice, has_landed_near, hold, is_blue_at, is_tag_at, lift_the_car, send_to, start,
+}
 
 with test_tabs
 

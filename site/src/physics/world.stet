@@ -38,13 +38,20 @@ pub spec fn is_built_alike(one: World, other: World) -> Bool {
 }
 
 // Where a body goes in the list when `count` others are put in at `at`.
-pub fn renumbered(body: Size, at: Size, count: Size) -> Size {
+fn renumbered(body: Size, at: Size, count: Size) -> Size {
   if body < at { body } else { body + count }
 }
 
 // Puts bodies into the list. The cable, the pins and the contacts follow those that have to move
 // up.
 pub fn World.insert(edit self, at: Size, added: [Body]) {
+  claim identical(@bodies, old @bodies[..at] + added + old @bodies[at..])
+  claim @cable.body == renumbered(old @cable.body, at, added.size)
+  claim @pins.size == old @pins.size and every i, pin in old @pins {
+    @pins[i].holder == renumbered(pin.holder, at, added.size)
+      and @pins[i].held == renumbered(pin.held, at, added.size)
+  }
+
   @bodies = @bodies[..at] + added + @bodies[at..]
   @cable.body = renumbered(@cable.body, at, added.size)
   for edit pin in @pins {

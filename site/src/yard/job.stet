@@ -38,7 +38,7 @@ pub data Job {
   blocks: List<Block> = [],
   tip: Text? = none,
   shift: Shift? = none,
-}
+} where shift is none or heap.all(placement => placement.paint != :blue)
 
 pub fn Job.noun(self) -> Str {
   if @shift is none { "job" } else { "shift" }

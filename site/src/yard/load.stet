@@ -18,6 +18,9 @@ data Stretch { left: F64, right: F64 }
 
 // The car comes first. `lying` has the area of each piece that's in the yard.
 pub fn Load.placements(self, lying: [Area]) -> List<Placement> {
+  claim result.map(placement => placement.kind) == [@car] + @clutter
+  claim every i, placement in result { (placement.paint == :blue) == (i == 0) }
+
   half = room_for(@car) / 2.0
   bare = bare_ground(lying)
 
@@ -54,6 +57,9 @@ fn nearest_fit(bare: [Stretch], spot: F64, to_left: F64, to_right: F64) -> F64? 
 // Sets clutter out from a car's ends, to the left and the right in turn. Where the wall or the edge
 // of the yard is in the way, a piece for that end goes on the car, and any other to the far side.
 fn around(car: Stretch, clutter: [Kind]) -> List<Placement> {
+  claim result.map(placement => placement.kind) == clutter
+  claim every placement in result { placement.paint == :bare }
+
   var taken = copy car, placed = List<Placement>()
   for i, kind in clutter {
     room = room_for(kind)
@@ -73,6 +79,9 @@ fn around(car: Stretch, clutter: [Kind]) -> List<Placement> {
 
 // A body for each placement, in the same order, on top of the scrap that's `lying` there already.
 pub fn bodies(placements: [Placement], lying: [Body]) -> List<Body> {
+  claim result.size == placements.size
+  claim every body in result { body.freedom != :gone }
+
   var scrap: List<Body> = lying
   for placement in placements {
     body = put_down(placement, scrap)

@@ -15,12 +15,21 @@ pub fn Yard.awaits_load(self) -> Bool {
 fn Yard.bring_next_load(edit self, edit events: List<Event>) {
   shift = @job.shift else return
   if not @awaits_load() { return }
-  if @steps_waited >= steps_between_loads and @is_crane_right_of_wall() {
-    count = @pieces.size
-    @tip(shift.loads[@loads_come])
-    for piece in @pieces[count..] { events.push(:bumped(@body(piece).position, tipping_speed)) }
-  } else {
+  if @steps_waited < steps_between_loads or not @is_crane_right_of_wall() {
     @steps_waited += 1
+    return
+  }
+
+  count = @pieces.size
+  tip(shift.loads[@loads_come], edit @pieces, edit @world)
+  @loads_come += 1
+  @steps_waited = 0
+
+  // Each load resets the alarm, from where the manager's car now stands.
+  @alarm_went_off = false
+  @parked_at = @world.bodies.map(body => body.position)
+  for body in @world.bodies[count..@pieces.size] {
+    events.push(:bumped(body.position, tipping_speed))
   }
 }
 
@@ -29,18 +38,29 @@ fn Yard.is_crane_right_of_wall(self) -> Bool {
   ids.all(id => area.around(@world.bodies[id]).left >= layout.wall_right)
 }
 
-// Puts a load down left of the wall, on whatever lies there, and resets the alarm.
-fn Yard.tip(edit self, next: Load) {
-  count = @pieces.size
-  lying = @world.bodies[..count].filter(body => body.freedom != :gone)
-  placements = next.placements(lying.map(area.around))
-  for i, placement in placements {
-    @pieces.push(Piece { id: count + i, kind: placement.kind, paint: placement.paint })
+// Puts a load down left of the wall, on whatever lies there.
+fn tip(next: Load, edit pieces: List<Piece>, edit world: World) {
+  proved require is_laid_out(pieces, world)
+  claim is_laid_out(pieces, world)
+
+  // What was there stays, and the load comes after it. Only its car is blue.
+  spec before = old pieces.size
+  claim pieces[..before] == old pieces
+  claim pieces[before..].map(piece => piece.kind) == [next.car] + next.clutter
+  claim every id in before..pieces.size { pieces[id].is_blue() == (id == before) }
+  claim pieces.count(piece => piece.is_blue()) == (old pieces).count(piece => piece.is_blue()) + 1
+  claim every id in 0..pieces.size {
+    is_gone(world, id) == (id < before and is_gone(old world, id))
   }
 
-  @world.insert(count, load.bodies(placements, lying))
-  @loads_come += 1
-  @steps_waited = 0
-  @alarm_went_off = false
-  @parked_at = @world.bodies.map(body => body.position)
+  claim identical(world.bodies[..before], old world.bodies[..before])
+  claim every chains: Chains {
+    if is_pinned(old pieces, old world, chains) { is_pinned(pieces, world, chains) }
+  }
+
+  count = pieces.size
+  lying = world.bodies[..count].filter(body => body.freedom != :gone)
+  placements = next.placements(lying.map(area.around))
+  pieces.extend(pieces_of(placements, count))
+  world.insert(count, load.bodies(placements, lying))
 }

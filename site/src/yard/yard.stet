@@ -2,13 +2,14 @@
 import ../physics/body { Body }
 import ../physics/vector { Vector }
 import ../physics/world { World }
+import ../rules/chains { Chains }
 import ../rules/crusher { Crusher }
 import ../rules/pieces { Percent, Piece }
 import ../rules/receipt { Receipt }
 import ../rules/shifts { loads_in_a_shift, seconds_in_a_shift }
 import ./area
 import ./crane { Levers }
-import ./job { Job }
+import ./job { Job, Placement }
 import ./layout
 import ./load { Load }
 import ./magnet { Magnet, is_gone, is_laid_out, is_pinned }
@@ -62,6 +63,20 @@ pub type Yard {
   claim every piece in @pieces { is_gone(@world, piece.id) == @crusher.has(piece.id) }
   claim every piece in @crusher.crushed { @pieces.has(piece) }
 
+  // A night shift has had a blue one with each of its loads, and never has two in the yard.
+  claim @loads_come <= 6 and (@loads_come == 0) == (@job.shift is none)
+  claim if @job.shift is not none {
+    @pieces.count(piece => piece.is_blue()) == @loads_come and every one in @pieces {
+      every other in @pieces {
+        if one != other and one.is_blue() and other.is_blue() {
+          is_gone(@world, one.id) or is_gone(@world, other.id)
+        }
+      }
+    }
+  }
+
+  claim if @job.shift is not none { @steps <= 4 * 60 * 60 }
+
   // The alarm is charged for once in a job, or once a load.
   claim if @alarm_went_off {
     1 <= @alarms <= max(@loads_come, 1)
@@ -71,12 +86,17 @@ pub type Yard {
 
 pub fn Yard.new(job: Job) -> Yard {
   claim if job.shift is none { result.pieces.size == job.heap.size }
+  claim if job.shift is some(shift) {
+    result.loads_come == 1
+      and result.pieces[job.heap.size..].map(piece => piece.kind)
+        == [shift.loads[0].car] + shift.loads[0].clutter
+  }
+
   claim result.crusher.crushed.is_empty()
   claim not result.is_ending() and not result.alarm_went_off
 
   count = job.heap.size
-  pieces =
-    List.filled_by(count, id => Piece { id, kind: job.heap[id].kind, paint: job.heap[id].paint })
+  var pieces = pieces_of(job.heap, 0)
   bodies = job.bodies() + [crane.new_magnet()] + job.walls()
   prove bodies.size > count
   var world = World { bodies, cable: crane.new_cable(count) }
@@ -85,9 +105,15 @@ pub fn Yard.new(job: Job) -> Yard {
     if placement.is_in_mud { world.bodies[id].freedom = :fixed }
   }
 
-  var yard = Yard { job, pieces, parked_at: world.bodies.map(body => body.position), world }
-  if job.shift is some(shift) { yard.tip(shift.loads[0]) }
-  yard
+  if job.shift is some(shift) { tip(shift.loads[0], edit pieces, edit world) }
+  loads_come = if job.shift is none { 0 } else { 1 }
+  Yard { job, pieces, loads_come, parked_at: world.bodies.map(body => body.position), world }
+}
+
+fn pieces_of(placements: [Placement], first_id: Size) -> List<Piece> {
+  List.filled_by(placements.size, i => {
+    Piece { id: first_id + i, kind: placements[i].kind, paint: placements[i].paint }
+  })
 }
 
 pub fn Yard.body(self, piece: Piece) -> read Body { @world.bodies[piece.id] }
@@ -103,6 +129,17 @@ pub fn Yard.blue_one(self) -> Piece? {
 pub fn Yard.step(edit self, levers: Levers, current: Percent) -> List<Event> {
   claim if @job.shift is none or @is_ending() { @pieces == old @pieces }
   claim @pieces[..old @pieces.size] == old @pieces
+
+  // What comes is the shift's next load, whatever has been done in the yard.
+  claim identical(@job, old @job)
+  claim if @loads_come == old @loads_come {
+    @pieces == old @pieces
+  } else {
+    @job.shift is some(shift)
+      and @loads_come == old @loads_come + 1
+      and @pieces[old @pieces.size..].map(piece => piece.kind)
+        == [shift.loads[old @loads_come].car] + shift.loads[old @loads_come].clutter
+  }
 
   // The crusher takes every piece that ends the step among its teeth, and no other. It gives
   // nothing back.
@@ -129,7 +166,11 @@ pub fn Yard.step(edit self, levers: Levers, current: Percent) -> List<Event> {
 
   claim @magnet.chains.current
     == if (old self).takes_orders() { current } else { old @magnet.chains.current }
-  claim if old @alarm_went_off and @loads_come == old @loads_come { @alarm_went_off }
+
+  // The alarm is charged for as it goes off, and only the next load resets it.
+  claim if old @alarm_went_off { @alarms == old @alarms } else { 0 <= @alarms - old @alarms <= 1 }
+  claim @alarm_went_off
+    == (@loads_come == old @loads_come and (old @alarm_went_off or @alarms > old @alarms))
 
   // In a job, only crushing the blue one stops the clock and begins the ending.
   claim if @job.shift is none and @crusher.crushed.any(piece => piece.is_blue()) {
@@ -138,6 +179,19 @@ pub fn Yard.step(edit self, levers: Levers, current: Percent) -> List<Event> {
 
   claim if @job.shift is none and not @crusher.crushed.any(piece => piece.is_blue()) {
     @is_ending() == (old self).is_ending() and @steps == old @steps + 1
+  }
+
+  // In a night shift, the clock is stopped only by 4:00 and the sixth blue one. Those begin the
+  // ending, and so does crushing the manager's car.
+  claim if @job.shift is not none {
+    is_cleared = @loads_come == 6 and every piece in @pieces {
+      if piece.is_blue() { @crusher.has(piece.id) }
+    }
+
+    is_car_crushed = any piece in @crusher.crushed { piece.kind == :managers_car }
+    @steps == (if is_cleared { old @steps } else { min(old @steps + 1, 4 * 60 * 60) })
+      and @is_ending()
+        == ((old self).is_ending() or is_cleared or is_car_crushed or @steps == 4 * 60 * 60)
   }
 
   // Nothing puts off an ending.
@@ -269,6 +323,7 @@ pub fn Yard.receipt(self) -> Receipt {
   }
 
   claim result.lines.map(line => line.piece) == @crusher.crushed
+  claim result.total() == @crusher.crushed.sum(receipt.price) - 150 * @alarms
   claim result.alarms == @alarms and result.seconds == @steps / 60 and result.par == @job.par
 
   receipt.write(@crusher, @alarms, @seconds(), @job.par)

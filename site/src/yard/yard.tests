@@ -1,5 +1,5 @@
 import ../rules/pieces { Kind }
-import ./job { Block, Placement }
+import ./job { Block }
 import ./field
 import ./jobs
 import ./operator { Operator }
