@@ -239,3 +239,25 @@ test "a yard that's never cleared leaves a car loose on the heap, and none of it
 
   expect loose > 0
 }
+
+test "however a shift is driven, its joints hold and each piece is in the yard or on the receipt" (
+  number: ShiftNumber,
+  lurches: [Lurch; 3],
+) {
+  set_time_limit(3m)
+  var yard = Yard(generate(number))
+  for lurch in lurches {
+    if yard.blue_one() is not none { yard.crush_blue_one(current: lurch.current) }
+
+    // It goes on toward the crusher, so that a load comes with whatever it picked up still hanging.
+    for target in [
+      Vector { x: F64(lurch.x % 17), y: F64(lurch.y % 4) },
+      Vector { x: 28.0, y: 9.0 },
+    ] {
+      for _ in 0..270 {
+        _ = yard.step(crane.levers_toward(yard.world, target), lurch.current)
+        expect_sound(yard)
+      }
+    }
+  }
+}
