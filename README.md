@@ -87,10 +87,29 @@ tested.
   for anything else. Its total is their prices plus any charge for the alarm.
 
 Where the teeth are, each price, when the alarm goes off and which stars are earned are only tested.
-So is that the page prints what the receipt says, for receipts of up to ten lines.
+So is that the page prints what the receipt says: line by line for receipts of up to ten lines, and
+that one of 25 can be scrolled through on a phone.
+
+**A night shift never has two blue ones in the yard, and loses nothing.** The three points above
+hold for every piece that has come. These are proved too, in `yard/yard.stet` and
+`yard/tipping.stet`:
+- At most six loads come, in the shift's own order whatever is done in the yard, and none once the
+  shift has begun to end. Each has one blue one, and all the earlier blue ones have been crushed.
+- A piece that has come stays one of the yard's pieces, and is either in play or on the receipt once.
+- The alarm is charged for at most once a load, and each load resets it.
+- The clock stops at 4:00 and at the sixth blue one, and at nothing else. Those and crushing the
+  manager's car begin the ending, and apart from Clock out nothing else does.
+- A result is saved as a shift's best just when it has a blue one and beats the last on pay, or on
+  time at equal pay. No other shift's best is touched. That's in `rules/records.stet`.
+
+The top bar's pay is the receipt's own total, and that the page shows it is only tested. So are
+what's in a load, that it comes when it should, where it lands, that it's inside nothing else, and
+that the alarm then measures from where the car stands. So are the field, the address, and that the
+browser keeps a best. Tests show that the dip matters in at least 90 of shifts 1 to 100, and clear
+shift 1 for $3,000 on the page. Other shifts aren't promised to allow full pay.
 
 **A job that begins to end comes to its receipt, and waits for what's still falling.** It's proved
-that crushing the blue one or clocking out begins the ending, that nothing puts it off, and that the
+that crushing a job's blue one or clocking out begins the ending, that nothing puts it off, and that the
 job is over two to eight seconds later by the yard's clock. Before the eight are up, it's never over
 while a loose piece is moving or is over the pit, and the page finishes a job only once it's over.
 That no job is set out while a receipt is due is checked on every call. What counts as moving, and
@@ -120,7 +139,7 @@ sound.
   blue one is all that hangs.
 - The winch stops paying out when the magnet lands, or when a wall begins to tip it over. A wild
   swing can still throw it down the safe's shaft on its side, and it can then be pulled out.
-- A job begins to end when the blue one is crushed, or at Clock out on the pause sheet. The crane
+- A job begins to end when its blue one is crushed, or at Clock out on the pause sheet. The crane
   takes orders for two more seconds, and then its motors stop and its current stays as it is.
   Pausing, starting again, opening the board or leaving the window then skips to the receipt.
 - An ending waits for every loose piece to be at rest and clear of the pit, but lasts eight seconds
@@ -129,6 +148,15 @@ sound.
 - The blue one pays $500, and anything else is charged for. The manager's alarm goes off if the car
   is touched or rolls 20 cm, and costs $150, which is listed apart from what was crushed.
 - There are no stars without the blue one. Every job is open from the start.
+- A shift's number is digits alone, and spaces around it or zeros before it are ignored. Each good
+  number opens its shift as it's typed. While the field is refused, Enter and Escape do nothing.
+- Opening a shift doesn't count as starting it. A bad number is taken out of the address.
+- Ground is bare if no piece is on it or over it. A car goes where the steel at its ends has bare
+  ground too, or failing that wherever it fits itself, and the steel then lies on what's there.
+- If the manager's car is still being touched or moved when a load comes, the alarm goes off again.
+- A shift's alarms always have their count, even "×1". With no blue one crushed, the receipt offers
+  "Try again" and no "Next shift", as a job's does. A result that's a loss can be a first best.
+- On a narrow screen, a shift's load and pay take the place of the game's name in the top bar.
 - One press of a key acts once, however long it's held, so a held key never closes the sheet that it
   opened. Only the crane's keys, Tab and the keys that scroll or slide go on while they're held.
 - W and S go by their place on a US keyboard. Where a layout has a shortcut's letter there, as
@@ -149,9 +177,9 @@ Everything is in `site/src`. The first three folders have no vars or views.
 
 | Place | What it has |
 |-|-|
-| `rules/` | The pieces, the chains, the crusher, the receipt and the best results, in whole numbers |
+| `rules/` | The pieces, the chains, the crusher, the receipt, shifts and best results, in whole numbers |
 | `physics/` | Rigid bodies, contacts, pins and a cable, which know nothing of magnets |
-| `yard/` | The crane, the field, the jobs and the cab's advice, which join those two together |
+| `yard/` | The crane, the field, the jobs, the loads and the cab's advice, which join those two |
 | `picture/` | The drawing, and where its tags and markers go |
 | `fader` | Which numbers the fader has room for |
 | `game`, `controls`, `hotkeys`, `sound` | The page's state, and its keys |
