@@ -105,6 +105,7 @@ pub fn Yard.new(job: Job) -> Yard {
     if placement.is_in_mud { world.bodies[id].freedom = :fixed }
   }
 
+  prove every id in 0..count { not is_gone(world, id) }
   if job.shift is some(shift) { tip(shift.loads[0], edit pieces, edit world) }
   loads_come = if job.shift is none { 0 } else { 1 }
   Yard { job, pieces, loads_come, parked_at: world.bodies.map(body => body.position), world }
