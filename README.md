@@ -21,6 +21,7 @@ It's written in Stet. Stet's pages are experimental, and this one has been tried
 | Raise and lower the current | W and S | The fader, or the wheel |
 | Drop everything | Space | The red button |
 | Pause, start again, pick a job, mute | P or Escape, R, J, M | The top bar |
+| Take a night shift's load again | L | The pause sheet |
 | Go on from the receipt | Enter | Its buttons |
 
 Each hanging piece puts a flag on the fader, at the least current at which it would still hang if
@@ -46,6 +47,13 @@ moving the way that the load leans.
 - There's one receipt for the whole shift, and the top bar always shows what it would total.
 - The browser keeps a best result for each number: more pay wins, and then less time. A shift that's
   abandoned, or has no blue one crushed, saves nothing.
+- "Take this load again" puts the scrap, the manager's car, the crane and its current back as they
+  were when the present load came. The clock, the load's number, the pay and the alarm stay as they
+  are. It's free, it can be used any number of times, and the shift can still be a best.
+- What has been crushed since that load came stays crushed, and stays on the receipt.
+- Once the shift has begun to end, L skips to the receipt. In a job or in overtime it does nothing.
+- The sky is dark, and has no sun. The scrap, the cable, the tags and the markers are as easy to see
+  as they are in a job.
 
 ## The rules that it keeps
 The proofs are about calls that return. Indexes and overflow are checked at run time wherever the
@@ -161,7 +169,7 @@ sound.
   opened. Only the crane's keys, Tab and the keys that scroll or slide go on while they're held.
 - W and S go by their place on a US keyboard. Where a layout has a shortcut's letter there, as
   Colemak has R, the key works the crane.
-- P, R, J and M go by the letter that's typed. A key that types a letter that isn't Latin, or a
+- P, R, L, J and M go by the letter that's typed. A key that types a letter that isn't Latin, or a
   vowel or tone sign of such a script, works the shortcut of its place on a US keyboard.
 - Leaving the window pauses the job.
 - No number on the fader is partly covered, and equal numbers share a flag. If there isn't room for
