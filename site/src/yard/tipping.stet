@@ -24,6 +24,7 @@ fn Yard.bring_next_load(edit self, edit events: List<Event>) {
   tip(shift.loads[@loads_come], edit @pieces, edit @world)
   @loads_come += 1
   @steps_waited = 0
+  @as_load_came = Snapshot { world: @world, magnet: @magnet }
 
   // Each load resets the alarm, from where the manager's car now stands.
   @alarm_went_off = false

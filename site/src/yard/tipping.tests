@@ -3,37 +3,6 @@ import ./jobs
 import ./night_shift { generate, loads_of }
 import ./operator { Operator }
 
-// Takes a piece from wherever it lies, even in the mud, and lets it go over the crusher.
-fn Yard.drop_in(edit self, take piece: Piece, height: F64) {
-  @world.bodies[piece.id].freedom = :free
-  @let_fall(piece.id, 28.0, height)
-}
-
-// This takes one step.
-fn Yard.feed_crusher(edit self, take piece: Piece, current: Percent = 0) {
-  @drop_in(piece, -2.0)
-  _ = @step(Levers {}, current)
-}
-
-fn Yard.crush_blue_one(edit self, current: Percent = 0) {
-  @feed_crusher(@blue_one() else panic("there's no blue one"), current: current)
-}
-
-// The crane takes ten seconds to get over the crusher.
-fn with_crane_clear(number: ShiftNumber) -> Yard {
-  var yard = Yard(generate(number))
-  yard.head_for(28.0, 8.0, 0, 10)
-  yard
-}
-
-// Crushes blue ones alone, and waits two seconds after each.
-fn clear_loads(edit yard: Yard, count: Int) {
-  for _ in 0..count {
-    yard.crush_blue_one()
-    _ = yard.idle(120)
-  }
-}
-
 test "crushing a blue one brings the next load two seconds later, and the clock runs on" {
   var yard = with_crane_clear(12)
   for load in 1..=5 {
@@ -138,12 +107,6 @@ test "crushing the manager's car ends a shift with the clock running" {
   expect yard.is_ending()
   _ = yard.idle_to_the_end()
   expect yard.receipt().total() == -9150 and yard.receipt().seconds == 12
-}
-
-// Shoves the manager's car along, and returns how many times the alarm went off.
-fn Yard.bump_the_manager(edit self, meters: F64) -> Int {
-  @world.bodies[0].position.x += meters
-  @idle(30).count(event => event == :alarm)
 }
 
 test "the alarm costs once a load, and each load resets it from where the car then stands" {

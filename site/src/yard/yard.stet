@@ -15,6 +15,7 @@ import ./load { Load }
 import ./magnet { Magnet, is_gone, is_laid_out, is_pinned }
 
 part tipping
+part retaking
 
 const steps_a_second = 60
 const steps_to_settle = 120
@@ -40,8 +41,8 @@ pub type Event =
 // The world's bodies are the pieces, then the magnet, and then the walls. `parked_at` is where each
 // piece was when the alarm was last set, `ending` counts the steps since the job was finished or
 // given up, and `steps_at_rest` counts those since a loose piece was last moving, or over the pit.
-// Only a night shift has loads, and `steps_waited` counts those since the crusher took its latest
-// blue one.
+// Only a night shift has loads. `steps_waited` counts the steps since the crusher took its latest
+// blue one, and `as_load_came` is what taking the present load again goes back to.
 pub type Yard {
   pub readonly job: Job,
   pub readonly pieces: List<Piece>,
@@ -56,6 +57,7 @@ pub type Yard {
   ending: Int? = none,
   steps_at_rest: Int = 0,
   steps_waited: Int = 0,
+  as_load_came: Snapshot?,
 }
   claim is_laid_out(@pieces, @world) and is_pinned(@pieces, @world, @magnet.chains)
 
@@ -77,6 +79,16 @@ pub type Yard {
 
   claim if @job.shift is not none { @steps <= 4 * 60 * 60 }
 
+  // A night shift can always go back, to a yard that has every piece that's still in play.
+  claim (@as_load_came is none) == (@job.shift is none)
+  claim if @as_load_came is some(then) {
+    is_laid_out(@pieces, then.world)
+      and is_pinned(@pieces, then.world, then.magnet.chains)
+      and every piece in @pieces {
+        if is_gone(then.world, piece.id) { @crusher.has(piece.id) }
+      }
+  }
+
   // The alarm is charged for once in a job, or once a load.
   claim if @alarm_went_off {
     1 <= @alarms <= max(@loads_come, 1)
@@ -94,6 +106,7 @@ pub fn Yard.new(job: Job) -> Yard {
 
   claim result.crusher.crushed.is_empty()
   claim not result.is_ending() and not result.alarm_went_off
+  claim if job.shift is not none { result.would_go_back_to_now() }
 
   count = job.heap.size
   var pieces = pieces_of(job.heap, 0)
@@ -108,7 +121,9 @@ pub fn Yard.new(job: Job) -> Yard {
   prove every id in 0..count { not is_gone(world, id) }
   if job.shift is some(shift) { tip(shift.loads[0], edit pieces, edit world) }
   loads_come = if job.shift is none { 0 } else { 1 }
-  Yard { job, pieces, loads_come, parked_at: world.bodies.map(body => body.position), world }
+  parked_at = world.bodies.map(body => body.position)
+  as_load_came = job.shift.map(_ => Snapshot { world, magnet: Magnet {} })
+  Yard { job, pieces, loads_come, parked_at, as_load_came, world }
 }
 
 fn pieces_of(placements: [Placement], first_id: Size) -> List<Piece> {
@@ -140,6 +155,13 @@ pub fn Yard.step(edit self, levers: Levers, current: Percent) -> List<Event> {
       and @loads_come == old @loads_come + 1
       and @pieces[old @pieces.size..].map(piece => piece.kind)
         == [shift.loads[old @loads_come].car] + shift.loads[old @loads_come].clutter
+  }
+
+  // What a night shift goes back to is the yard as the latest load came.
+  claim if @loads_come == old @loads_come {
+    identical(@as_load_came, old @as_load_came)
+  } else {
+    @would_go_back_to_now()
   }
 
   // The crusher takes every piece that ends the step among its teeth, and no other. It gives

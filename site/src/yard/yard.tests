@@ -1,7 +1,9 @@
 import ../rules/pieces { Kind }
+import ../rules/shifts { ShiftNumber }
 import ./job { Block }
 import ./field
 import ./jobs
+import ./night_shift { generate }
 import ./operator { Operator }
 
 fn yard_of(heap: [Placement]) -> Yard { Yard(Job { title: "", brief: "", par: 30, heap }) }
@@ -30,6 +32,43 @@ fn Yard.let_fall(edit self, id: Size, x: F64, y: F64) {
 }
 
 fn kinds_on(yard: Yard) -> List<Kind> { yard.receipt().lines.map(line => line.piece.kind) }
+
+// Takes a piece from wherever it lies, even in the mud, and lets it go over the crusher.
+fn Yard.drop_in(edit self, take piece: Piece, height: F64) {
+  @world.bodies[piece.id].freedom = :free
+  @let_fall(piece.id, 28.0, height)
+}
+
+// This takes one step.
+fn Yard.feed_crusher(edit self, take piece: Piece, current: Percent = 0) {
+  @drop_in(piece, -2.0)
+  _ = @step(Levers {}, current)
+}
+
+fn Yard.crush_blue_one(edit self, current: Percent = 0) {
+  @feed_crusher(@blue_one() else panic("there's no blue one"), current: current)
+}
+
+// The crane takes ten seconds to get over the crusher.
+fn with_crane_clear(number: ShiftNumber) -> Yard {
+  var yard = Yard(generate(number))
+  yard.head_for(28.0, 8.0, 0, 10)
+  yard
+}
+
+// Crushes blue ones alone, and waits two seconds after each.
+fn clear_loads(edit yard: Yard, count: Int) {
+  for _ in 0..count {
+    yard.crush_blue_one()
+    _ = yard.idle(120)
+  }
+}
+
+// Shoves the manager's car along, and returns how many times the alarm went off.
+fn Yard.bump_the_manager(edit self, meters: F64) -> Int {
+  @world.bodies[0].position.x += meters
+  @idle(30).count(event => event == :alarm)
+}
 
 test "pieces are stacked in the order that they're listed" {
   yard = yard_of([blue_car, Placement { kind: :crate, x: 7.5 }])

@@ -1,0 +1,173 @@
+import ../rules/shifts { ShiftNumber }
+import ./jobs
+import ./night_shift { generate, loads_of }
+import ./operator { Operator }
+
+fn is_as_it_was(yard: Yard, then: Yard) -> Bool {
+  yard.world == then.world and yard.magnet == then.magnet
+}
+
+// Drags the magnet through the scrap left of the wall, at full current.
+fn Yard.make_a_mess(edit self) {
+  @head_for(8.0, 8.0, 0, 8)
+  @head_for(8.0, 0.5, 100, 3)
+  @head_for(3.0, 4.0, 100, 3)
+}
+
+test "taking the first load again goes back to the start of the shift, and the clock runs on" {
+  var operator = Operator(generate(12))
+  at_first = copy operator.yard
+  operator.lift_blue_one()
+  operator.set_down(2.5)
+  var yard = operator.yard
+  seconds = yard.seconds()
+  expect seconds > 10 and yard.body(yard.pieces[1]).is_free()
+
+  yard.take_load_again()
+  expect is_as_it_was(yard, at_first) and yard.body(yard.pieces[1]).freedom == :fixed
+  expect yard.seconds() == seconds and yard.loads_come == 1 and yard.receipt().total() == 0
+  expect not yard.idle(60).has(:alarm) and yard.seconds() == seconds + 1
+}
+
+test "a later load goes back to when it came, any number of times, and the next is as ever" {
+  set_time_limit(2m)
+  var yard = with_crane_clear(1)
+  clear_loads(edit yard, 2)
+  for load in 3..=4 {
+    then = copy yard
+    for _ in 0..2 {
+      yard.make_a_mess()
+      expect not yard.magnet.chains.links.is_empty()
+      yard.take_load_again()
+      expect is_as_it_was(yard, then) and yard.loads_come == load
+      expect yard.receipt().total() == 500 * (load - 1)
+    }
+
+    clear_loads(edit yard, 1)
+    next = loads_of(1)[load]
+    expect yard.pieces[then.pieces.size..].map(piece => piece.kind) == [next.car] + next.clutter
+  }
+}
+
+test "clutter that has been crushed since the load came stays crushed, and is charged for once" {
+  var yard = Yard(generate(203))
+  spring = copy yard.pieces[2]
+  yard.feed_crusher(spring)
+  yard.take_load_again()
+  expect yard.body(spring).freedom == :gone and kinds_on(yard) == [:spring]
+  expect not yard.idle(120).any(event => event is :crushed(_, _))
+  expect yard.receipt().total() == -25
+}
+
+test "a blue one that has been crushed stays crushed, and the next load comes no sooner or later" {
+  var yard = with_crane_clear(12)
+  clear_loads(edit yard, 1)
+  yard.crush_blue_one()
+  _ = yard.idle(60)
+  yard.take_load_again()
+  _ = yard.idle(59)
+  expect yard.blue_one() is none and yard.loads_come == 2 and yard.receipt().total() == 1000
+  _ = yard.idle(1)
+  expect yard.loads_come == 3
+}
+
+// The second load has just come, with a girder hanging at 60% and a cog hanging from the girder.
+fn with_chain_hanging() -> Yard {
+  heap: List<Placement> = [jobs.at(21.0, :cog), jobs.at(21.0, :girder)]
+  var operator = Operator(Job { ..generate(12), heap })
+  operator.lift(21.0, 60, height: 9.0)
+  operator.steady()
+  var yard = operator.yard
+  yard.crush_blue_one(current: 60)
+  while yard.loads_come == 1 { _ = yard.step(Levers {}, 60) }
+  expect yard.magnet.chains.links.map(link => link.chain) == [[1], [1, 0]]
+  yard
+}
+
+test "what hung when the load came hangs again, at the same current" {
+  var yard = with_chain_hanging()
+  _ = yard.idle(120)
+  expect yard.magnet.chains.links.is_empty()
+  yard.take_load_again()
+  expect yard.magnet.chains.current == 60
+  yard.head_for(21.0, 9.0, 60, 2)
+  expect yard.magnet.chains.links.size == 2 and yard.body(yard.pieces[0]).position.y > 7.0
+}
+
+test "a piece that hung then and has been crushed since is off the magnet, with all below it" {
+  (crushed, still_hanging) = each((0, 1), (1, 0))
+  var yard = with_chain_hanging()
+  _ = yard.idle(120)
+  yard.feed_crusher(yard.pieces[crushed])
+  yard.take_load_again()
+  for _ in 0..120 {
+    _ = yard.step(Levers {}, 60)
+    expect yard.magnet.chains.links.size == still_hanging
+    expect_sound(yard)
+  }
+
+  expect kinds_on(yard) == [:van, yard.pieces[crushed].kind]
+}
+
+test "the manager's car goes back, and an alarm that has gone off isn't reset" {
+  var yard = with_crane_clear(12)
+  parked = copy yard.body(yard.pieces[0]).position
+  expect yard.bump_the_manager(-1.0) == 1
+  yard.take_load_again()
+  expect (yard.body(yard.pieces[0]).position - parked).length() < 0.01 and yard.alarm_went_off
+  expect yard.bump_the_manager(-1.0) == 0 and yard.receipt().total() == -150
+}
+
+test "a car that was moved in an earlier load goes back to where it then stood, with no alarm" {
+  var yard = with_crane_clear(12)
+  expect yard.bump_the_manager(-1.0) == 1
+  clear_loads(edit yard, 1)
+  expect yard.bump_the_manager(0.15) == 0
+  yard.take_load_again()
+  expect yard.bump_the_manager(0.19) == 0 and yard.receipt().alarms == 1
+  expect yard.bump_the_manager(0.02) == 1
+}
+
+type Move = drive(Lurch) | crush_clutter(u8) | crush_blue_one | take_again
+
+test "however a shift is played, going back restores what's in play, and the yard stays sound" (
+  number: ShiftNumber,
+  moves: [Move; 8],
+) {
+  set_time_limit(3m)
+  var yard = with_crane_clear(number), then = Yard(generate(number))
+  for move in moves[..] + [Move.take_again] {
+    if yard.is_ending() { return }
+    var target = Vector { x: 28.0, y: 9.0 }, current = yard.magnet.chains.current
+    clutter = yard.pieces[1..].filter(piece => not piece.is_blue())
+    match move {
+      :drive(lurch) => {
+        target = Vector { x: F64(lurch.x % 24), y: F64(lurch.y % 8) }
+        current = lurch.current
+      }
+      :crush_clutter(pick) => {
+        piece = clutter[pick % clutter.size]
+        if not yard.crusher.has(piece.id) { yard.drop_in(piece, -2.0) }
+      }
+      :crush_blue_one => if yard.blue_one() is some(car) { yard.drop_in(car, -2.0) }
+      :take_again => {
+        before = copy yard
+        yard.take_load_again()
+        expect yard.steps == before.steps and yard.receipt() == before.receipt()
+        expect yard.magnet == then.magnet and yard.magnet_body() == then.magnet_body()
+        for piece in yard.pieces {
+          expect yard.body(piece)
+            == if before.crusher.has(piece.id) { before.body(piece) } else { then.body(piece) }
+        }
+
+        current = yard.magnet.chains.current
+      }
+    }
+
+    for _ in 0..240 {
+      _ = yard.step(crane.levers_toward(yard.world, target), current)
+      if yard.loads_come > then.loads_come { then = copy yard }
+      expect_sound(yard)
+    }
+  }
+}
