@@ -24,6 +24,7 @@ fn press(event: KeyEvent) {
     :drop => controls.set_current(0)
     :pause => game.pause()
     :start_again => game.start_again()
+    :take_load_again => game.take_load_again()
     :board => game.show_board()
     :sound => sound.toggle()
   }

@@ -28,6 +28,13 @@ pub fn is_trolley_at(tab: BrowserTab, x: F64) -> Bool {
 // A tag is amber on ink, and both have less blue in them than the sky and the far heaps do.
 pub fn is_tag_at(tab: BrowserTab, x: F64, y: F64) -> Bool { color_at(tab, x, y).b < 60 }
 
+// The colors along the ground left of the wall, at a height where all but a pipe would show.
+pub fn scrap(tab: BrowserTab) -> List<(Int, Int, Int)> {
+  List
+    .filled_by(16, i => color_at(tab, 0.5 + F64(i), 0.6))
+    .map(color => (color.r, color.g, color.b))
+}
+
 pub fn start() -> BrowserTab {
   tab = open_tab("/")
   tab.resize(1100, 560)

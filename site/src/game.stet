@@ -69,6 +69,14 @@ pub fn start_again() {
   work()
 }
 
+pub fn take_load_again() {
+  if @shift_number is none { return }
+  if is_receipt_due() { return skip_to_receipt() }
+  @yard.take_load_again()
+  controls.set_current(@yard.magnet.chains.current)
+  work()
+}
+
 pub fn open_next() {
   if @shift_number is some(number) { return open_shift(shifts.number_after(number)) }
   index = jobs.all.find_where(job => job.title == @yard.job.title) else jobs.all.size

@@ -199,7 +199,7 @@ test "a drop that comes just too late doesn't throw away the receipt" {
 
 test "the receipt stays up through any key that's held or pressed for the job, until Enter" {
   set_time_limit(2m)
-  keys = ["space", "left", "right", "up", "down", "w", "s", "p", "r", "j", "m"]
+  keys = ["space", "left", "right", "up", "down", "w", "s", "p", "r", "l", "j", "m"]
   tab = start()
   give_up(tab)
   for key in keys[..7] { tab.key_down(key) }

@@ -4,13 +4,14 @@ import unicode
 import widgets/shortcuts { Command, Listener }
 import ./controls
 
-pub type Shortcut = drop | pause | start_again | board | sound
+pub type Shortcut = drop | pause | start_again | take_load_again | board | sound
 
 pub const commands = [
   Command { id: Shortcut.drop, label: "Drop", keys: "space" },
   Command { id: Shortcut.pause, label: "Pause", keys: "p" },
   Command { id: Shortcut.pause, label: "Pause", keys: "escape" },
   Command { id: Shortcut.start_again, label: "Start again", keys: "r" },
+  Command { id: Shortcut.take_load_again, label: "Take this load again", keys: "l" },
   Command { id: Shortcut.board, label: "Job board", keys: "j" },
   Command { id: Shortcut.sound, label: "Sound", keys: "m" },
 ]

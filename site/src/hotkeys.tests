@@ -14,7 +14,12 @@ test "on a Cyrillic keyboard, the shortcuts are where a US keyboard has them" {
   expect shortcut("к", "KeyR") == :start_again
   expect shortcut("о", "KeyJ") == :board
   expect shortcut("ь", "KeyM") == :sound
-  expect shortcut("l", "KeyP") is none
+  expect shortcut("д", "KeyL") == :take_load_again
+  expect shortcut("x", "KeyP") is none
+}
+
+test "on a Dvorak keyboard, L goes by its letter and not by its place" {
+  expect shortcut("l", "KeyP") == :take_load_again and shortcut("n", "KeyL") is none
 }
 
 fn with_each_modifier(key: Str, code: Str) -> List<Shortcut?> {

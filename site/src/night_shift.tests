@@ -1,8 +1,8 @@
 // A night shift as it's played on the page, from one load to the next.
 import test_tabs { BrowserTab, becomes_true, css, role, wait }
 import ./driver {
-  advice, color_at, crush_alone, dip_as_advised, drop_over_crusher, hold, is_trolley_at, lift_from,
-  rows_marked, send_to, start_shift, top_bar,
+  advice, crush_alone, dip_as_advised, drop_over_crusher, hold, is_trolley_at, lift_from,
+  rows_marked, scrap, send_to, start_shift, top_bar,
 }
 
 with test_tabs
@@ -48,13 +48,6 @@ test "no load comes while the magnet is left of the wall" {
   expect top_bar(tab)[1] == "Load 1 of 6"
   wait(800ms)
   expect top_bar(tab)[1] == "Load 2 of 6" and advice(tab) != [keep_right]
-}
-
-// The colors along the ground left of the wall, at a height where all but a pipe would show.
-fn scrap(tab: BrowserTab) -> List<(Int, Int, Int)> {
-  List
-    .filled_by(16, i => color_at(tab, 0.5 + F64(i), 0.6))
-    .map(color => (color.r, color.g, color.b))
 }
 
 test "starting again during the third load puts the yard back as it first was" {

@@ -35,11 +35,14 @@ pub view WorkOrder(job: Job, is_paused: Bool) {
           </ul>
         }
       </section>
-      <Instructions/>
+      <Instructions is_shift={job.shift is not none}/>
       <footer>
         <button class="primary" autofocus disabled={@is_number_refused} on.click={start()}>
           if is_paused { "Carry on" } else { "Start the {job.noun()}" }
         </button>
+        if is_paused and job.shift is not none {
+          <button on.click={game.take_load_again()}>"Take this load again"</button>
+        }
         if is_paused { <button on.click={game.clock_out()}>"Clock out"</button> }
         <button on.click={game.show_board()}>"All jobs"</button>
       </footer>
@@ -75,7 +78,7 @@ view ShiftPicker(first: Int, edit is_refused: Bool, on.enter) {
   </div>
 }
 
-view Instructions() {
+view Instructions(is_shift: Bool) {
   <dl>
     <dt>"Move the magnet"</dt>
     <dd>
@@ -96,5 +99,12 @@ view Instructions() {
     </dd>
     <dt>"Catch a swing"</dt>
     <dd>"Move the way that the load leans."</dd>
+    if is_shift {
+      <dt>"Undo a mess"</dt>
+      <dd>
+        <span class="keys"><kbd>"L"</kbd>" takes this load again."</span>
+        <span class="touch">"Pause, and take this load again."</span>
+      </dd>
+    }
   </dl>
 }
