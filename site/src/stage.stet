@@ -4,6 +4,7 @@ import ./controls
 import ./game
 import ./picture/brush { Brush }
 import ./picture/camera { Camera }
+import ./picture/light { Light }
 import ./picture/scene
 
 // A hidden tab gets no frames, so a long gap counts as a short one.
@@ -38,7 +39,8 @@ fn paint(canvas: HTMLCanvasElement, pen: CanvasRenderingContext2D, seconds: F64)
 
   camera = camera_for(width, height)
   controls.aim(camera)
-  scene.draw(Brush(pen, camera, ratio), camera, game.yard, game.effects, controls.target, seconds)
+  brush = Brush(pen, camera, ratio, Light.of(game.yard.job))
+  scene.draw(brush, camera, game.yard, game.effects, controls.target, seconds)
 }
 
 pub view Stage() {

@@ -3,6 +3,7 @@ import browser
 import math { tau }
 import ../physics/vector { Vector, xy }
 import ./camera { Camera }
+import ./light { Light }
 
 // The page has no blue in it but the piece that's wanted.
 pub const ink = "#241719"
@@ -12,14 +13,19 @@ pub const alarm_red = "#ff5140"
 
 const font = `bold 40px "Arial Narrow", "Liberation Sans Narrow", "Avenir Next Condensed", sans-serif-condensed, sans-serif`
 
-pub type Brush { pub readonly pen: CanvasRenderingContext2D }
+pub type Brush { pub readonly pen: CanvasRenderingContext2D, pub readonly light: Light }
 
-pub fn Brush.new(pen: CanvasRenderingContext2D, camera: Camera, pixel_ratio: F64) -> Brush {
+pub fn Brush.new(
+  pen: CanvasRenderingContext2D,
+  camera: Camera,
+  pixel_ratio: F64,
+  light: Light,
+) -> Brush {
   scale = camera.scale * pixel_ratio
   pen.set_transform(scale, 0, 0, -scale, -camera.left * scale, camera.top * scale)
   pen.line_join = :round
   pen.line_cap = :round
-  Brush { pen }
+  Brush { pen, light }
 }
 
 pub fn Brush.box(self, color: Str, left: F64, bottom: F64, width: F64, height: F64) {

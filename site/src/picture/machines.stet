@@ -63,18 +63,18 @@ pub fn draw_cable(brush: Brush, cable: Cable, magnet: Body) {
   brush.pen.begin_path()
   brush.pen.move_to(cable.top.x, cable.top.y)
   brush.pen.quadratic_curve_to(bow.x, bow.y, eye.x, eye.y)
-  brush.stroke(ink, 0.09)
+  brush.stroke(brush.light.edge, 0.09)
 }
 
 pub fn draw_magnet(brush: Brush, magnet: Body, current: Percent) {
   brush.at(magnet.position, magnet.angle, () => {
     for x in [-0.5, 0.0, 0.5] {
-      brush.line(ink, 0.06, [(x, 0.3), (crane.eye.x, crane.eye.y)])
+      brush.line(brush.light.edge, 0.06, [(x, 0.3), (crane.eye.x, crane.eye.y)])
     }
 
-    brush.disc(ink, crane.eye.x, crane.eye.y, 0.14)
+    brush.disc(brush.light.edge, crane.eye.x, crane.eye.y, 0.14)
     brush.disc(amber, crane.eye.x, crane.eye.y, 0.07)
-    draw_outlined(brush, "#54444a", crane.magnet_outline.corners)
+    draw_outlined(brush, "#54444a", crane.magnet_outline.corners, edge: brush.light.edge)
     brush.stripes(-0.82, -0.27, 1.64, 0.17)
 
     // The lamps along its side light up with the current.

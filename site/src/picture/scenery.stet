@@ -1,4 +1,4 @@
-// Everything that stays still: the evening sky, the far heaps, the fence and the ground.
+// Everything that stays still: the sky, the far heaps, the fence and the ground.
 import browser
 import ../physics/vector { Vector, xy }
 import ../yard/job { Block }
@@ -9,8 +9,8 @@ import ./camera { Camera }
 pub fn draw_backdrop(brush: Brush, camera: Camera) {
   draw_sky(brush, camera)
   draw_chimneys(brush)
-  draw_far_heaps(brush, camera, "#d98d63", 5.2, 0)
-  draw_far_heaps(brush, camera, "#bd7357", 3.7, 500)
+  draw_far_heaps(brush, camera, brush.light.far_heap, 5.2, 0)
+  draw_far_heaps(brush, camera, brush.light.near_heap, 3.7, 500)
   draw_fence(brush, camera)
 }
 
@@ -25,25 +25,38 @@ fn columns(camera: Camera, spacing: F64) -> List<Int> {
 
 fn draw_sky(brush: Brush, camera: Camera) {
   sky = brush.pen.create_linear_gradient(0, 19, 0, 3)
-  sky.add_color_stop(0, "#3d2439")
-  sky.add_color_stop(0.35, "#8a4048")
-  sky.add_color_stop(0.68, "#e0845a")
-  sky.add_color_stop(1, "#fbd08f")
+  for i, stop in [0.0, 0.35, 0.68, 1.0] { sky.add_color_stop(stop, brush.light.sky()[i]) }
   brush.pen.fill_style = sky
   brush.pen.fill_rect(camera.left, -1, camera.right() - camera.left, camera.top + 1.0)
-  brush.glow("255 226 160", 0.65, xy(11.5, 6.2), 7.5)
-  brush.disc("#ffeab8", 11.5, 6.2, 1.7)
+  match brush.light {
+    :sunset => draw_sun(brush)
+    :night => draw_stars(brush, camera)
+  }
+
   for i in 0..12 {
     x = -12.0 + F64(i) * 4.6 + scatter(i) * 3.0
     y = 7.0 + scatter(i + 40) * 4.2
     length = 2.5 + scatter(i + 80) * 4.0
-    brush.rounded("rgb(255 205 160 / 0.15)", x, y, length, 0.32, 0.16)
-    brush.rounded("rgb(255 205 160 / 0.15)", x + length * 0.3, y + 0.32, length * 0.5, 0.26, 0.13)
+    brush.rounded(brush.light.cloud, x, y, length, 0.32, 0.16)
+    brush.rounded(brush.light.cloud, x + length * 0.3, y + 0.32, length * 0.5, 0.26, 0.13)
+  }
+}
+
+fn draw_sun(brush: Brush) {
+  brush.glow("255 226 160", 0.65, xy(11.5, 6.2), 7.5)
+  brush.disc("#ffeab8", 11.5, 6.2, 1.7)
+}
+
+// They're faint, so that none is taken for a spark or a link.
+fn draw_stars(brush: Brush, camera: Camera) {
+  for i in columns(camera, 0.3) {
+    (x, y) = (F64(i) * 0.3, 7.0 + scatter(i + 700) * 19.0)
+    brush.disc("rgb(255 243 220 / 0.5)", x, y, 0.025 + scatter(i + 900) * 0.035)
   }
 }
 
 fn draw_chimneys(brush: Brush) {
-  haze = "#dd9268"
+  haze = brush.light.haze
   for (x, height) in [(2.2, 8.2), (3.5, 7.3), (27.4, 7.8)] {
     brush.shape(haze, [(x - 0.4, 0.0), (x + 0.4, 0.0), (x + 0.22, height), (x - 0.22, height)])
   }

@@ -41,10 +41,10 @@ pub fn draw(brush: Brush, piece: Piece) {
   }
 }
 
-pub fn draw_outlined(brush: Brush, paint: Str, corners: [Vector]) {
+pub fn draw_outlined(brush: Brush, paint: Str, corners: [Vector], edge: Str = ink) {
   brush.fill(paint, corners)
   brush.pen.close_path()
-  brush.stroke(ink, 0.06)
+  brush.stroke(edge, 0.06)
 }
 
 fn draw_details(brush: Brush, kind: Kind) {
@@ -119,7 +119,7 @@ fn draw_spring(brush: Brush, paint: Str) {
 fn draw_tire(brush: Brush, paint: Str) {
   brush.pen.begin_path()
   brush.pen.arc(0, 0, 0.32, 0, tau)
-  brush.stroke(ink, 0.28)
+  brush.stroke(brush.light.edge, 0.28)
   brush.stroke(paint, 0.16)
   for i in 0..8 {
     tread = xy(0.37, 0.0).turned(F64(i) * tau / 8.0)

@@ -53,7 +53,7 @@ fn free_place(piece: Area, taken: [Area], view: Area) -> Area {
 pub fn draw_strings(brush: Brush, tags: [Tag], yard: Yard) {
   for tag in tags {
     brush.trace([tag.area.middle(), yard.body(tag.flag.piece).position])
-    brush.stroke(ink, 0.05)
+    brush.stroke(brush.light.edge, 0.05)
   }
 }
 
@@ -62,6 +62,7 @@ pub fn draw(brush: Brush, tags: [Tag], current: Int) {
     is_close = current - tag.flag.need < close_margin
     color = if is_close { alarm_red } else { ink }
     brush.rounded(color, tag.area.left, tag.area.bottom, tag_size.x, tag_size.y, 0.14)
+    if brush.light == :night { brush.stroke(brush.light.edge, 0.05) }
     brush.text(if is_close { "white" } else { amber }, "{tag.flag.need}%", tag.area.middle(), 0.42)
   }
 }
