@@ -1,5 +1,8 @@
 .order { width: min(47rem, 100% - 1.5rem); max-width: none; margin-top: min(11vh, 7rem) }
 
+/* A night shift's pause sheet has four buttons, which need more room to stay on one line. */
+.order:has(footer > :nth-child(4)) { width: min(50rem, 100% - 1.5rem) }
+
 .sheet { display: grid; grid-template-columns: 1fr 16.5rem; gap: 0.8rem 1.5rem }
 
 .heading { margin: 0; color: #8c2f26; font: 700 0.85rem var(--font-heading); letter-spacing: 0.12em; text-transform: uppercase }
