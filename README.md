@@ -116,6 +116,16 @@ that the alarm then measures from where the car stands. So are the field, the ad
 browser keeps a best. Tests show that the dip matters in at least 90 of shifts 1 to 100, and clear
 shift 1 for $3,000 on the page. Other shifts aren't promised to allow full pay.
 
+**Taking a load again never wins back time, and gives nothing back from the crusher.** These are
+proved, in `yard/retaking.stet` and `yard/yard.stet`:
+- It leaves the clock, the load's number, the receipt and the alarm just as they were.
+- The crane, the magnet's current and chains, and every piece that hasn't been crushed are just as
+  they were when the present load came, however often it's used.
+
+That it's never used in a job or in an ending is checked on every call. The key, the button, that
+the fader follows the current back, and that the alarm stays quiet afterward are only tested. So is
+the night sky, by a few pixels of the sky, the scrap, the cable, a tag and the markers.
+
 **A job that begins to end comes to its receipt, and waits for what's still falling.** It's proved
 that crushing a job's blue one or clocking out begins the ending, that nothing puts it off, and that the
 job is over two to eight seconds later by the yard's clock. Before the eight are up, it's never over
@@ -162,6 +172,16 @@ sound.
 - Ground is bare if no piece is on it or over it. A car goes where the steel at its ends has bare
   ground too, or failing that wherever it fits itself, and the steel then lies on what's there.
 - If the manager's car is still being touched or moved when a load comes, the alarm goes off again.
+- A load that's taken again doesn't bring back what has been crushed, since the receipt lists each
+  object once. What lay on such a piece or hung below it when the load came then falls, and is
+  charged for as usual if it lands in the crusher or on the manager's car.
+- Between a blue one's crushing and the next load, the last load can still be taken again, without
+  its blue one. The two seconds' wait isn't begun again. In load 1 that puts the crane left of the
+  wall, so the next load waits for it.
+- Going back restores how things were moving too, and lets go of any held key or pointer, as
+  starting again does. L does nothing while a sheet is up.
+- The night sky has no blue in it, and the fence and the ground stay lit. The cable, the magnet, the
+  tags and the tires have pale edges there.
 - A shift's alarms always have their count, even "×1". With no blue one crushed, the receipt offers
   "Try again" and no "Next shift", as a job's does. A result that's a loss can be a first best.
 - On a narrow screen, a shift's load and pay take the place of the game's name in the top bar.
