@@ -56,8 +56,9 @@ moving the way that the load leans.
   as they are in a job.
 
 ## The rules that it keeps
-The proofs are about calls that return. Indexes and overflow are checked at run time wherever the
-compiler can't rule them out.
+The proofs cover the yard's rules. That the keys and buttons do what they should, that the page shows
+the right things, and that the browser keeps a result are only tested. Nor do the proofs rule out a
+crash: indexes and overflow are checked at run time wherever the compiler can't prove them safe.
 
 **A piece hangs on only while its chain can bear the load, and anything below it falls with it.**
 These are proved, in `rules/chains.stet` and `yard/magnet.stet`:
@@ -65,10 +66,10 @@ These are proved, in `rules/chains.stet` and `yard/magnet.stet`:
 - Every link can bear its own piece and all that hangs below it, at the present current and swing.
   That's its whole load: a piece that only rides on top doesn't count.
 - A piece on the magnet gets the whole field, and any other gets the share that its holder hands on.
-  Its link has that much of its grip. A hanging piece offers a link to any loose steel for which
-  that comes to a kilogram or more.
+  A piece with half the field holds on half as hard. Any loose steel may cling to a hanging piece,
+  if that would give it a hold of a kilogram or more.
 - Every hanging piece has a flag. At the same swing, a dip to its flag keeps it, and any deeper dip
-  drops it. That the page shows those numbers is only tested.
+  drops it.
 - Overloaded links go one at a time, the weakest first, until the rest can hold. So at the same
   swing, a dip in stages ends as a sudden one does. A car on the magnet that could hold on alone
   stays on, if each piece of its clutter would let go sooner by itself. Switching off drops all.
@@ -95,56 +96,58 @@ tested.
   for anything else. Its total is their prices plus any charge for the alarm.
 
 Where the teeth are, each price, when the alarm goes off and which stars are earned are only tested.
-So is that the page prints what the receipt says: line by line for receipts of up to ten lines, and
-that one of 25 can be scrolled through on a phone.
+Tests read the page's receipt line by line for up to ten lines, and scroll through one of 25 on a
+phone.
 
-**A night shift never has two blue ones in the yard, and loses nothing.** The three points above
-hold for every piece that has come. These are proved too, in `yard/yard.stet` and
-`yard/tipping.stet`:
+**A night shift never has two blue ones in the yard, and loses nothing.** The rules above hold for
+every piece that has come. These are proved too, in `yard/yard.stet` and `yard/tipping.stet`:
 - At most six loads come, in the shift's own order whatever is done in the yard, and none once the
   shift has begun to end. Each has one blue one, and all the earlier blue ones have been crushed.
-- A piece that has come stays one of the yard's pieces, and is either in play or on the receipt once.
+- A piece that has come is either still in play or on the receipt once.
 - The alarm is charged for at most once a load, and each load resets it.
-- The clock stops at 4:00 and at the sixth blue one, and at nothing else. Those and crushing the
-  manager's car begin the ending, and apart from Clock out nothing else does.
-- A result is saved as a shift's best just when it has a blue one and beats the last on pay, or on
-  time at equal pay. No other shift's best is touched. That's in `rules/records.stet`.
+- Apart from pauses, only 4:00 and the sixth blue one stop the clock.
+- The ending begins at 4:00, at Clock out, or when the sixth blue one or the manager's car is
+  crushed, and at no other time.
+- A result becomes a shift's best just when it has a blue one and beats any best so far, on pay and
+  then on time. No other shift's best is touched. That's in `rules/records.stet`.
 
-The top bar's pay is the receipt's own total, and that the page shows it is only tested. So are
-what's in a load, that it comes when it should, where it lands, that it's inside nothing else, and
-that the alarm then measures from where the car stands. So are the field, the address, and that the
-browser keeps a best. Tests show that the dip matters in at least 90 of shifts 1 to 100, and clear
-shift 1 for $3,000 on the page. Other shifts aren't promised to allow full pay.
+What's in a load, that it comes when it should, where it lands, and that it's inside nothing else are
+only tested. So are that no piece slips through the ground or out of the yard, that a reset alarm
+measures from where the car stands, and picking a shift by its number. Tests show that the dip
+matters in at least 90 of shifts 1 to 100, and clear shift 1 for $3,000 on the page. Other shifts
+aren't promised to allow full pay.
 
 **Taking a load again never wins back time, and gives nothing back from the crusher.** These are
 proved, in `yard/retaking.stet` and `yard/yard.stet`:
-- It leaves the clock, the load's number, the receipt and the alarm just as they were.
+- At the moment that it's used, the clock, the load's number, the receipt and the alarm don't change.
 - The crane, the magnet's current and chains, and every piece that hasn't been crushed are just as
   they were when the present load came, however often it's used.
 
-That it's never used in a job or in an ending is checked on every call. The key, the button, that
-the fader follows the current back, and that the alarm stays quiet afterward are only tested. So is
-the night sky, by a few pixels of the sky, the scrap, the cable, a tag and the markers.
+It's meant to be free, but nothing is proved about the seconds that follow, and today they can cost
+money. A magnet that was swinging when the load came swings again, and can set off the alarm.
+REVIEWS.md has that bug.
+
+That a load is only taken again in a night shift, and before its ending, is checked on every call. The
+night sky is only tested, by a few pixels of the sky, the scrap, the cable, a tag and the markers.
 
 **A job that begins to end comes to its receipt, and waits for what's still falling.** It's proved
 that crushing a job's blue one or clocking out begins the ending, that nothing puts it off, and that the
 job is over two to eight seconds later by the yard's clock. Before the eight are up, it's never over
 while a loose piece is moving or is over the pit, and the page finishes a job only once it's over.
-That no job is set out while a receipt is due is checked on every call. What counts as moving, and
-that the page does then show the receipt and keep it up, are only tested. So is that the last drop
-that can be made by hand lands in time.
+Each time a job is opened, the page checks that the last one isn't still owed its receipt. What
+counts as moving, and that the last drop that can be made by hand lands in time, are only tested.
 
-**The fader's numbers can be read.** It's proved, in `fader.stet`, that the numbers it shows are a
-number's width apart, that the blue one's and the highest are among them, and that any other is left
-out only for want of room. Measuring that width and putting each number by its pole are only tested.
-So are the tags, the markers and held keys. Other keyboard layouts are tested with made-up events.
+**The fader's numbers can be read.** It's proved, in `fader.stet`, that they're at least a number's
+width apart, that the blue one's and the highest are among them, and that any other is left out only
+for want of room. Measuring that width, and placing the numbers, the tags and the markers, are only
+tested.
 
 It's also proved that saving a result never lowers a job's stars, and that no key of the crane is a
-shortcut too, on any keyboard layout. That a better result is saved is only tested, and so is the
-cab's advice, including that a load goes in cleanly whenever it says "Drop it!". A test plays each
-of the seven jobs to three stars with the levers and the dial that a player has. An overtime heap
-isn't promised to allow three stars, and is tested only for a quiet start. No test listens to the
-sound.
+shortcut too, on any keyboard layout. Tests try other layouts only with made-up key events.
+That a job's better result is saved is only tested, and so is the cab's advice, including that a
+load goes in cleanly whenever it says "Drop it!". A test plays each of the seven jobs to three stars
+with the levers and the dial that a player has. An overtime heap isn't promised to allow three
+stars, and is tested only for a quiet start. No test listens to the sound.
 
 ## Where the brief was silent
 - The field weakens down a chain, most of all through a car. So clutter on a car goes before the car
