@@ -1,5 +1,5 @@
 // What the page tests share: finding a place in the yard on the canvas, and working the controls.
-import test_tabs { BrowserTab, TestColor, css, open_tab, wait }
+import test_tabs { BrowserTab, TestColor, css, open_blank_tab, open_tab, wait }
 
 // The pixel for a point of the yard, on a canvas that's wide enough to show all of it. Such a
 // canvas is 17.2 meters high, with its top at 14 and its middle at 16 across.
@@ -50,6 +50,18 @@ pub fn start_shift(number: Int) -> BrowserTab {
   tab.set_frame_rate(5)
   wait(400ms)
   tab.click("Start the shift")
+  tab
+}
+
+// Starts the job or the shift that an address opens, on a touch screen.
+pub fn start_by_touch(address: Str, width: Int, height: Int) -> BrowserTab {
+  tab = open_blank_tab()
+  tab.add_touch_screen()
+  tab.resize(width, height)
+  tab.visit(address)
+  tab.set_frame_rate(5)
+  wait(400ms)
+  tab.tap(css(".order .primary"))
   tab
 }
 
