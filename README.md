@@ -194,6 +194,8 @@ stars, and is tested only for a quiet start. No test listens to the sound.
   Colemak has R, the key works the crane.
 - P, R, L, J and M go by the letter that's typed. A key that types a letter that isn't Latin, or a
   vowel or tone sign of such a script, works the shortcut of its place on a US keyboard.
+- Every button works whatever other fingers are down, once for each tap. A finger has to come down
+  on it and lift from it. A pinch presses nothing, and can't begin on Drop or the top bar's buttons.
 - Leaving the window pauses the job.
 - No number on the fader is partly covered, and equal numbers share a flag. If there isn't room for
   all, the blue one's and the highest always show. A screen reader hears every piece's number.
@@ -213,7 +215,7 @@ Everything is in `site/src`. The first three folders have no vars or views.
 | `yard/` | The crane, the field, the jobs, the loads and the cab's advice, which join those two |
 | `picture/` | The drawing, and where its tags and markers go |
 | `fader` | Which numbers the fader has room for |
-| `game`, `controls`, `hotkeys`, `sound` | The page's state, and its keys |
+| `game`, `controls`, `hotkeys`, `taps`, `sound` | The page's state, its keys and its touches |
 | `app`, `stage`, `cab`, `work_order`, `receipt_slip`, `board` | The views |
 
 Of Stet's parts it uses the look, icons, dialogs, tooltips and shortcuts. The crane's keys aren't

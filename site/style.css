@@ -46,6 +46,9 @@ h1 em { color: var(--blue); font-style: normal }
 .stage { position: relative; overflow: hidden }
 .stage canvas { position: absolute; inset: 0; width: 100%; height: 100%; cursor: crosshair; touch-action: none }
 
+/* A tap on one of these is never half of a pinch, whatever another finger does. */
+.game > header button, .drop { touch-action: none }
+
 /* Every dialog is a sheet of paper, laid over the yard. */
 dialog { border: 0; background: #f9ecd2; box-shadow: 0 1rem 3rem rgb(30 8 12 / 0.5); color: var(--ink) }
 dialog::backdrop { background: rgb(36 16 20 / 0.12); backdrop-filter: none }

@@ -12,6 +12,7 @@ import ./rules/receipt { dollars, minutes }
 import ./rules/shifts { loads_in_a_shift }
 import ./sound
 import ./stage { Stage }
+import ./taps
 import ./work_order { WorkOrder }
 
 var listener = shortcuts.Listener()
@@ -33,7 +34,10 @@ fn press(event: KeyEvent) {
 view Page() {
   <main
     class="game light"
-    on.mount={hotkeys.ignore_repeats()}
+    on.mount={
+      hotkeys.ignore_repeats()
+      taps.hear_every_finger()
+    }
     on.keydown={press(event)}
     on.keyup={controls.release(event)}
   >
