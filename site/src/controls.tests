@@ -1,6 +1,7 @@
 import test_tabs { BrowserTab, css, wait }
 import ./driver {
-  has_landed_near, hold, is_blue_at, is_trolley_at, lift_the_car, point_at, send_to, start,
+  has_landed_near, hold, is_blue_at, is_trolley_at, lift_the_car, point_at, send_to, start, go_home,
+  start_by_touch,
 }
 
 with test_tabs
@@ -63,4 +64,26 @@ test "the car is lifted, and falls when Drop is pressed" {
   tab.click("Drop")
   wait(2s)
   expect has_landed_near(tab, 7.7) and shown_current(tab) == ["0%"]
+}
+
+const yard = css("canvas")
+
+// These pixels are the window's, and the canvas begins below the top bar.
+fn below_bar(tab: BrowserTab, y: F64) -> F64 { y - tab.bounding_box(yard).y }
+
+test "a finger that brushes the yard doesn't take the magnet from the one that's steering" {
+  set_time_limit(2m)
+  tab = start_by_touch("/", 1024, 700)
+  tab.finger_down(yard, 200.0, below_bar(tab, 250.0))
+  tab.finger_down(yard, 700.0, below_bar(tab, 480.0), finger: 2)
+  wait(80ms)
+  tab.finger_up(finger: 2)
+  for second in 0..8 {
+    tab.finger_move(yard, if second % 2 == 0 { 140.0 } else { 200.0 }, below_bar(tab, 250.0))
+    wait(1s)
+  }
+
+  tab.finger_up()
+  go_home(tab)
+  expect tab.texts(css(".line")) == ["Total $0"]
 }
