@@ -1,7 +1,8 @@
+import random
 import test_tabs { BrowserTab, css, wait }
 import ./driver {
-  has_landed_near, hold, is_blue_at, is_trolley_at, lift_the_car, point_at, send_to, start, go_home,
-  start_by_touch,
+  has_landed_near, hold, is_blue_at, is_trolley_at, lift_the_car, color_at, pixel, point_at,
+  send_to, start, go_home, start_by_touch,
 }
 
 with test_tabs
@@ -86,4 +87,52 @@ test "a finger that brushes the yard doesn't take the magnet from the one that's
   tab.finger_up()
   go_home(tab)
   expect tab.texts(css(".line")) == ["Total $0"]
+}
+
+// The place that the magnet is heading for has a cream dot, which is bluer than the sky.
+fn is_heading_for(tab: BrowserTab, x: F64) -> Bool { color_at(tab, x, 10.0).b > 200 }
+
+test "however three fingers come and go, the magnet heads for where the steering one last was" {
+  set_time_limit(3m)
+  tab = start_by_touch("/", 1100, 560)
+  var rng = random.new(1), down = Set<Int>(), steering: Int? = none, goal: F64? = none
+  for _ in 0..60 {
+    // Several things can happen between two frames.
+    for _ in 0..rng.between(1, 3) {
+      (finger, x) = (rng.between(1, 3), F64(rng.between(2, 30)))
+      (left, top) = pixel(tab, x, 10.0)
+      if not down.has(finger) {
+        tab.finger_down(yard, left, top, finger: finger)
+        down.add(finger)
+        steering = steering else finger
+      } else if rng.chance(0.5) {
+        tab.finger_move(yard, left, top, finger: finger)
+      } else {
+        tab.finger_up(finger: finger)
+        down.swap_remove(finger)
+        if steering == finger { steering = none }
+      }
+
+      if steering == finger { goal = x }
+    }
+
+    wait(200ms)
+    expect goal is some(x) and is_heading_for(tab, x) and not is_heading_for(tab, x + 0.5)
+  }
+}
+
+test "a finger that came too late doesn't steer once the first has lifted, until it touches again" {
+  set_time_limit(2m)
+  tab = start_by_touch("/", 1100, 560)
+  (first, second) = (pixel(tab, 8.0, 8.0), pixel(tab, 14.0, 8.0))
+  tab.finger_down(yard, first.0 - 100.0, first.1)
+  tab.finger_down(yard, second.0, second.1, finger: 2)
+  tab.finger_move(yard, first.0, first.1)
+  tab.finger_up()
+  wait(6s)
+  expect is_trolley_at(tab, 8.0)
+  tab.finger_up(finger: 2)
+  tab.finger_down(yard, second.0, second.1, finger: 2)
+  wait(6s)
+  expect is_trolley_at(tab, 14.0)
 }

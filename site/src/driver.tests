@@ -3,7 +3,7 @@ import test_tabs { BrowserTab, TestColor, css, open_blank_tab, open_tab, wait }
 
 // The pixel for a point of the yard, on a canvas that's wide enough to show all of it. Such a
 // canvas is 17.2 meters high, with its top at 14 and its middle at 16 across.
-fn pixel(tab: BrowserTab, x: F64, y: F64) -> (F64, F64) {
+pub fn pixel(tab: BrowserTab, x: F64, y: F64) -> (F64, F64) {
   box = tab.bounding_box(css("canvas"))
   scale = box.height / 17.2
   (box.width / 2.0 + (x - 16.0) * scale, (14.0 - y) * scale)
