@@ -194,6 +194,8 @@ stars, and is tested only for a quiet start. No test listens to the sound.
   Colemak has R, the key works the crane.
 - P, R, L, J and M go by the letter that's typed. A key that types a letter that isn't Latin, or a
   vowel or tone sign of such a script, works the shortcut of its place on a US keyboard.
+- The finger that's steering keeps the steering until it lifts, and the magnet goes on to where it
+  left off. A touch in the yard that begins meanwhile never steers, and the next new one does.
 - Every button works whatever other fingers are down, once for each tap. A finger has to come down
   on it and lift from it. A pinch presses nothing, and can't begin on Drop or the top bar's buttons.
 - Leaving the window pauses the job.

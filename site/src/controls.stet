@@ -21,7 +21,7 @@ table Key  | code: Str {
 const slowest_turn = 14.0
 const fastest_turn = 60.0
 
-// The pointer that's down on the canvas, and its pixel.
+// The pointer that steers, and its pixel. It keeps the steering until it lifts.
 data Grip { id: Int, pixel: Vector }
 
 var grip: Grip? = none
@@ -40,6 +40,7 @@ pub fn turn_dial(percent: F64) { @dial = (@dial + percent).clamp(0.0, 100.0) }
 
 pub fn take_hold(event: PointerEvent, camera: Camera) {
   if event.button != 0 { return }
+  if @grip is some(grip) and grip.id != event.id { return }
   @grip = Grip { id: event.id, pixel: xy(event.x, event.y) }
   aim(camera)
 }
@@ -48,8 +49,10 @@ pub fn drag(event: PointerEvent) {
   if edit @grip is some(grip) and grip.id == event.id { grip.pixel = xy(event.x, event.y) }
 }
 
-pub fn end_drag(event: PointerEvent) {
-  if @grip?.id == event.id { @grip = none }
+pub fn end_drag(event: PointerEvent, camera: Camera) {
+  if @grip?.id != event.id { return }
+  aim(camera)
+  @grip = none
 }
 
 // This is called in every frame, since on a phone the yard slides by under a finger that's still.

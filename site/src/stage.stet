@@ -51,8 +51,8 @@ pub view Stage() {
       on.mount={await animate(element)}
       on.pointerdown={controls.take_hold(event, camera_for(event.width, event.height))}
       on.pointermove={controls.drag(event)}
-      on.pointerup={controls.end_drag(event)}
-      on.pointercancel={controls.end_drag(event)}
+      on.pointerup={controls.end_drag(event, camera_for(event.width, event.height))}
+      on.pointercancel={controls.end_drag(event, camera_for(event.width, event.height))}
       on.wheel.prevent={controls.turn_dial((-event.dy / 25.0).clamp(-4.0, 4.0))}
     ></canvas>
   </div>
