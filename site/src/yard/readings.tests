@@ -138,6 +138,29 @@ test "in Hangers-on, each piece holds at its flag and falls just below it" {
   }
 }
 
+const crusher_warning = "Clutter could fall in the crusher. Move clear first."
+const car_warning = "Clutter could hit the manager's car. Move clear first."
+
+fn Operator.steady_at(edit self, x: F64, y: F64) {
+  @go(x, y)
+  @steady()
+}
+
+test "in Hangers-on, the cab calls for the dip only once the load is clear of the crusher and the car" {
+  var operator = with_hangers_on()
+  flags = flags_of(operator)
+  for (x, warning) in [(28.0, crusher_warning), (21.5, car_warning)] {
+    operator.steady_at(x, 8.0)
+    expect advice(operator.yard) == warning and flags_of(operator) == flags
+  }
+
+  operator.steady_at(8.7, 8.0)
+  expect advice(operator.yard) == "Ease the current below 80% to shed the radiator."
+  operator.dip_as_advised()
+  operator.deliver()
+  expect operator.yard.receipt().total() == 500 and not operator.yard.alarm_went_off
+}
+
 test "in Gone fishing, the girder's flag is where it falls once the safe has gone" {
   var operator = Operator(jobs.all[4])
   operator.lift(6.5, 60, height: 8.5)
