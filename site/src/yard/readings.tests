@@ -161,6 +161,25 @@ test "in Hangers-on, the cab calls for the dip only once the load is clear of th
   expect operator.yard.receipt().total() == 500 and not operator.yard.alarm_went_off
 }
 
+test "wherever a load is steadied, a dip that the cab calls for costs nothing" {
+  set_time_limit(3m)
+  job = each(jobs.all[1], night_shift.generate(1), night_shift.generate(12))
+  var operator = Operator(job)
+  operator.lift(operator.blue_one_x() - 0.3, 100, height: 8.0)
+  var dips = 0
+  for x in 6..=30 {
+    operator.steady_at(F64(x), 8.0)
+    if not operator.is_told("Ease the current") { continue }
+    dips += 1
+    var obedient = copy operator
+    obedient.dip_as_advised()
+    obedient.finish()
+    expect (x, obedient.yard.receipt().total()) == (x, 0)
+  }
+
+  expect dips >= 6
+}
+
 test "in Gone fishing, the girder's flag is where it falls once the safe has gone" {
   var operator = Operator(jobs.all[4])
   operator.lift(6.5, 60, height: 8.5)
