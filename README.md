@@ -154,6 +154,10 @@ stars, and is tested only for a quiet start. No test listens to the sound.
   does, and clutter on the magnet's own face usually doesn't.
 - Whole percents decide which link is weakest. If two tie, the piece that has hung longer goes
   first, so a car falls with clutter that's no weaker than it is. The cab warns of that.
+- A load is close to the crusher or the manager's car if any of it is within 2 meters to the side,
+  at any height. The cab then doesn't say to shed clutter or set it down. It names the one that the
+  load is more nearly over, and says to move clear first. The rule doesn't allow for a piece that's
+  thrown from a moving load, or that bounces further. A manager's car that hangs doesn't count.
 - A piece clings only with 3% of current to spare, and can't cling again for a moment after it
   falls. One that's scraped hard against something is torn off. One that's in the mud takes 75%.
 - A loose piece can ride on top of a load, as it would on any shelf. The cab warns of that once the

@@ -1,6 +1,6 @@
 import test_tabs { BrowserTab, css, role, wait }
 import ./driver {
-  advice, has_landed_near, hold, is_blue_at, is_tag_at, lift_the_car, send_to, start,
+  advice, has_landed_near, hold, is_blue_at, is_tag_at, lift_from, lift_the_car, send_to, start,
 }
 
 with test_tabs
@@ -84,6 +84,17 @@ test "easing the fader past each flag sheds that piece and what hangs from it" {
   tab.type("Current", "40")
   wait(2s)
   expect numbers(tab) == ["30"] and tab.texts(css(".flags b.blue")) == ["30"]
+}
+
+test "over the crusher or the manager's car, the cab says to move clear, and the flags stay" {
+  set_time_limit(2m)
+  tab = start_hangers_on()
+  lift_from(tab, 8.7, 100)
+  for (x, danger) in [(28.0, "fall in the crusher"), (21.5, "hit the manager's car")] {
+    send_to(tab, x, 8.0, 20s)
+    expect advice(tab) == ["Clutter could {danger}. Move clear first."]
+    expect numbers(tab) == ["30", "63", "80"]
+  }
 }
 
 test "a number that has no room on a phone is left off the fader, and is still heard" {

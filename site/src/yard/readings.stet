@@ -3,11 +3,16 @@ import ../physics/body { Body }
 import ../physics/world { gravity }
 import ../rules/chains { Chains, Flag }
 import ../rules/pieces { Piece }
+import ./area
 import ./layout
 import ./yard { Yard }
 
 // How near the magnet has to be, in meters, for the cab to size a piece up.
 const inspecting_distance = 1.3
+
+// In meters, to the side of the crusher or the manager's car. Scrap that's left of the wall is
+// further than this from where the manager parks.
+const room_to_shed = 2.0
 
 // One sentence about what to do next.
 pub fn advice(yard: Yard) -> Text {
@@ -19,7 +24,7 @@ pub fn advice(yard: Yard) -> Text {
     return if flags.size == 1 {
       about_carrying(yard, blue)
     } else {
-      about_clutter(chains, blue, flags)
+      about_clutter(chains, blue, flags, danger_below(yard))
     }
   }
 
@@ -74,17 +79,44 @@ fn is_riding(yard: Yard, piece: Piece) -> Bool {
   not chains.holds(piece.id) and not supports.is_empty() and is_on_load
 }
 
-fn about_clutter(chains: Chains, blue: Flag, flags: [Flag]) -> Text {
+table Danger   | warning: Str {
+  crusher      | "Clutter could fall in the crusher. Move clear first."
+  managers_car | "Clutter could hit the manager's car. Move clear first."
+}
+
+// Of those that the load is too close to, the one that it's most nearly over.
+fn danger_below(yard: Yard) -> Danger? {
+  var gaps: List<(Danger, F64)> = [(:crusher, gap_to_load(yard, layout.pit_left, layout.pit_right))]
+  for piece in yard.pieces {
+    is_loose = not yard.magnet.chains.holds(piece.id) and not yard.crusher.has(piece.id)
+    if piece.kind == :managers_car and is_loose {
+      car = area.around(yard.body(piece))
+      gaps.push((:managers_car, gap_to_load(yard, car.left, car.right)))
+    }
+  }
+
+  gaps.filter(((_, gap)) => gap < room_to_shed).min_by(((_, gap)) => gap)?.0
+}
+
+// How far the nearest hanging piece is to the side of a stretch. It's negative if one is over it.
+fn gap_to_load(yard: Yard, left: F64, right: F64) -> F64 {
+  load = yard.magnet.chains.links.map(link => area.around(yard.body(link.piece)))
+  load.map(piece => max(left - piece.right, piece.left - right)).min() else F64.infinity()
+}
+
+fn about_clutter(chains: Chains, blue: Flag, flags: [Flag], danger: Danger?) -> Text {
   chain = chain_to(chains, blue.piece)
   clutter =
     flags.first_where(flag => not chain.has(flag.piece.id)) else return about_fishing(blue, flags)
 
+  // If a piece above the blue one takes them both down, moving the clutter wouldn't help.
   first = flags[0].piece
-  if clutter.need > blue.need {
-    "Ease the current below {clutter.need}% to shed the {clutter.piece.name()}."
-  } else if clutter.need == blue.need and first != blue.piece and chain.has(first.id) {
-    // A piece above the blue one takes them both down, so moving the clutter wouldn't help.
+  if clutter.need == blue.need and first != blue.piece and chain.has(first.id) {
     about_fishing(blue, flags)
+  } else if danger is some(near) {
+    near.warning
+  } else if clutter.need > blue.need {
+    "Ease the current below {clutter.need}% to shed the {clutter.piece.name()}."
   } else {
     "The {clutter.piece.name()} holds on better than the blue one. Set them down, and move it first."
   }

@@ -1,6 +1,7 @@
 import ../physics/vector { xy }
 import ../rules/chains { heaped }
 import ../rules/pieces { Kind, Percent }
+import ./area
 import ./crane
 import ./job { Job, Placement }
 import ./jobs
@@ -161,6 +162,43 @@ test "in Hangers-on, the cab calls for the dip only once the load is clear of th
   expect operator.yard.receipt().total() == 500 and not operator.yard.alarm_went_off
 }
 
+// Lifts the car and a drum, and steadies them with their right or left end at a place.
+fn advice_with_end_at(x: F64, is_right_end: Bool, others: [Placement]) -> Text {
+  var operator = operator_of([blue_car, Placement { kind: :drum, x: 10.2 }] + others)
+  operator.lift(7.7, 80, height: 8.0)
+  operator.steady()
+  end = if is_right_end {
+    area.around(operator.yard.world.bodies[1]).right
+  } else {
+    area.around(operator.yard.world.bodies[0]).left
+  }
+
+  operator.go(x + operator.yard.world.cable.top.x - end, 8.0, within: 0.03)
+  operator.steady()
+  advice(operator.yard)
+}
+
+test "a load is too close when any of it is within 2 meters, to either side" {
+  dip = "Ease the current below 48% to shed the oil drum."
+  expect advice_with_end_at(23.1, true, []) == dip
+  expect advice_with_end_at(23.3, true, []) == crusher_warning
+
+  // This car runs from 13.95 to 18.05, and the next from 0.05 to 4.15.
+  ahead = [Placement { kind: :managers_car, x: 16.0 }]
+  expect advice_with_end_at(11.85, true, ahead) == dip
+  expect advice_with_end_at(12.05, true, ahead) == car_warning
+  behind = [Placement { kind: :managers_car, x: 2.1 }]
+  expect advice_with_end_at(6.25, false, behind) == dip
+  expect advice_with_end_at(6.05, false, behind) == car_warning
+}
+
+test "the cab doesn't say to move clear of a manager's car that's hanging too" {
+  var operator =
+    operator_of([Placement { ..blue_car, x: 6.2 }, Placement { kind: :managers_car, x: 10.0 }])
+  operator.lift(7.9, 100)
+  expect operator.held().size == 2 and operator.is_told("to shed the manager's car")
+}
+
 test "wherever a load is steadied, a dip that the cab calls for costs nothing" {
   set_time_limit(3m)
   job = each(jobs.all[1], night_shift.generate(1), night_shift.generate(12))
@@ -186,7 +224,10 @@ test "in Gone fishing, the girder's flag is where it falls once the safe has gon
   operator.lift(13.0, 90, height: 10.0)
   operator.steady()
   expect flags_of(operator) == ["blue safe 52", "girder 15"]
-  expect advice(operator.yard) == "Over the crusher, ease below 52% to drop only the blue one."
+  for x in [13.0, 21.5, 28.0] {
+    operator.steady_at(x, 10.0)
+    expect advice(operator.yard) == "Over the crusher, ease below 52% to drop only the blue one."
+  }
 }
 
 test "a car that hangs from a girder has the girder's flag" {
@@ -199,13 +240,14 @@ test "a car that hangs from a girder has the girder's flag" {
 }
 
 // The second piece is the blue one.
-fn advice_for(pieces: [(Kind, u8)]) -> Text {
+fn advice_for(pieces: [(Kind, u8)], danger: Danger? = none) -> Text {
   chains = heaped(pieces, blue_id: 1)
   flags = chains.flags()
   about_clutter(
     chains,
     flags.first_where(flag => flag.piece.is_blue()) else panic("it isn't hanging"),
     flags,
+    danger,
   )
 }
 
@@ -220,6 +262,11 @@ test "the cab says that clutter holds on better, unless a piece above takes it d
   expect advice_for([(:tire, 3), (:safe, 3), (:spring, 0)]) == warning
 }
 
+test "the cab doesn't say to set clutter down in the crusher either" {
+  expect advice_for([(:girder, 3), (:hatchback, 0), (:spring, 3)], danger: :crusher)
+    == crusher_warning
+}
+
 test "a dip that the cab calls for sheds the piece that it names, and not that piece's holder" (
   pieces: [(Kind, u8); 8],
   blue_id: u8,
@@ -227,7 +274,7 @@ test "a dip that the cab calls for sheds the piece that it names, and not that p
   var chains = heaped(pieces, blue_id: blue_id % 3)
   flags = chains.flags()
   blue = flags.first_where(flag => flag.piece.is_blue()) else return
-  said = about_clutter(chains, blue, flags)
+  said = about_clutter(chains, blue, flags, none)
   named = flags.first_where(flag => {
     said == "Ease the current below {flag.need}% to shed the {flag.piece.name()}."
   })
