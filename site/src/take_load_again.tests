@@ -129,6 +129,34 @@ test "L puts the manager's car back, and neither sets off the alarm nor resets i
     == ["Blue van $500", "Upsetting the manager ×1 −$150", "Total $350"]
 }
 
+test "a magnet that was swinging at the manager's car when the load came doesn't hit it after L" {
+  set_time_limit(4m)
+  (height, current) = each((1.5, 0), (2.5, 85))
+  tab = start_shift(12)
+  lift_from(tab, 9.5, 85)
+  dip_as_advised(tab)
+  send_to(tab, 28.0, 9.0, 14s)
+  send_to(tab, 28.0, height, 4s)
+  tab.press("space")
+  wait(1s)
+  tab.key_down("left")
+  tab.type("Current", "{current}")
+  expect becomes_true(5s, () => top_bar(tab)[1] == "Load 2 of 6")
+  hold(tab, "up", 1600ms)
+  tab.key_up("left")
+  wait(10s)
+  expect top_bar(tab)[2] == "$500"
+  for _ in 0..2 {
+    tab.press("l")
+    for _ in 0..10 {
+      wait(1s)
+      expect top_bar(tab)[2] == "$500" and tab.texts(css(".swing b")) == ["0%"]
+    }
+
+    expect tab.value("Current") == "{current}"
+  }
+}
+
 test "a shift with a load taken again can be a new best, and its time has the seconds lost" {
   set_time_limit(10m)
   tab = start_shift(1)
