@@ -8,6 +8,10 @@ spec fn Yard.would_go_back_to_now(self) -> Bool {
   @as_load_came is some(then) and identical(then.world, @world) and identical(then.magnet, @magnet)
 }
 
+spec fn is_still(body: Body) -> Bool {
+  identical(body.velocity, Vector {}) and identical(body.spin, 0.0)
+}
+
 // Puts the yard back as it was when the present load came, apart from what has been crushed since.
 pub fn Yard.take_load_again(edit self) {
   require @job.shift is not none and not @is_ending()
@@ -25,6 +29,13 @@ pub fn Yard.take_load_again(edit self) {
     and every id, body in then.world.bodies {
       @crusher.has(id) or identical(@world.bodies[id], body)
     }
+
+  // The crane comes back still, and so does all that it holds.
+  claim identical(@world.cable.top_velocity, Vector {}) and identical(@world.cable.payout, 0.0)
+  claim is_still(@magnet_body())
+  claim every link in @magnet.chains.links {
+    is_still(@body(link.piece)) or any id in link.chain { @crusher.has(id) }
+  }
 
   then = @as_load_came else panic("a night shift has always had a load")
   var world = then.world

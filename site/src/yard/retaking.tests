@@ -1,5 +1,7 @@
+import ../rules/pieces { Kind }
 import ../rules/shifts { ShiftNumber }
 import ./jobs
+import ./overtime
 import ./night_shift { generate, loads_of }
 import ./operator { Operator }
 
@@ -170,4 +172,47 @@ test "however a shift is played, going back restores what's in play, and the yar
       expect_sound(yard)
     }
   }
+}
+
+// Shift 12, with a stack of clutter lifted at 100% and brought over the wall. Another piece lies
+// between the wall and the manager's car.
+fn with_clutter_hanging(stack: [Kind], lying: Kind) -> Yard {
+  job = generate(12)
+  heap = job.heap + [jobs.at(18.4, lying)] + stack.map(kind => jobs.at(2.0, kind))
+  var operator = Operator(Job { ..job, heap })
+  operator.lift(2.0, 100, height: 9.5)
+  operator.go(26.0, 9.5, within: 1.0)
+  operator.yard
+}
+
+// Whether the alarm would go off within five seconds if the crane and its load were far away.
+fn would_alarm_anyway(take yard: Yard) -> Bool {
+  away = Vector { x: 8.0 - yard.world.cable.top.x, y: 20.0 }
+  yard.world.cable.top += away
+  for id in [yard.world.cable.body] + yard.magnet.chains.links.map(link => link.piece.id) {
+    yard.world.bodies[id].position += away
+  }
+
+  yard.idle(300).has(:alarm)
+}
+
+test "however the crane was moving when the load came, it doesn't set off the alarm after L" (
+  picks: [u8; 3],
+  count: u8,
+  lurches: [Lurch; 3],
+) {
+  set_time_limit(5m)
+  kinds = picks.map(pick => overtime.clutter[pick % overtime.clutter.size])
+  var yard = with_clutter_hanging(kinds[..count % 3], kinds[2])
+  for i, lurch in lurches {
+    if i == 2 { yard.crush_blue_one(current: lurches[1].current) }
+    yard.head_for(F64(30 - lurch.x % 16), F64(lurch.y % 5) + 1.0, lurch.current, 2)
+  }
+
+  // The player can't go back in the ending, and a car that hangs was never left alone.
+  if yard.loads_come == 1 or yard.is_ending() or yard.magnet.chains.holds(0) { return }
+  is_excused = would_alarm_anyway(yard)
+  yard.take_load_again()
+  for _ in 0..300 { _ = yard.step(Levers {}, lurches[2].current) }
+  expect is_excused or not yard.alarm_went_off
 }
