@@ -21,8 +21,9 @@ table Key  | code: Str {
 const slowest_turn = 14.0
 const fastest_turn = 60.0
 
-// The pointer that steers, and its pixel. It keeps the steering until it lifts.
-data Grip { id: Int, pixel: Vector }
+// The pointer that steers, and its pixel. It keeps the steering until it lifts. `has_moved` is
+// true from a move until the next frame aims at it.
+data Grip { id: Int, pixel: Vector, has_moved: Bool = false }
 
 var grip: Grip? = none
 var held = Set<Key>()
@@ -46,18 +47,22 @@ pub fn take_hold(event: PointerEvent, camera: Camera) {
 }
 
 pub fn drag(event: PointerEvent) {
-  if edit @grip is some(grip) and grip.id == event.id { grip.pixel = xy(event.x, event.y) }
+  if @grip?.id != event.id { return }
+  @grip = Grip { id: event.id, pixel: xy(event.x, event.y), has_moved: true }
 }
 
 pub fn end_drag(event: PointerEvent, camera: Camera) {
   if @grip?.id != event.id { return }
-  aim(camera)
+  if @grip?.has_moved == true { aim(camera) }
   @grip = none
 }
 
 // This is called in every frame, since on a phone the yard slides by under a finger that's still.
 pub fn aim(camera: Camera) {
-  if @grip is some(grip) { @target = camera.in_yard(grip.pixel) }
+  if edit @grip is some(grip) {
+    @target = camera.in_yard(grip.pixel)
+    grip.has_moved = false
+  }
 }
 
 pub fn works_the_crane(event: KeyEvent) -> Bool { key_of(event) is not none }
