@@ -47,9 +47,18 @@ moving the way that the load leans.
 - There's one receipt for the whole shift, and the top bar always shows what it would total.
 - The browser keeps a best result for each number: more pay wins, and then less time. A shift that's
   abandoned, or has no blue one crushed, saves nothing.
-- "Take this load again" puts the scrap, the manager's car, the crane and its current back as they
-  were when the present load came. The clock, the load's number, the pay and the alarm stay as they
-  are. It's free, it can be used any number of times, and the shift can still be a best.
+- "Take this load again" puts the scrap and the manager's car back as they were when the present
+  load came. The clock, the load's number, the pay and the alarm stay as they are. It's free, it can
+  be used any number of times, and the shift can still be a best.
+- The crane comes back still: the trolley where it was, the motors stopped, and the magnet straight
+  below, with the current and the pieces that it had, and any that rode on top.
+- It's then raised just until it and its load are half a meter clear of everything, the ground and
+  the mouth of the pit included, and the field reaches no loose steel. That rule has these limits:
+  - It stops at the top of the cable, clear or not.
+  - A load that's too wide to hang straight at an end of the yard leans on that end.
+  - It goes by where things are. What was flying, falling or rolling when the load came goes on,
+    can meet the magnet or its field, and can set off the alarm. So can what leaned on the crane.
+  - If the manager's car was hanging, it hangs again. It set off the alarm as the load came.
 - What has been crushed since that load came stays crushed, and stays on the receipt.
 - Once the shift has begun to end, L skips to the receipt. In a job or in overtime it does nothing.
 - The sky is dark, and has no sun. The scrap, the cable, the tags and the markers are as easy to see
@@ -118,14 +127,17 @@ matters in at least 90 of shifts 1 to 100, and clear shift 1 for $3,000 on the p
 aren't promised to allow full pay.
 
 **Taking a load again never wins back time, and gives nothing back from the crusher.** These are
-proved, in `yard/retaking.stet` and `yard/yard.stet`:
+proved, in `yard/retaking.stet`, `yard/steadying.stet` and `yard/yard.stet`:
 - At the moment that it's used, the clock, the load's number, the receipt and the alarm don't change.
-- The crane, the magnet's current and chains, and every piece that hasn't been crushed are just as
-  they were when the present load came, however often it's used.
+- The trolley's place, the magnet's current and chains, and every piece that hasn't been crushed
+  and that the crane wasn't carrying are just as they were when the present load came, however often
+  it's used.
+- At that moment the motors are stopped, and neither the magnet nor anything that still hangs from
+  it is moving.
 
-It's meant to be free, but nothing is proved about the seconds that follow, and today they can cost
-money. A magnet that was swinging when the load came swings again, and can set off the alarm.
-REVIEWS.md has that bug.
+Nothing is proved about the seconds that follow. That the magnet is straight below, how far it's
+raised, that it stays still, and that it doesn't set off the alarm are only tested. So is telling
+which pieces ride on it.
 
 That a load is only taken again in a night shift, and before its ending, is checked on every call. The
 night sky is only tested, by a few pixels of the sky, the scrap, the cable, a tag and the markers.
@@ -180,12 +192,12 @@ stars, and is tested only for a quiet start. No test listens to the sound.
   ground too, or failing that wherever it fits itself, and the steel then lies on what's there.
 - If the manager's car is still being touched or moved when a load comes, the alarm goes off again.
 - A load that's taken again doesn't bring back what has been crushed, since the receipt lists each
-  object once. What lay on such a piece or hung below it when the load came then falls, and is
+  object once. What lay on such a piece or hung below it when the load came falls after L, and is
   charged for as usual if it lands in the crusher or on the manager's car.
 - Between a blue one's crushing and the next load, the last load can still be taken again, without
   its blue one. The two seconds' wait isn't begun again. In load 1 that puts the crane left of the
   wall, so the next load waits for it.
-- Going back restores how things were moving too, and lets go of any held key or pointer, as
+- Going back restores how loose things were moving too, and lets go of any held key or pointer, as
   starting again does. L does nothing while a sheet is up.
 - The night sky has no blue in it, and the fence and the ground stay lit. The cable, the magnet, the
   tags and the tires have pale edges there.

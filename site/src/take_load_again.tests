@@ -157,6 +157,28 @@ test "a magnet that was swinging at the manager's car when the load came doesn't
   }
 }
 
+// It's found by its amber eye, which is a meter above its middle.
+fn is_magnet_at(tab: BrowserTab, x: F64, y: F64) -> Bool {
+  color = color_at(tab, x, y + 1.0)
+  color.r > 220 and color.b < 140
+}
+
+test "a magnet that was still and 9 meters up over the crusher comes back there" {
+  set_time_limit(2m)
+  tab = start_shift(12)
+  send_to(tab, 12.0, 9.0, 3s)
+  expect not is_magnet_at(tab, 3.0, 7.5)
+  tab.press("l")
+  wait(1s)
+  expect is_magnet_at(tab, 3.0, 7.5) and is_trolley_at(tab, 3.0)
+  crush_alone(tab, 9.5)
+  hold(tab, "left", 2s)
+  expect not is_magnet_at(tab, 28.0, 9.0)
+  tab.press("l")
+  wait(1s)
+  expect is_magnet_at(tab, 28.0, 9.0) and is_trolley_at(tab, 28.0)
+}
+
 test "a shift with a load taken again can be a new best, and its time has the seconds lost" {
   set_time_limit(10m)
   tab = start_shift(1)

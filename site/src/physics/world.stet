@@ -65,6 +65,14 @@ pub fn World.insert(edit self, at: Size, added: [Body]) {
   }
 }
 
+// Whether a body is resting on some of these, and on nothing else.
+pub fn World.rests_only_on(self, body: Size, others: [Size]) -> Bool {
+  supports = @contacts
+    .filter(each => each.is_touching() and each.normal_from(body).y < -0.5)
+    .filter_map(each => each.other(body))
+  not supports.is_empty() and supports.all(support => others.has(support))
+}
+
 pub fn World.step(edit self, forces: [Force]) -> ignorable List<Bump> {
   claim is_built_alike(self, old self)
 

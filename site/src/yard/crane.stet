@@ -18,7 +18,7 @@ const trolley_acceleration = 4.5
 const winch_speed = 3.2
 const winch_acceleration = 9.0
 const rail_margin = 1.2
-const shortest_cable = 1.2
+pub const shortest_cable = 1.2
 const longest_cable = layout.rail_height - 1.25
 const most_slack = 0.25
 

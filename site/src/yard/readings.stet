@@ -71,12 +71,8 @@ fn would_fall_clear(body: Body) -> Bool {
 
 // Whether a loose piece is resting on the magnet or its load, and on nothing else.
 fn is_riding(yard: Yard, piece: Piece) -> Bool {
-  chains = yard.magnet.chains
-  supports = yard.world.contacts
-    .filter(contact => contact.is_touching() and contact.normal_from(piece.id).y < -0.5)
-    .filter_map(contact => contact.other(piece.id))
-  is_on_load = supports.all(other => other == yard.world.cable.body or chains.holds(other))
-  not chains.holds(piece.id) and not supports.is_empty() and is_on_load
+  load = [yard.world.cable.body] + yard.magnet.chains.links.map(link => link.piece.id)
+  not load.has(piece.id) and yard.world.rests_only_on(piece.id, load)
 }
 
 table Danger   | warning: Str {

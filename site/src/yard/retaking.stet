@@ -8,11 +8,8 @@ spec fn Yard.would_go_back_to_now(self) -> Bool {
   @as_load_came is some(then) and identical(then.world, @world) and identical(then.magnet, @magnet)
 }
 
-spec fn is_still(body: Body) -> Bool {
-  identical(body.velocity, Vector {}) and identical(body.spin, 0.0)
-}
-
-// Puts the yard back as it was when the present load came, apart from what has been crushed since.
+// Puts the yard back as it was when the present load came, apart from what has been crushed since,
+// and with the crane at rest.
 pub fn Yard.take_load_again(edit self) {
   require @job.shift is not none and not @is_ending()
 
@@ -21,13 +18,18 @@ pub fn Yard.take_load_again(edit self) {
   claim identical(self, Yard { ..old self, world: @world, magnet: @magnet })
   claim @seconds() == (old self).seconds() and identical(@receipt(), (old self).receipt())
 
-  // The crane, and every piece that's still in play, are just as they were.
+  // The trolley, the current and the chains are as they were, and so is every piece that's still in
+  // play and that the crane wasn't carrying.
   claim @as_load_came is some(then)
-    and identical(@magnet, then.magnet)
-    and identical(@world, World { ..then.world, bodies: @world.bodies })
+    and identical(@world.cable.top, then.world.cable.top)
+    and identical(@magnet.chains, then.magnet.chains)
     and @world.bodies.size == then.world.bodies.size
-    and every id, body in then.world.bodies {
-      @crusher.has(id) or identical(@world.bodies[id], body)
+    and every ids: List<Size> {
+      if has_all_carried(ids, then.world, then.magnet.chains) {
+        every id, body in then.world.bodies {
+          @crusher.has(id) or ids.has(id) or identical(@world.bodies[id], body)
+        }
+      }
     }
 
   // The crane comes back still, and so does all that it holds.
@@ -38,10 +40,32 @@ pub fn Yard.take_load_again(edit self) {
   }
 
   then = @as_load_came else panic("a night shift has always had a load")
-  var world = then.world
+  var world = then.world, hanging = copy then.magnet.chains
 
   // The crusher gives nothing back. If one of these was hanging, the next step takes it off.
   for piece in @crusher.crushed { world.bodies[piece.id] = @body(piece) }
+  prove every piece in @pieces { is_gone(world, piece.id) == @crusher.has(piece.id) }
+  prove every id, body in then.world.bodies {
+    @crusher.has(id) or identical(world.bodies[id], body)
+  }
+
+  spec gone_back = world
+
+  for piece in @crusher.crushed {
+    invariant every link in hanging.links { then.magnet.chains.links.has(link) }
+    invariant every link in then.magnet.chains.links {
+      hanging.links.has(link) or any id in link.chain { @crusher.has(id) }
+    }
+
+    hanging.cut(piece.id)
+  }
+
+  prove every ids: List<Size> {
+    if has_all_carried(ids, then.world, then.magnet.chains) { has_all_carried(ids, world, hanging) }
+  }
+
+  steadying.steady(edit world, @pieces, hanging)
+  prove every piece in @pieces { is_gone(world, piece.id) == is_gone(gone_back, piece.id) }
   @world = world
-  @magnet = then.magnet
+  @magnet = Magnet { ..then.magnet, tugs: [], swing_load: 0.0 }
 }

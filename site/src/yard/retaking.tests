@@ -5,8 +5,17 @@ import ./overtime
 import ./night_shift { generate, loads_of }
 import ./operator { Operator }
 
+fn is_straight_below(yard: Yard) -> Bool {
+  yard.magnet_body().point(crane.eye).x.is_near(yard.world.cable.top.x, 0.02)
+}
+
+// This is for a magnet that was empty, and in the clear.
 fn is_as_it_was(yard: Yard, then: Yard) -> Bool {
-  yard.world == then.world and yard.magnet == then.magnet
+  (cable, cable_then) = (yard.world.cable, then.world.cable)
+  yard.pieces.all(piece => yard.body(piece) == then.body(piece))
+    and (cable.top, cable.length) == (cable_then.top, cable_then.length)
+    and yard.magnet.chains == then.magnet.chains
+    and is_straight_below(yard)
 }
 
 // Drags the magnet through the scrap left of the wall, at full current.
@@ -156,8 +165,12 @@ test "however a shift is played, going back restores what's in play, and the yar
         before = copy yard
         yard.take_load_again()
         expect yard.steps == before.steps and yard.receipt() == before.receipt()
-        expect yard.magnet == then.magnet and yard.magnet_body() == then.magnet_body()
-        for piece in yard.pieces {
+        expect yard.magnet.chains == then.magnet.chains and not yard.magnet_body().is_moving()
+        expect yard.world.cable.top == then.world.cable.top
+        carried = steadying.carried(then.world, then.magnet.chains)
+        for piece in yard.pieces.filter(
+          piece => before.crusher.has(piece.id) or not carried.has(piece.id)
+        ) {
           expect yard.body(piece)
             == if before.crusher.has(piece.id) { before.body(piece) } else { then.body(piece) }
         }
@@ -196,6 +209,13 @@ fn would_alarm_anyway(take yard: Yard) -> Bool {
   yard.idle(300).has(:alarm)
 }
 
+// A piece that was thrown flies on after L, and may pass through the field wherever the magnet is.
+fn is_flying(yard: Yard, piece: Piece) -> Bool {
+  body = yard.body(piece)
+  is_loose = body.is_free() and not yard.magnet.chains.holds(piece.id)
+  is_loose and body.velocity.length() > 1.0 and not is_supported(yard, piece)
+}
+
 test "however the crane was moving when the load came, it doesn't set off the alarm after L" (
   picks: [u8; 3],
   count: u8,
@@ -211,8 +231,94 @@ test "however the crane was moving when the load came, it doesn't set off the al
 
   // The player can't go back in the ending, and a car that hangs was never left alone.
   if yard.loads_come == 1 or yard.is_ending() or yard.magnet.chains.holds(0) { return }
-  is_excused = would_alarm_anyway(yard)
+  is_excused = would_alarm_anyway(yard) or yard.pieces.any(piece => is_flying(yard, piece))
   yard.take_load_again()
   for _ in 0..300 { _ = yard.step(Levers {}, lurches[2].current) }
   expect is_excused or not yard.alarm_went_off
+}
+
+// The load comes while the crane does as it's told, and is then taken again.
+fn Yard.retake_next_load(edit self, levers: Levers, current: Percent) {
+  @crush_blue_one(current: current)
+  for _ in 0..120 { _ = @step(levers, current) }
+  expect @loads_come == 2
+  @take_load_again()
+}
+
+// Waits five seconds, in which nothing that the crane carries may move by more than 3 cm or fall.
+fn Yard.expect_to_hang_still(edit self) {
+  then = copy self
+  ids = [@world.cable.body] + @magnet.chains.links.map(link => link.piece.id)
+  for _ in 0..300 {
+    _ = @step(Levers {}, then.magnet.chains.current)
+    expect ids.all(
+      id => (@world.bodies[id].position - then.world.bodies[id].position).length() < 0.03
+    )
+  }
+
+  expect @magnet.chains.links == then.magnet.chains.links and not @alarm_went_off
+}
+
+test "a crane that was still and in the clear comes back to the same place" {
+  var yard = Yard(generate(12))
+  yard.head_for(20.0, 5.0, 50, 2)
+  yard.take_load_again()
+  expect (yard.magnet_body().position - Vector { x: 3.0, y: 7.5 }).length() < 0.01
+  expect yard.world.cable.top.x == 3.0 and yard.magnet.chains.current == 0
+
+  (height, current) = each((9.0, Percent(0)), (9.0, Percent(100)), (1.5, Percent(0)))
+  yard.head_for(28.0, 9.0, 0, 12)
+  yard.head_for(28.0, height, 0, 20)
+  yard.retake_next_load(Levers {}, current)
+  expect (yard.magnet_body().position - Vector { x: 28.0, y: height }).length() < 0.01
+}
+
+test "a lopsided chain that was swinging comes back hanging still, straight below the trolley" {
+  heap: List<Placement> = [jobs.at(22.8, :washer), jobs.at(21.0, :girder), jobs.at(19.3, :crate)]
+  var operator = Operator(Job { ..generate(12), heap: [heap[0], heap[2], heap[1]] })
+  operator.lift(20.5, 100, height: 8.0)
+  operator.go(28.0, 8.0)
+  var yard = operator.yard
+  yard.retake_next_load(Levers { drive: -0.8, hoist: -0.3 }, 100)
+  expect yard.magnet.chains.links.size == 2 and yard.magnet_body().angle.abs() > 0.05
+  expect is_straight_below(yard)
+  yard.expect_to_hang_still()
+}
+
+test "a magnet that would be inside the manager's car is raised half a meter clear, or out of reach" {
+  // The car's roof is 1.42 meters up, and the magnet's face is 0.3 below its middle. The field ends
+  // 4.9 meters from a point that's just above that face.
+  (current, lowest) = each((Percent(0), 2.22), (Percent(1), 6.57))
+  var yard = Yard(generate(12))
+  yard.head_for(28.0, 9.0, 0, 12)
+  yard.head_for(28.0, 1.0, 0, 8)
+  yard.crush_blue_one(current: current)
+  for _ in 0..119 { _ = yard.step(Levers {}, current) }
+  yard.world.cable.top.x = 22.0
+  _ = yard.step(Levers {}, current)
+  yard.take_load_again()
+  expect lowest - 0.02 < yard.magnet_body().position.y < lowest + 0.12 and is_straight_below(yard)
+  yard.expect_to_hang_still()
+}
+
+test "a piece that was riding on the magnet comes back on it, and so does one on that piece" {
+  heap: List<Placement> = [jobs.at(22.3, :managers_car), jobs.at(1.0, :crate), jobs.at(2.0, :pipe)]
+  var yard = Yard(Job { ..generate(12), heap })
+  yard.head_for(28.0, 7.0, 0, 30)
+  yard.let_fall(1, 28.0, 7.85)
+  yard.let_fall(2, 28.0, 8.48)
+  _ = yard.idle(60)
+  yard.retake_next_load(Levers { drive: -0.7 }, 0)
+  yard.expect_to_hang_still()
+  expect [1, 2].all(id => yard.world.bodies[id].position.y > yard.magnet_body().position.y)
+}
+
+test "a load that's too wide to hang straight at the end of the yard leans on that end" {
+  var operator = Operator(Job { ..generate(12), heap: [jobs.at(21.0, :girder)] })
+  operator.lift(21.0, 60, height: 7.0)
+  operator.go(28.0, 7.0)
+  var yard = operator.yard
+  yard.retake_next_load(Levers { drive: 1.0 }, 60)
+  expect area.around(yard.body(yard.pieces[0])).right.is_near(layout.width, 0.02)
+  yard.expect_to_hang_still()
 }

@@ -13,6 +13,7 @@ import ./job { Job, Placement }
 import ./layout
 import ./load { Load }
 import ./magnet { Magnet, is_gone, is_laid_out, is_pinned }
+import ./steadying { has_all_carried, is_still }
 
 part tipping
 part retaking
