@@ -219,6 +219,7 @@ stars, and is tested only for a quiet start. No test listens to the sound.
   all, the blue one's and the highest always show. A screen reader hears every piece's number.
 - In the yard, the blue one and the first piece to go are tagged with their numbers. A tag covers no
   hanging piece, and no other tag.
+- On a phone on its side, from 568 by 320 up, the yard has at least half of the screen's height.
 - On a narrow screen the view follows the trolley. While the blue one, the manager's car or the
   crusher is wholly out of view, a marker names it at that side of the canvas. Markers cover neither
   each other nor the scrap on the ground, and a crushed piece has none.

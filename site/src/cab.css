@@ -112,3 +112,14 @@
   .drop { height: 2.3rem }
   .advice { font-size: 0.85rem }
 }
+
+/* A small phone on its side has the controls in one row, and two lines of advice below them. */
+@media (max-height: 30rem) and (max-width: 44rem) and (orientation: landscape) {
+  .cab { grid-template-columns: 4.25rem minmax(0, 1fr) 6rem; padding-block: 0.1rem 0.2rem; row-gap: 0 }
+  .readout { grid-area: 1 / 1; min-width: 0 }
+  .readout strong { font-size: 1.8rem }
+  .fader { grid-area: 1 / 2 }
+  .drop { grid-area: 1 / 3; height: 2.75rem; padding: 0 }
+  .advice { grid-area: 2 / 1 / 3 / 3; height: auto; min-height: 2.4em; font-size: 0.85rem; line-height: 1.2 }
+  .swing { grid-area: 2 / 3; font-size: 0.7rem; line-height: 1.2 }
+}
