@@ -65,9 +65,10 @@ moving the way that the load leans.
   as they are in a job.
 
 ## The rules that it keeps
-The proofs cover the yard's rules. That the keys and buttons do what they should, that the page shows
-the right things, and that the browser keeps a result are only tested. Nor do the proofs rule out a
-crash: indexes and overflow are checked at run time wherever the compiler can't prove them safe.
+The proofs cover the yard's rules. That the keys, fingers and buttons do what they should, that the
+page shows the right things, and that the browser keeps a result are only tested. Touches are only
+emulated. Nor do the proofs rule out a crash: indexes and overflow are checked at run time wherever
+the compiler can't prove them safe.
 
 **A piece hangs on only while its chain can bear the load, and anything below it falls with it.**
 These are proved, in `rules/chains.stet` and `yard/magnet.stet`:
@@ -157,9 +158,10 @@ tested.
 It's also proved that saving a result never lowers a job's stars, and that no key of the crane is a
 shortcut too, on any keyboard layout. Tests try other layouts only with made-up key events.
 That a job's better result is saved is only tested, and so is the cab's advice, including that a
-load goes in cleanly whenever it says "Drop it!". A test plays each of the seven jobs to three stars
-with the levers and the dial that a player has. An overtime heap isn't promised to allow three
-stars, and is tested only for a quiet start. No test listens to the sound.
+load goes in cleanly whenever it says "Drop it!", and that it calls for no dip close to the crusher
+or the manager's car. A test plays each of the seven jobs to three stars with the levers and the
+dial that a player has. An overtime heap isn't promised to allow three stars, and is tested only for
+a quiet start. No test listens to the sound.
 
 ## Where the brief was silent
 - The field weakens down a chain, most of all through a car. So clutter on a car goes before the car
@@ -171,7 +173,11 @@ stars, and is tested only for a quiet start. No test listens to the sound.
   load is more nearly over, and says to move clear first. The rule doesn't allow for a piece that's
   thrown from a moving load, or that bounces further. A manager's car that hangs doesn't count.
 - A piece clings only with 3% of current to spare, and can't cling again for a moment after it
-  falls. One that's scraped hard against something is torn off. One that's in the mud takes 75%.
+  falls. One that's in the mud takes 75%.
+- A piece that's scraped hard against something is torn off. A wild swing can tear one off in the
+  open air too, even with the current well above its flag.
+- Only "Drop it!" promises a clean drop. "Ease below … to drop only the blue one" doesn't: the blue
+  one may miss the crusher or hit the manager's car, and a piece that's riding on it may go in too.
 - A loose piece can ride on top of a load, as it would on any shelf. The cab warns of that once the
   blue one is all that hangs.
 - The winch stops paying out when the magnet lands, or when a wall begins to tip it over. A wild
@@ -191,6 +197,7 @@ stars, and is tested only for a quiet start. No test listens to the sound.
 - Ground is bare if no piece is on it or over it. A car goes where the steel at its ends has bare
   ground too, or failing that wherever it fits itself, and the steel then lies on what's there.
 - If the manager's car is still being touched or moved when a load comes, the alarm goes off again.
+  So a piece that's left on that car is charged for with every load.
 - A load that's taken again doesn't bring back what has been crushed, since the receipt lists each
   object once. What lay on such a piece or hung below it when the load came falls after L, and is
   charged for as usual if it lands in the crusher or on the manager's car.
