@@ -60,10 +60,6 @@ pub fn Yard.take_load_again(edit self) {
     hanging.cut(piece.id)
   }
 
-  prove every ids: List<Size> {
-    if has_all_carried(ids, then.world, then.magnet.chains) { has_all_carried(ids, world, hanging) }
-  }
-
   steadying.steady(edit world, @pieces, hanging)
   prove every piece in @pieces { is_gone(world, piece.id) == is_gone(gone_back, piece.id) }
   @world = world

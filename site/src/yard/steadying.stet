@@ -81,7 +81,9 @@ pub fn steady(edit world: World, pieces: [Piece], chains: Chains) {
 pub fn carried(world: World, chains: Chains) -> List<Size> {
   claim result.has(world.cable.body) and every link in chains.links { result.has(link.piece.id) }
   claim every all: List<Size> {
-    if has_all_carried(all, world, chains) { every id in result { all.has(id) } }
+    if has_all_carried(all, world, chains) {
+      every id in result { all.has(id) }
+    }
   }
 
   var ids = [world.cable.body] + chains.links.map(link => link.piece.id)
