@@ -1,27 +1,20 @@
-import test_tabs { css, open_blank_tab, open_tab, wait }
-import ./driver { color_at, is_blue_at, hold, rows_marked, start }
+import test_tabs { css, wait }
+import ./driver { color_at, hold, is_blue_at, is_inside, open_page, rows_marked, start, window_box }
 
 with test_tabs
 
 test "the blue car is painted where it stands, between a bright sky and dark ground" {
-  tab = open_tab("/")
-  tab.resize(1280, 640)
-  wait(100ms)
+  tab = open_page(size: (1280, 640))
   expect is_blue_at(tab, 8.1, 0.55) and not is_blue_at(tab, 21.6, 0.55)
   expect color_at(tab, 16.0, 7.0).r > 200 and color_at(tab, 16.0, -3.0).r < 90
 }
 
 test "on a phone everything fits, and a finger at the edge takes the view along to the crusher" {
   set_time_limit(2m)
-  tab = open_blank_tab()
-  tab.add_touch_screen()
-  tab.resize(360, 700)
-  tab.visit("/")
-  tab.set_frame_rate(5)
-  tab.tap("Start the job")
+  tab = start(size: (360, 700), has_touch: true)
   expect not tab.overflows_horizontally(css("html"))
   expect not tab.overflows_horizontally(css("h1"))
-  expect tab.bounding_box("Drop").y + tab.bounding_box("Drop").height <= 700.0
+  expect is_inside(tab.bounding_box("Drop"), window_box(360, 700))
 
   // Just below the ground, the pit is much darker than the soil.
   wait(400ms)

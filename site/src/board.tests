@@ -1,16 +1,9 @@
-import test_tabs { BrowserTab, css, open_blank_tab, wait }
-import ./driver { deliver, is_blue_at, lift_the_car, send_to, start }
+import test_tabs { BrowserTab, css, wait }
+import ./driver { deliver, is_blue_at, lift_the_car, open_page, open_ticket, send_to, start }
 
 with test_tabs
 
 fn results(tab: BrowserTab) -> List<Text> { tab.texts(css(".result")) }
-
-fn tab_with_records(saved: Str) -> BrowserTab {
-  tab = open_blank_tab()
-  tab.store(:local, "records", saved)
-  tab.visit("/")
-  tab
-}
 
 test "a finished job is on the board, and a reload goes on from the next" {
   set_time_limit(2m)
@@ -41,14 +34,14 @@ test "a job that's won is saved, even if the player leaves while the crusher is 
 }
 
 test "the board shows each job's own stars and time" {
-  tab = tab_with_records(`{"bests":{"Hangers-on":{"stars":1,"seconds":75}}}`)
+  tab = open_page(saved: [("records", `{"bests":{"Hangers-on":{"stars":1,"seconds":75}}}`)])
   expect tab.texts(css("h2")) == ["First day"]
   tab.click("All jobs")
   expect results(tab)[..3] == ["Not done yet", "★☆☆ 1:15", "Not done yet"]
 }
 
 test "records that can't be read count as none" {
-  tab = tab_with_records(`{"bests":{"First day":{"stars":9,"seconds":1}}}`)
+  tab = open_page(saved: [("records", `{"bests":{"First day":{"stars":9,"seconds":1}}}`)])
   tab.click("All jobs")
   expect results(tab).all(result => result == "Not done yet")
 }
@@ -59,8 +52,7 @@ test "the board pauses a job, and choosing another sets that one out" {
   tab.press("j")
   tab.click("Back")
   expect tab.is_visible("Paused")
-  tab.click("All jobs")
-  tab.click(css(".ticket strong", text: "Reserved parking"))
+  open_ticket(tab, "Reserved parking")
   wait(400ms)
   expect tab.texts(css("h2")) == ["Reserved parking"] and is_blue_at(tab, 12.8, 1.3)
   tab.click("Start the job")
@@ -73,6 +65,6 @@ test "after the last job comes overtime" {
     "No ferrous", "Friday afternoon",
   ]
   bests = titles.map(title => `"` + title + `":{"stars":2,"seconds":50}`).join(",")
-  tab = tab_with_records(`{"bests":{` + bests + "}}")
+  tab = open_page(saved: [("records", `{"bests":{` + bests + "}}")])
   expect tab.texts(css("h2")) == ["Overtime"]
 }

@@ -1,6 +1,7 @@
 import test_tabs { BrowserTab, css, role, wait }
 import ./driver {
-  advice, has_landed_near, hold, is_blue_at, is_tag_at, lift_from, lift_the_car, send_to, start,
+  advice, are_apart, has_landed_near, hold, is_blue_at, is_tag_at, lift_from, lift_the_car, send_to,
+  start, start_job,
 }
 
 with test_tabs
@@ -8,7 +9,7 @@ with test_tabs
 // The numbers on the fader from left to right, none of which may overlap another.
 fn numbers(tab: BrowserTab) -> List<Text> {
   (texts, boxes) = (tab.texts(css(".flags b")), tab.bounding_boxes(css(".flags b")))
-  expect boxes.all(box => boxes.count(other => other.overlaps(box)) == 1)
+  expect are_apart(boxes)
   List.filled_by(texts.size, i => i).sorted_by(i => boxes[i].x).map(i => texts[i])
 }
 
@@ -44,17 +45,9 @@ test "a swing shows in the cab, and shakes off a car that was only just held" {
   expect tab.texts(css(".swing b")) != ["0%"] and tab.count(css(".flag")) == 0
 }
 
-fn start_hangers_on() -> BrowserTab {
-  tab = start()
-  tab.press("j")
-  tab.click(css(".ticket strong", text: "Hangers-on"))
-  tab.click("Start the job")
-  tab
-}
-
 test "easing the fader past each flag sheds that piece and what hangs from it" {
   set_time_limit(2m)
-  tab = start_hangers_on()
+  tab = start_job("Hangers-on")
   send_to(tab, 8.7, 5.0, 12s)
   send_to(tab, 8.7, 1.4, 3s)
   expect advice(tab) == ["The blue hatchback is stuck in the mud, and takes 75% to pull out."]
@@ -88,7 +81,7 @@ test "easing the fader past each flag sheds that piece and what hangs from it" {
 
 test "over the crusher or the manager's car, the cab says to move clear, and the flags stay" {
   set_time_limit(2m)
-  tab = start_hangers_on()
+  tab = start_job("Hangers-on")
   lift_from(tab, 8.7, 100)
   for (x, danger) in [(28.0, "fall in the crusher"), (21.5, "hit the manager's car")] {
     send_to(tab, x, 8.0, 20s)
@@ -99,7 +92,7 @@ test "over the crusher or the manager's car, the cab says to move clear, and the
 
 test "a number that has no room on a phone is left off the fader, and is still heard" {
   set_time_limit(2m)
-  tab = start_hangers_on()
+  tab = start_job("Hangers-on")
   send_to(tab, 6.5, 5.0, 9s)
   send_to(tab, 6.5, 0.3, 3s)
   tab.type("Current", "100")

@@ -1,13 +1,11 @@
 import random
 import test_tabs { BrowserTab, css, wait }
 import ./driver {
-  has_landed_near, hold, is_blue_at, is_trolley_at, lift_the_car, color_at, pixel, point_at,
-  send_to, start, go_home, start_by_touch,
+  color_at, go_home, has_landed_near, hold, is_blue_at, is_trolley_at, lift_the_car, pixel,
+  point_at, send_to, shown_current, start,
 }
 
 with test_tabs
-
-fn shown_current(tab: BrowserTab) -> List<Text> { tab.texts(css(".readout strong")) }
 
 test "the trolley runs while an arrow key is held, and stops when it's let go" {
   tab = start()
@@ -74,7 +72,7 @@ fn below_bar(tab: BrowserTab, y: F64) -> F64 { y - tab.bounding_box(yard).y }
 
 test "a finger that brushes the yard doesn't take the magnet from the one that's steering" {
   set_time_limit(2m)
-  tab = start_by_touch("/", 1024, 700)
+  tab = start(size: (1024, 700), has_touch: true)
   tab.finger_down(yard, 200.0, below_bar(tab, 250.0))
   tab.finger_down(yard, 700.0, below_bar(tab, 480.0), finger: 2)
   wait(80ms)
@@ -94,7 +92,7 @@ fn is_heading_for(tab: BrowserTab, x: F64) -> Bool { color_at(tab, x, 10.0).b > 
 
 test "however three fingers come and go, the magnet heads for where the steering one last was" {
   set_time_limit(3m)
-  tab = start_by_touch("/", 1100, 560)
+  tab = start(has_touch: true)
   var rng = random.new(1), down = Set<Int>(), steering: Int? = none, goal: F64? = none
   for _ in 0..60 {
     // Several things can happen between two frames.
@@ -123,7 +121,7 @@ test "however three fingers come and go, the magnet heads for where the steering
 
 test "a finger that came too late doesn't steer once the first has lifted, until it touches again" {
   set_time_limit(2m)
-  tab = start_by_touch("/", 1100, 560)
+  tab = start(has_touch: true)
   (first, second) = (pixel(tab, 8.0, 8.0), pixel(tab, 14.0, 8.0))
   tab.finger_down(yard, first.0 - 100.0, first.1)
   tab.finger_down(yard, second.0, second.1, finger: 2)

@@ -1,5 +1,7 @@
 // What the page tests share: finding a place in the yard on the canvas, and working the controls.
-import test_tabs { BrowserTab, TestColor, css, open_blank_tab, open_tab, wait }
+import test_tabs { BoundingBox, BrowserTab, TestColor, css, open_blank_tab, role, wait }
+
+const wide_window = (1100, 560)
 
 // The pixel for a point of the yard, on a canvas that's wide enough to show all of it. Such a
 // canvas is 17.2 meters high, with its top at 14 and its middle at 16 across.
@@ -35,33 +37,42 @@ pub fn scrap(tab: BrowserTab) -> List<(Int, Int, Int)> {
     .map(color => (color.r, color.g, color.b))
 }
 
-pub fn start() -> BrowserTab {
-  tab = open_tab("/")
-  tab.resize(1100, 560)
-  tab.set_frame_rate(5)
-  wait(400ms)
-  tab.click("Start the job")
-  tab
-}
-
-pub fn start_shift(number: Int) -> BrowserTab {
-  tab = open_tab("/?shift={number}")
-  tab.resize(1100, 560)
-  tab.set_frame_rate(5)
-  wait(400ms)
-  tab.click("Start the shift")
-  tab
-}
-
-// Starts the job or the shift that an address opens, on a touch screen.
-pub fn start_by_touch(address: Str, width: Int, height: Int) -> BrowserTab {
+// Opens the page at its work order, with five frames a second so that a long game is quick to play.
+// `saved` has the keys and texts that are in the browser's store beforehand.
+pub fn open_page(
+  address: Str = "/",
+  size: (Int, Int) = wide_window,
+  has_touch: Bool = false,
+  saved: [(Str, Str)] = [],
+) -> BrowserTab {
   tab = open_blank_tab()
-  tab.add_touch_screen()
-  tab.resize(width, height)
+  if has_touch { tab.add_touch_screen() }
+  for (key, text) in saved { tab.store(:local, key, text) }
+  tab.resize(size.0, size.1)
   tab.visit(address)
   tab.set_frame_rate(5)
   wait(400ms)
-  tab.tap(css(".order .primary"))
+  tab
+}
+
+// Starts the job or the shift that an address opens.
+pub fn start(
+  address: Str = "/",
+  size: (Int, Int) = wide_window,
+  has_touch: Bool = false,
+) -> BrowserTab {
+  tab = open_page(address: address, size: size, has_touch: has_touch)
+  button = css(".order .primary")
+  if has_touch { tab.tap(button) } else { tab.click(button) }
+  tab
+}
+
+pub fn start_shift(number: Int) -> BrowserTab { start(address: "/?shift={number}") }
+
+pub fn start_job(title: Str) -> BrowserTab {
+  tab = open_page()
+  open_ticket(tab, title)
+  tab.click("Start the job")
   tab
 }
 
@@ -74,6 +85,26 @@ pub fn open_ticket(tab: BrowserTab, title: Str) {
 // The clock, and then a night shift's load and pay.
 pub fn top_bar(tab: BrowserTab) -> List<Text> {
   tab.texts(css(".clock")) + tab.texts(css(".load, .pay"))
+}
+
+pub fn shown_current(tab: BrowserTab) -> List<Text> { tab.texts(css(".readout strong")) }
+
+pub fn shows_receipt(tab: BrowserTab) -> Bool { tab.count(role(:dialog, "Receipt")) == 1 }
+
+pub fn window_box(width: Int, height: Int) -> BoundingBox {
+  BoundingBox { x: 0.0, y: 0.0, width: F64(width), height: F64(height) }
+}
+
+// `slack` is how many pixels the box may stick out by, at its right and its bottom.
+pub fn is_inside(box: BoundingBox, outer: BoundingBox, slack: F64 = 0.0) -> Bool {
+  outer.x <= box.x
+    and box.x + box.width <= outer.x + outer.width + slack
+    and outer.y <= box.y
+    and box.y + box.height <= outer.y + outer.height + slack
+}
+
+pub fn are_apart(boxes: [BoundingBox]) -> Bool {
+  boxes.all(box => boxes.count(other => other.overlaps(box)) == 1)
 }
 
 pub fn hold(tab: BrowserTab, key: Str, time: Duration) {
@@ -117,7 +148,7 @@ pub fn has_landed_near(tab: BrowserTab, x: F64) -> Bool {
 
 pub fn advice(tab: BrowserTab) -> List<Text> { tab.texts(css(".advice")) }
 
-// Lifts a night shift's car from a place, high enough to clear the wall.
+// Lifts whatever a current takes from a place, high enough to clear any wall.
 pub fn lift_from(tab: BrowserTab, x: F64, current: Int) {
   send_to(tab, x, 9.0, 11s)
   send_to(tab, x, 0.5, 3s)
@@ -145,10 +176,15 @@ pub fn crush_alone(tab: BrowserTab, x: F64) {
   wait(4s)
 }
 
-// Clocks out, and skips to the receipt.
-pub fn go_home(tab: BrowserTab) {
+// Clocks out, which begins the ending.
+pub fn give_up(tab: BrowserTab) {
   tab.press("p")
   tab.click("Clock out")
+}
+
+// Gives up, and skips to the receipt.
+pub fn go_home(tab: BrowserTab) {
+  give_up(tab)
   tab.press("p")
 }
 

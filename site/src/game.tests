@@ -1,13 +1,15 @@
-import test_tabs { BrowserTab, css, open_tab, role, wait }
-import ./driver { deliver, hold, is_blue_at, is_trolley_at, lift_the_car, send_to, start }
+import test_tabs { BrowserTab, css, role, wait }
+import ./driver {
+  deliver, give_up, go_home, hold, is_blue_at, is_inside, is_trolley_at, lift_the_car, open_page,
+  send_to, shows_receipt, start, start_job,
+}
 
 with test_tabs
 
 fn clock(tab: BrowserTab) -> List<Text> { tab.texts(css(".clock b")) }
 
 test "the clock runs only while the job is being worked" {
-  tab = open_tab("/")
-  tab.set_frame_rate(5)
+  tab = open_page()
   wait(2s)
   expect clock(tab) == ["0:00"] and tab.is_visible("Finish within 0:40")
   tab.press("enter")
@@ -116,10 +118,7 @@ test "clutter is on the receipt too, with a line for each piece in the order tha
 
 test "a long receipt has every line, with the manager's car among them" {
   set_time_limit(3m)
-  tab = start()
-  tab.press("j")
-  tab.click(css(".ticket strong", text: "Hangers-on"))
-  tab.click("Start the job")
+  tab = start_job("Hangers-on")
 
   // Three pieces come from each side of the blue one, which 70% leaves in the mud.
   for x in [5.2, 12.4] {
@@ -181,13 +180,6 @@ test "a job that's waiting for a car to land takes no more current, and then get
   expect tab.is_visible("Nothing went in the crusher.")
 }
 
-fn give_up(tab: BrowserTab) {
-  tab.press("p")
-  tab.click("Clock out")
-}
-
-fn shows_receipt(tab: BrowserTab) -> Bool { tab.count(role(:dialog, "Receipt")) == 1 }
-
 test "a drop that comes just too late doesn't throw away the receipt" {
   tab = start()
   give_up(tab)
@@ -236,10 +228,7 @@ fn bring_up(tab: BrowserTab, screen: Screen) {
       tab.press("w")
     }
     :pause_sheet => tab.press("p")
-    :receipt => {
-      give_up(tab)
-      tab.press("p")
-    }
+    :receipt => go_home(tab)
     :board => tab.press("j")
   }
 }
@@ -276,10 +265,8 @@ test "on a short screen, the receipt opens at its top, with its buttons in view"
   tab.resize(740, 340)
   give_up(tab)
   wait(4s)
-  slip = tab.bounding_box(css(".slip"))
   for target in [css(".slip h2"), "Try again"] {
-    box = tab.bounding_box(target)
-    expect slip.y <= box.y and box.y + box.height <= slip.y + slip.height
+    expect is_inside(tab.bounding_box(target), tab.bounding_box(css(".slip")))
   }
 }
 

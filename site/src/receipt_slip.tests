@@ -1,8 +1,8 @@
 // The receipts of night shifts, and the best results that they leave.
-import test_tabs { BrowserTab, css, open_blank_tab, role, wait }
+import test_tabs { BrowserTab, css, wait }
 import ./driver {
-  crush_alone, deliver, drop_over_crusher, go_home, lift_from, open_ticket, send_to, start_shift,
-  top_bar,
+  crush_alone, deliver, drop_over_crusher, go_home, is_inside, lift_from, open_page, send_to,
+  start_shift, top_bar, window_box,
 }
 
 with test_tabs
@@ -34,13 +34,9 @@ test "shift 1 is cleared for $3,000, which is a best that's kept, and Enter open
 
 test "a worse result leaves the best as it was, and stars from before the night shift are kept" {
   set_time_limit(2m)
-  tab = open_blank_tab()
   records = `{"bests":{"First day":{"stars":3,"seconds":28}}}`
-  tab.store(:local, "records", records)
-  tab.store(:local, "shift_records", `{"bests":[[12,{"pay":2935,"seconds":200}]]}`)
-  tab.resize(1100, 560)
-  tab.visit("/?shift=12")
-  tab.set_frame_rate(5)
+  wages = `{"bests":[[12,{"pay":2935,"seconds":200}]]}`
+  tab = open_page(address: "/?shift=12", saved: [("records", records), ("shift_records", wages)])
   expect tab.is_visible("Best: $2,935 in 3:20")
   tab.click("Start the shift")
   crush_alone(tab, 9.5)
@@ -97,11 +93,11 @@ test "shift 1 follows 9999" {
   expect tab.texts(css("h2")) == ["Night shift 1"] and tab.address() == "/?shift=1"
 }
 
-// Whether something is wholly inside the slip, which is itself on the screen.
+// Whether something is wholly inside the slip, which is itself on a phone's screen.
 fn is_in_view(tab: BrowserTab, target: Str, screen_height: Int) -> Bool {
-  (box, slip) = (tab.bounding_box(target), tab.bounding_box(css(".slip")))
-  expect 0.0 <= slip.y and slip.y + slip.height <= F64(screen_height)
-  slip.y <= box.y and box.y + box.height <= slip.y + slip.height
+  slip = tab.bounding_box(css(".slip"))
+  expect is_inside(slip, window_box(390, screen_height))
+  is_inside(tab.bounding_box(target), slip)
 }
 
 test "on a phone, a long receipt can be scrolled to its first line, its total and its buttons" {

@@ -1,8 +1,9 @@
 // Taking a night shift's load again, on the page.
-import test_tabs { BrowserTab, becomes_true, css, open_blank_tab, open_tab, role, wait }
+import test_tabs { BrowserTab, becomes_true, css, role, wait }
 import ./driver {
-  advice, color_at, crush_alone, dip_as_advised, drop_over_crusher, go_home, hold, is_blue_at,
-  is_trolley_at, lift_from, open_ticket, scrap, send_to, start, start_shift, top_bar,
+  advice, color_at, crush_alone, dip_as_advised, drop_over_crusher, give_up, go_home, hold,
+  is_blue_at, is_inside, is_trolley_at, lift_from, open_page, open_ticket, scrap, send_to, start,
+  start_shift, top_bar, window_box,
 }
 
 with test_tabs
@@ -196,8 +197,7 @@ test "once the shift has begun to end, L skips to the receipt, which stays up" {
   tab = start_shift(12)
   crush_alone(tab, 9.5)
   expect top_bar(tab)[1] == "Load 2 of 6"
-  tab.press("p")
-  tab.click("Clock out")
+  give_up(tab)
   wait(1s)
   for _ in 0..2 {
     tab.press("l")
@@ -230,8 +230,7 @@ test "in a job or in overtime, L does nothing, even in the ending, and nothing o
 }
 
 test "a shift's instructions mention L, and only its pause sheet has the button" {
-  tab = open_tab("/?shift=12")
-  tab.set_frame_rate(5)
+  tab = open_page(address: "/?shift=12")
   expect tab.has_text(css(".order dl"), "L takes this load again.")
   tab.press("l")
   expect buttons(tab) == ["Start the shift", "All jobs"]
@@ -242,18 +241,10 @@ test "a shift's instructions mention L, and only its pause sheet has the button"
 }
 
 test "on a phone, all four buttons of a shift's pause sheet are in view" {
-  tab = open_blank_tab()
-  if each(false, true) { tab.add_touch_screen() }
-  tab.resize(390, 800)
-  tab.visit("/?shift=12")
-  tab.set_frame_rate(5)
-  tab.click("Start the shift")
+  tab = start(address: "/?shift=12", size: (390, 800), has_touch: each(false, true))
   tab.click("Pause")
   wait(1s)
   (sheet, boxes) = (tab.bounding_box(css(".order")), tab.bounding_boxes(css(".order button")))
-  expect boxes.size == 4 and sheet.y + sheet.height <= 800.0
-  for box in boxes {
-    expect sheet.x <= box.x and box.x + box.width <= sheet.x + sheet.width
-    expect sheet.y <= box.y and box.y + box.height <= sheet.y + sheet.height
-  }
+  expect is_inside(sheet, window_box(390, 800))
+  expect boxes.size == 4 and boxes.all(box => is_inside(box, sheet))
 }

@@ -1,6 +1,6 @@
 // Pressing the buttons while other fingers are down.
 import test_tabs { BrowserTab, css, role, wait }
-import ./driver { start_by_touch, top_bar }
+import ./driver { shown_current, start, top_bar }
 
 with test_tabs
 
@@ -17,10 +17,8 @@ fn tap_with_second_finger(tab: BrowserTab, target: Str) {
   tab.finger_up(finger: 2)
 }
 
-fn shown_current(tab: BrowserTab) -> List<Text> { tab.texts(css(".readout strong")) }
-
 test "Drop and Pause work while a finger rests on the yard or on the fader" {
-  tab = start_by_touch("/", 390, 800)
+  tab = start(size: (390, 800), has_touch: true)
   tab.type("Current", "50")
   touch(tab, each(yard, "Current"), 1)
   expect shown_current(tab) == ["50%"]
@@ -40,7 +38,7 @@ test "Drop and Pause work while a finger rests on the yard or on the fader" {
 
 test "the finger in the yard still steers after another has tapped Drop" {
   set_time_limit(2m)
-  tab = start_by_touch("/", 390, 800)
+  tab = start(size: (390, 800), has_touch: true)
   tab.type("Current", "50")
   tab.finger_down(yard, 90.0, 300.0)
   tap_with_second_finger(tab, "Drop")
@@ -55,7 +53,7 @@ test "the finger in the yard still steers after another has tapped Drop" {
 }
 
 test "Mute acts once for a tap with a finger on the yard, a tap alone, a click and Enter" {
-  tab = start_by_touch("/", 390, 800)
+  tab = start(size: (390, 800), has_touch: true)
   touch(tab, yard, 1)
   tap_with_second_finger(tab, "Mute")
   tab.finger_up()
@@ -71,7 +69,7 @@ test "Mute acts once for a tap with a finger on the yard, a tap alone, a click a
 }
 
 test "a press on Pause that slides off it does nothing, even if it ends on another button" {
-  tab = start_by_touch("/", 390, 800)
+  tab = start(size: (390, 800), has_touch: true)
   tab.type("Current", "50")
   if each(false, true) { touch(tab, yard, 1) }
   for (target, y) in [(yard, 200.0), ("Start again", 20.0)] {
@@ -109,7 +107,7 @@ fn go_through(tab: BrowserTab, taps: [Text]) {
 test "on every screen, a button does the same for a tap with another finger down as for one alone" {
   set_time_limit(10m)
   (taps, resting_place, buttons) = each(screens)
-  tab = start_by_touch("/", 1024, 700)
+  tab = start(size: (1024, 700), has_touch: true)
   for button in buttons {
     go_through(tab, taps)
     before = tab.screen()
@@ -131,7 +129,7 @@ test "on every screen, a button does the same for a tap with another finger down
 }
 
 test "Drop works while another finger slides over the cab, whichever came first" {
-  tab = start_by_touch("/", 390, 800)
+  tab = start(size: (390, 800), has_touch: true)
   tab.type("Current", "50")
   is_drop_first = each(false, true)
   if is_drop_first { touch(tab, "Drop", 2) }
@@ -143,7 +141,7 @@ test "Drop works while another finger slides over the cab, whichever came first"
 }
 
 test "a pinch with a finger on a ticket doesn't open its job" {
-  tab = start_by_touch("/", 1024, 700)
+  tab = start(size: (1024, 700), has_touch: true)
   tab.tap("Job board")
   wait(1s)
   touch(tab, css(".ticket strong", text: "Hangers-on"), 1)

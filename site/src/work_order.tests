@@ -1,5 +1,5 @@
-import test_tabs { BrowserTab, css, open_tab, role, wait }
-import ./driver { open_ticket, start_shift, top_bar }
+import test_tabs { BrowserTab, css, role, wait }
+import ./driver { are_apart, open_page, open_ticket, start_shift, top_bar }
 
 with test_tabs
 
@@ -8,8 +8,7 @@ const refusal = "Pick a shift from 1 to 9999."
 fn heading(tab: BrowserTab) -> List<Text> { tab.texts(css(".order h2")) }
 
 fn open_night_shift() -> BrowserTab {
-  tab = open_tab("/")
-  tab.set_frame_rate(5)
+  tab = open_page()
   open_ticket(tab, "Night shift")
   tab
 }
@@ -66,7 +65,7 @@ test "the address has the open shift, and the board remembers the one last start
 }
 
 test "a bad number in the address is ignored" {
-  tab = open_tab("/")
+  tab = open_page()
   for bad in ["abc", "0", "10000", "1.5", ""] {
     tab.visit("/?shift={bad}")
     expect heading(tab) == ["First day"] and tab.address() == "/"
@@ -80,6 +79,6 @@ test "at any width, a shift's clock, load and pay are in view and clear of the b
     boxes =
       tab.bounding_boxes(css(".clock, .load, .pay, [aria-label='Mute'], [aria-label='Pause']"))
     expect boxes.size == 5 and not tab.overflows_horizontally(css(".game > header"))
-    expect boxes.all(box => boxes.count(other => other.overlaps(box)) == 1)
+    expect are_apart(boxes)
   }
 }
