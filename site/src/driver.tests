@@ -82,7 +82,9 @@ pub fn open_ticket(tab: BrowserTab, title: Str) {
   tab.click(css(".ticket strong", text: title))
 }
 
-// The clock, and then a night shift's load and pay.
+pub fn clock(tab: BrowserTab) -> List<Text> { tab.texts(css(".clock b")) }
+
+// The clock with its limit, and then a night shift's load and pay.
 pub fn top_bar(tab: BrowserTab) -> List<Text> {
   tab.texts(css(".clock")) + tab.texts(css(".load, .pay"))
 }

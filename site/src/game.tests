@@ -1,12 +1,11 @@
+// The clock, and the keys and buttons that lead from one phase of a job to the next.
 import test_tabs { BrowserTab, css, role, wait }
 import ./driver {
-  deliver, give_up, go_home, hold, is_blue_at, is_inside, is_trolley_at, lift_the_car, open_page,
-  send_to, shows_receipt, start, start_job,
+  clock, give_up, go_home, is_blue_at, is_trolley_at, lift_the_car, open_page, send_to,
+  shows_receipt, start,
 }
 
 with test_tabs
-
-fn clock(tab: BrowserTab) -> List<Text> { tab.texts(css(".clock b")) }
 
 test "the clock runs only while the job is being worked" {
   tab = open_page()
@@ -82,87 +81,6 @@ test "starting again puts back the car, the crane, the current and the clock" {
   wait(400ms)
   expect is_blue_at(tab, 8.1, 0.55) and is_trolley_at(tab, 3.0)
   expect tab.value("Current") == "0" and clock(tab) == ["0:00"]
-}
-
-test "a clean job gets a receipt with one line and three stars" {
-  set_time_limit(2m)
-  tab = start()
-  lift_the_car(tab, 50)
-  deliver(tab)
-  expect tab.texts(css(".line")) == ["Blue hatchback $500", "Total $500"]
-  expect tab.count(role(:img, "Earned")) == 3 and clock(tab) == ["0:28"]
-  tab.press("enter")
-  expect tab.texts(css("h2")) == ["Hangers-on"] and tab.is_visible("Start the job")
-}
-
-test "clutter is on the receipt too, with a line for each piece in the order that it went in" {
-  set_time_limit(2m)
-  tab = start()
-  send_to(tab, 13.8, 7.0, 9s)
-  send_to(tab, 13.8, 2.0, 3s)
-
-  // This takes the heap under the magnet and the spring beside it, and leaves the tire.
-  tab.type("Current", "100")
-  wait(1s)
-  send_to(tab, 13.8, 7.0, 3s)
-  deliver(tab)
-  send_to(tab, 7.7, 7.0, 12s)
-  lift_the_car(tab, 50)
-  deliver(tab)
-  lines = tab.texts(css(".lines li"))
-  expect lines[..4].sorted() == ["Cog −$40", "Oil drum −$40", "Oil drum −$40", "Spring −$25"]
-  expect lines[4..] == ["Blue hatchback $500"] and tab.texts(css(".total")) == ["Total $355"]
-  expect tab.texts(css(".goals li"))
-    == ["☆ Crush only the blue one", "★ Leave the manager's car alone", "☆ Finish within 0:40"]
-}
-
-test "a long receipt has every line, with the manager's car among them" {
-  set_time_limit(3m)
-  tab = start_job("Hangers-on")
-
-  // Three pieces come from each side of the blue one, which 70% leaves in the mud.
-  for x in [5.2, 12.4] {
-    send_to(tab, x, 6.0, 11s)
-    send_to(tab, x, 1.5, 3s)
-    tab.type("Current", "70")
-    wait(1s)
-    send_to(tab, x, 7.0, 3s)
-    send_to(tab, 28.0, 7.0, 12s)
-    tab.press("space")
-  }
-
-  // Three more are shoved in along the ground.
-  send_to(tab, 12.2, 4.0, 11s)
-  send_to(tab, 12.2, 0.5, 3s)
-  send_to(tab, 27.0, 0.5, 10s)
-
-  send_to(tab, 8.7, 5.0, 14s)
-  send_to(tab, 8.7, 1.4, 3s)
-  tab.type("Current", "100")
-  wait(1s)
-  send_to(tab, 8.7, 7.0, 3s)
-  deliver(tab)
-
-  // Of the job's fourteen pieces, that leaves the fridge, the crate, the washer and a radiator.
-  expect tab.texts(css(".lines li")) == [
-    "Radiator −$40", "Cog −$40", "Spring −$25", "Cog −$40", "Oil drum −$40", "Spring −$25",
-    "Manager's car −$9,000", "Copper boiler −$60", "Tire −$25", "Blue hatchback $500",
-  ]
-  expect tab.texts(css(".sums .line")) == ["Upsetting the manager −$150", "Total −$8,945"]
-  expect tab.texts(css(".remark")) == ["See me in my office."]
-}
-
-test "clocking out after bumping the manager's car gets a bill and no stars" {
-  set_time_limit(2m)
-  tab = start()
-  send_to(tab, 21.5, 7.0, 7s)
-  hold(tab, "down", 4s)
-  give_up(tab)
-  wait(3s)
-  expect tab.is_visible("Nothing went in the crusher.") and tab.count(role(:img, "Missed")) == 3
-  expect tab.texts(css(".line")) == ["Upsetting the manager −$150", "Total −$150"]
-  tab.click("Try again")
-  expect clock(tab) == ["0:00"] and tab.count(role(:dialog)) == 0
 }
 
 test "a job that's waiting for a car to land takes no more current, and then gets its receipt" {
@@ -257,16 +175,6 @@ test "on every screen, a key that's held acts once, and its repeats do nothing" 
       tab.key_up(key)
       expect (target, key, at_first != before) == (target, key, tab.screen() == at_first)
     }
-  }
-}
-
-test "on a short screen, the receipt opens at its top, with its buttons in view" {
-  tab = start()
-  tab.resize(740, 340)
-  give_up(tab)
-  wait(4s)
-  for target in [css(".slip h2"), "Try again"] {
-    expect is_inside(tab.bounding_box(target), tab.bounding_box(css(".slip")))
   }
 }
 

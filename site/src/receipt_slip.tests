@@ -1,11 +1,102 @@
-// The receipts of night shifts, and the best results that they leave.
-import test_tabs { BrowserTab, css, wait }
+// What the receipt says, first for a job and then for a night shift, and the bests that it leaves.
+import test_tabs { BrowserTab, css, role, wait }
 import ./driver {
-  crush_alone, deliver, drop_over_crusher, go_home, is_inside, lift_from, open_page, send_to,
-  start_shift, top_bar, window_box,
+  clock, crush_alone, deliver, drop_over_crusher, give_up, go_home, hold, is_inside, lift_from,
+  lift_the_car, open_page, send_to, start, start_job, start_shift, top_bar, window_box,
 }
 
 with test_tabs
+
+test "a clean job gets a receipt with one line and three stars" {
+  set_time_limit(2m)
+  tab = start()
+  lift_the_car(tab, 50)
+  deliver(tab)
+  expect tab.texts(css(".line")) == ["Blue hatchback $500", "Total $500"]
+  expect tab.count(role(:img, "Earned")) == 3 and clock(tab) == ["0:28"]
+  tab.press("enter")
+  expect tab.texts(css("h2")) == ["Hangers-on"] and tab.is_visible("Start the job")
+}
+
+test "clutter is on the receipt too, with a line for each piece in the order that it went in" {
+  set_time_limit(2m)
+  tab = start()
+  send_to(tab, 13.8, 7.0, 9s)
+  send_to(tab, 13.8, 2.0, 3s)
+
+  // This takes the heap under the magnet and the spring beside it, and leaves the tire.
+  tab.type("Current", "100")
+  wait(1s)
+  send_to(tab, 13.8, 7.0, 3s)
+  deliver(tab)
+  send_to(tab, 7.7, 7.0, 12s)
+  lift_the_car(tab, 50)
+  deliver(tab)
+  lines = tab.texts(css(".lines li"))
+  expect lines[..4].sorted() == ["Cog −$40", "Oil drum −$40", "Oil drum −$40", "Spring −$25"]
+  expect lines[4..] == ["Blue hatchback $500"] and tab.texts(css(".total")) == ["Total $355"]
+  expect tab.texts(css(".goals li"))
+    == ["☆ Crush only the blue one", "★ Leave the manager's car alone", "☆ Finish within 0:40"]
+}
+
+test "a long receipt has every line, with the manager's car among them" {
+  set_time_limit(3m)
+  tab = start_job("Hangers-on")
+
+  // Three pieces come from each side of the blue one, which 70% leaves in the mud.
+  for x in [5.2, 12.4] {
+    send_to(tab, x, 6.0, 11s)
+    send_to(tab, x, 1.5, 3s)
+    tab.type("Current", "70")
+    wait(1s)
+    send_to(tab, x, 7.0, 3s)
+    send_to(tab, 28.0, 7.0, 12s)
+    tab.press("space")
+  }
+
+  // Three more are shoved in along the ground.
+  send_to(tab, 12.2, 4.0, 11s)
+  send_to(tab, 12.2, 0.5, 3s)
+  send_to(tab, 27.0, 0.5, 10s)
+
+  send_to(tab, 8.7, 5.0, 14s)
+  send_to(tab, 8.7, 1.4, 3s)
+  tab.type("Current", "100")
+  wait(1s)
+  send_to(tab, 8.7, 7.0, 3s)
+  deliver(tab)
+
+  // Of the job's fourteen pieces, that leaves the fridge, the crate, the washer and a radiator.
+  expect tab.texts(css(".lines li")) == [
+    "Radiator −$40", "Cog −$40", "Spring −$25", "Cog −$40", "Oil drum −$40", "Spring −$25",
+    "Manager's car −$9,000", "Copper boiler −$60", "Tire −$25", "Blue hatchback $500",
+  ]
+  expect tab.texts(css(".sums .line")) == ["Upsetting the manager −$150", "Total −$8,945"]
+  expect tab.texts(css(".remark")) == ["See me in my office."]
+}
+
+test "clocking out after bumping the manager's car gets a bill and no stars" {
+  set_time_limit(2m)
+  tab = start()
+  send_to(tab, 21.5, 7.0, 7s)
+  hold(tab, "down", 4s)
+  give_up(tab)
+  wait(3s)
+  expect tab.is_visible("Nothing went in the crusher.") and tab.count(role(:img, "Missed")) == 3
+  expect tab.texts(css(".line")) == ["Upsetting the manager −$150", "Total −$150"]
+  tab.click("Try again")
+  expect clock(tab) == ["0:00"] and tab.count(role(:dialog)) == 0
+}
+
+test "on a short screen, the receipt opens at its top, with its buttons in view" {
+  tab = start()
+  tab.resize(740, 340)
+  give_up(tab)
+  wait(4s)
+  for target in [css(".slip h2"), "Try again"] {
+    expect is_inside(tab.bounding_box(target), tab.bounding_box(css(".slip")))
+  }
+}
 
 fn outcome(tab: BrowserTab) -> List<Text> { tab.texts(css(".outcome p")) }
 

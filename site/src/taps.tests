@@ -27,11 +27,11 @@ test "Drop and Pause work while a finger rests on the yard or on the fader" {
   expect shown_current(tab) == ["0%"]
 
   tap_with_second_finger(tab, "Pause")
-  clock = top_bar(tab)
+  paused_at = top_bar(tab)
   wait(2s)
   tab.finger_up()
   wait(2s)
-  expect tab.is_visible("Paused") and top_bar(tab) == clock
+  expect tab.is_visible("Paused") and top_bar(tab) == paused_at
   tab.tap("Carry on")
   expect shown_current(tab) == ["0%"] and tab.value("Current") == "0"
 }
