@@ -1,5 +1,8 @@
 import test_tabs { BrowserTab, css, wait }
-import ./driver { deliver, is_blue_at, lift_the_car, open_page, open_ticket, send_to, start }
+import ./driver {
+  deliver, go_home, is_blue_at, lift_from, lift_the_car, open_page, open_ticket, scrap, send_to,
+  start, start_job,
+}
 
 with test_tabs
 
@@ -67,4 +70,42 @@ test "after the last job comes overtime" {
   bests = titles.map(title => `"` + title + `":{"stars":2,"seconds":50}`).join(",")
   tab = open_page(saved: [("records", `{"bests":{` + bests + "}}")])
   expect tab.texts(css("h2")) == ["Overtime"]
+}
+
+test "with the blue one crushed in Friday afternoon, Next job opens overtime" {
+  set_time_limit(2m)
+  tab = start_job("Friday afternoon")
+
+  // A yellow hatchback has to come off the blue one first.
+  lift_from(tab, 9.1, 40)
+  send_to(tab, 2.8, 4.0, 9s)
+  tab.press("space")
+  lift_from(tab, 9.3, 100)
+  deliver(tab)
+  tab.click("Next job")
+  expect tab.texts(css("h2")) == ["Overtime"]
+}
+
+fn heap_after_a_second(tab: BrowserTab) -> List<(Int, Int, Int)> {
+  wait(1s)
+  scrap(tab)
+}
+
+test "in overtime, R and Try again set out the same heap, and the board sets out another" {
+  set_time_limit(2m)
+  tab = start_job("Overtime")
+  at_first = heap_after_a_second(tab)
+  lift_from(tab, 9.5, 100)
+  expect scrap(tab) != at_first
+  tab.press("r")
+  expect heap_after_a_second(tab) == at_first
+
+  go_home(tab)
+  tab.click("Try again")
+  expect heap_after_a_second(tab) == at_first
+
+  tab.press("p")
+  open_ticket(tab, "Overtime")
+  tab.click("Start the job")
+  expect heap_after_a_second(tab) != at_first
 }

@@ -103,3 +103,17 @@ test "a number that has no room on a phone is left off the fader, and is still h
   expect numbers(tab) == ["18", "30", "63"]
   expect tab.count(role(:img, "Cog lets go below 26%")) == 1
 }
+
+test "the cab says to catch the swing of a car that has been rushed to the crusher" {
+  set_time_limit(2m)
+  tab = start()
+  lift_the_car(tab, 60)
+  send_to(tab, 7.7, 7.0, 3s)
+  hold(tab, "right", 5s)
+  expect advice(tab) == ["Catch the swing: nudge the trolley the way that the load is leaning."]
+}
+
+test "at the start of No ferrous, the cab says to shove the dinghy in" {
+  expect advice(start_job("No ferrous"))
+    == ["Move the steel out of the way, and then shove the dinghy in with the magnet."]
+}

@@ -52,6 +52,20 @@ test "the wheel turns the current" {
   expect shown_current(tab) == ["4%"]
 }
 
+test "one turn of the wheel is worth 4% at most, and Ctrl+S and Alt+W do nothing" {
+  tab = start()
+  tab.type("Current", "50")
+  tab.scroll_by(css("canvas"), 0.0, -1000.0)
+  expect shown_current(tab) == ["54%"]
+  tab.scroll_by(css("canvas"), 0.0, 50.0)
+  expect shown_current(tab) == ["52%"]
+  for keys in ["ctrl+s", "alt+w"] {
+    tab.press(keys)
+    wait(400ms)
+    expect (keys, shown_current(tab)) == (keys, ["52%"])
+  }
+}
+
 test "the car is lifted, and falls when Drop is pressed" {
   set_time_limit(2m)
   tab = start()

@@ -195,3 +195,9 @@ pub fn go_home(tab: BrowserTab) {
 pub fn rows_marked(tab: BrowserTab, x: F64) -> List<Int> {
   [0, 1, 2].filter(row => tab.color_at(css("canvas"), x, 131.0 + 23.0 * F64(row)).g > 150)
 }
+
+// In shift 12, the manager's car is parked at 22.3.
+pub fn land_on_the_manager(tab: BrowserTab) {
+  send_to(tab, 22.1, 8.0, 9s)
+  send_to(tab, 22.1, 0.5, 3s)
+}

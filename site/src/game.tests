@@ -1,9 +1,6 @@
 // The clock, and the keys and buttons that lead from one phase of a job to the next.
-import test_tabs { BrowserTab, css, role, wait }
-import ./driver {
-  clock, give_up, go_home, is_blue_at, is_trolley_at, lift_the_car, open_page, send_to,
-  shows_receipt, start,
-}
+import test_tabs { BrowserTab, becomes_true, css, role, wait }
+import ./driver { clock, give_up, go_home, is_blue_at, is_trolley_at, lift_the_car, open_page, send_to, shows_receipt, start }
 
 with test_tabs
 
@@ -19,6 +16,25 @@ test "the clock runs only while the job is being worked" {
   tab.click("Carry on")
   wait(2s)
   expect clock(tab) == ["0:05"] and not tab.is_visible("Paused")
+}
+
+test "in First day, the clock has its usual color at 0:40, and is marked as late at 0:41" {
+  set_time_limit(2m)
+  tab = start()
+  expect becomes_true(41s, () => clock(tab) == ["0:40"])
+  expect tab.count(css(".clock.late")) == 0
+  wait(1s)
+  expect clock(tab) == ["0:41"] and tab.count(css(".clock.late")) == 1
+}
+
+test "Escape on the receipt brings up the board, and Back brings the same receipt again" {
+  tab = start()
+  go_home(tab)
+  receipt = tab.screen()
+  tab.press("escape")
+  expect tab.count(role(:dialog, "Job board")) == 1 and not shows_receipt(tab)
+  tab.click("Back")
+  expect tab.screen() == receipt and tab.texts(css(".total")) == ["Total $0"]
 }
 
 test "Escape pauses, and Escape again carries on" {

@@ -1,9 +1,6 @@
 // What the receipt says, first for a job and then for a night shift, and the bests that it leaves.
 import test_tabs { BrowserTab, css, role, wait }
-import ./driver {
-  clock, crush_alone, deliver, drop_over_crusher, give_up, go_home, hold, is_inside, lift_from,
-  lift_the_car, open_page, send_to, start, start_job, start_shift, top_bar, window_box,
-}
+import ./driver { clock, crush_alone, deliver, drop_over_crusher, give_up, go_home, hold, is_inside, land_on_the_manager, lift_from, lift_the_car, open_page, send_to, start, start_job, start_shift, top_bar, window_box }
 
 with test_tabs
 
@@ -142,6 +139,11 @@ test "a worse result leaves the best as it was, and stars from before the night 
   expect tab.stored(:local, "records") == records
 }
 
+fn bump_the_manager(tab: BrowserTab) {
+  land_on_the_manager(tab)
+  send_to(tab, 22.1, 9.0, 3s)
+}
+
 test "the alarms are on one line, and the top bar has their charges as they come" {
   set_time_limit(3m)
   tab = start_shift(12)
@@ -155,13 +157,6 @@ test "the alarms are on one line, and the top bar has their charges as they come
   expect tab.texts(css(".line"))
     == ["Blue van $500", "Upsetting the manager ×2 −$300", "Total $200"]
   expect outcome(tab)[0] == "1 of 6 blue ones" and top_bar(tab)[2] == "$200"
-}
-
-// In shift 12, the manager's car is parked at 22.3.
-fn bump_the_manager(tab: BrowserTab) {
-  send_to(tab, 22.1, 8.0, 9s)
-  send_to(tab, 22.1, 0.5, 3s)
-  send_to(tab, 22.1, 9.0, 3s)
 }
 
 test "crushing the manager's car ends the shift, and with no blue one nothing is saved" {

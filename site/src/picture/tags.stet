@@ -16,6 +16,8 @@ const close_margin = 5
 
 pub data Tag { flag: Flag, area: Area }
 
+fn Tag.words(self) -> Text { "{@flag.need}%" }
+
 pub fn lay_out(yard: Yard, view: Area) -> List<Tag> {
   flags = yard.magnet.chains.flags()
   var taken = flags.map(flag => area.around(yard.body(flag.piece))), tags = List<Tag>()
@@ -63,6 +65,6 @@ pub fn draw(brush: Brush, tags: [Tag], current: Int) {
     color = if is_close { alarm_red } else { ink }
     brush.rounded(color, tag.area.left, tag.area.bottom, tag_size.x, tag_size.y, 0.14)
     if brush.light == :night { brush.stroke(brush.light.edge, 0.05) }
-    brush.text(if is_close { "white" } else { amber }, "{tag.flag.need}%", tag.area.middle(), 0.42)
+    brush.text(if is_close { "white" } else { amber }, tag.words(), tag.area.middle(), 0.42)
   }
 }

@@ -1,5 +1,6 @@
 import ../physics/contact
 import ../physics/polygon { Polygon }
+import ../rules/pieces { Percent }
 import ../yard/crane
 import ../yard/jobs
 import ../yard/operator { Operator }
@@ -30,6 +31,17 @@ test "in Hangers-on, the radiator and the car have tags within a meter, and clea
     == [(:radiator, 80), (:hatchback, 30)]
   expect tags.all(tag => tag.area.gap_to(area.around(yard.body(tag.flag.piece))) < 1.0)
   expect_clear(tags, yard)
+}
+
+test "in Hangers-on, the tags read 80% and 30% at any current that keeps the radiator" {
+  var operator = Operator(jobs.all[1])
+  operator.lift(8.7, 100)
+  for current in [Percent(100), 85, 84] {
+    operator.dial(current)
+    operator.steady()
+    tags = lay_out(operator.yard, view_on_a_phone(operator.yard))
+    expect tags.map(tag => tag.words()) == ["80%", "30%"]
+  }
 }
 
 test "a tag goes below its piece, or to the side if that's taken, and stays in view" {
