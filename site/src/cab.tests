@@ -1,5 +1,8 @@
 import test_tabs { BrowserTab, css, role, wait }
-import ./driver { advice, are_apart, has_landed_near, hold, is_blue_at, is_tag_at, lift_from, lift_the_car, send_to, start, start_job }
+import ./driver {
+  advice, are_apart, has_landed_near, hold, is_blue_at, is_tag_at, lift_from, lift_the_car, send_to,
+  start, start_job,
+}
 
 with test_tabs
 

@@ -1,6 +1,9 @@
 import random
 import test_tabs { BrowserTab, css, wait }
-import ./driver { color_at, go_home, has_landed_near, hold, is_blue_at, is_trolley_at, lift_the_car, pixel, point_at, send_to, shown_current, start }
+import ./driver {
+  color_at, go_home, has_landed_near, hold, is_blue_at, is_trolley_at, lift_the_car, pixel,
+  point_at, send_to, shown_current, start,
+}
 
 with test_tabs
 

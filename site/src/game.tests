@@ -1,6 +1,9 @@
 // The clock, and the keys and buttons that lead from one phase of a job to the next.
 import test_tabs { BrowserTab, becomes_true, css, role, wait }
-import ./driver { clock, give_up, go_home, is_blue_at, is_trolley_at, lift_the_car, open_page, send_to, shows_receipt, start }
+import ./driver {
+  clock, give_up, go_home, is_blue_at, is_trolley_at, lift_the_car, open_page, send_to,
+  shows_receipt, start,
+}
 
 with test_tabs
 

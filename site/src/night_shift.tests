@@ -1,6 +1,9 @@
 // A night shift as it's played on the page, from one load to the next.
 import test_tabs { becomes_true, css, role, wait }
-import ./driver { advice, crush_alone, dip_as_advised, drop_over_crusher, hold, is_trolley_at, lift_from, rows_marked, scrap, send_to, start_shift, top_bar }
+import ./driver {
+  advice, crush_alone, dip_as_advised, drop_over_crusher, hold, is_trolley_at, lift_from,
+  rows_marked, scrap, send_to, start_shift, top_bar,
+}
 
 with test_tabs
 

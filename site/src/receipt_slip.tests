@@ -1,6 +1,10 @@
 // What the receipt says, first for a job and then for a night shift, and the bests that it leaves.
 import test_tabs { BrowserTab, css, role, wait }
-import ./driver { clock, crush_alone, deliver, drop_over_crusher, give_up, go_home, hold, is_inside, land_on_the_manager, lift_from, lift_the_car, open_page, send_to, start, start_job, start_shift, top_bar, window_box }
+import ./driver {
+  clock, crush_alone, deliver, drop_over_crusher, give_up, go_home, hold, is_inside,
+  land_on_the_manager, lift_from, lift_the_car, open_page, send_to, start, start_job, start_shift,
+  top_bar, window_box,
+}
 
 with test_tabs
 

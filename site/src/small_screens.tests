@@ -1,6 +1,9 @@
 // The layout on a phone that's on its side.
 import test_tabs { css, wait }
-import ./driver { advice, are_apart, dip_as_advised, is_inside, lift_from, open_page, open_ticket, start, window_box }
+import ./driver {
+  advice, are_apart, dip_as_advised, is_inside, lift_from, open_page, open_ticket, start,
+  window_box,
+}
 
 with test_tabs
 

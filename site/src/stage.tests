@@ -1,7 +1,10 @@
 // What's painted in the yard to tell the player something. A test can't read the canvas's words, so
 // these look for lettering of the right color.
 import test_tabs { BrowserTab, becomes_true, wait }
-import ./driver { advice, color_at, crush_alone, is_blue_at, land_on_the_manager, lift_from, lift_the_car, send_to, start, start_job, start_shift, top_bar }
+import ./driver {
+  advice, color_at, crush_alone, is_blue_at, land_on_the_manager, lift_from, lift_the_car, send_to,
+  start, start_job, start_shift, top_bar,
+}
 
 with test_tabs
 

@@ -1,6 +1,10 @@
 // Taking a night shift's load again, on the page.
 import test_tabs { BrowserTab, becomes_true, css, role, wait }
-import ./driver { advice, color_at, crush_alone, dip_as_advised, drop_over_crusher, give_up, go_home, hold, is_blue_at, is_inside, is_trolley_at, lift_from, open_page, open_ticket, scrap, send_to, start, start_shift, top_bar, window_box }
+import ./driver {
+  advice, color_at, crush_alone, dip_as_advised, drop_over_crusher, give_up, go_home, hold,
+  is_blue_at, is_inside, is_trolley_at, lift_from, open_page, open_ticket, scrap, send_to, start,
+  start_shift, top_bar, window_box,
+}
 
 with test_tabs
 
