@@ -1,12 +1,6 @@
 // The jobs on the board, in the order that they teach the crane.
-import ../rules/pieces { Kind, Paint }
-import ./job { Block, Job, Placement }
-
-pub fn at(x: F64, kind: Kind, paint: Paint = :bare, degrees: F64 = 0.0) -> Placement {
-  Placement { kind, x, paint, degrees }
-}
-
-pub fn in_mud(placement: Placement) -> Placement { Placement { ..placement, is_in_mud: true } }
+import ./job { Block, Job }
+import ./placement { at, in_mud }
 
 const first_day = Job {
   title: "First day",

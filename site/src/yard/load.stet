@@ -1,9 +1,8 @@
 // One load of a night shift, and where it goes when it's tipped among what's already there.
-import ../physics/body { Body }
 import ../rules/pieces { Kind }
 import ./area { Area }
-import ./job { Placement }
 import ./layout { wall_left }
+import ./placement { Placement }
 import ./shapes
 
 // The pieces of a load are this far apart, which is near enough for the field to cross.
@@ -29,7 +28,7 @@ pub fn Load.placements(self, lying: [Area]) -> List<Placement> {
     else nearest_fit(bare, @spot, half, half)
   x = in_mud else @spot
   car = Placement { kind: @car, x, paint: :blue, is_in_mud: in_mud is not none }
-  [car] + around(Stretch { left: x - half, right: x + half }, @clutter)
+  [car] + set_beside(Stretch { left: x - half, right: x + half }, @clutter)
 }
 
 fn room_for(kind: Kind) -> F64 { area.around(shapes.body(kind)).size().x + spacing }
@@ -56,7 +55,7 @@ fn nearest_fit(bare: [Stretch], spot: F64, to_left: F64, to_right: F64) -> F64? 
 
 // Sets clutter out from a car's ends, to the left and the right in turn. Where the wall or the edge
 // of the yard is in the way, a piece for that end goes on the car, and any other to the far side.
-fn around(car: Stretch, clutter: [Kind]) -> List<Placement> {
+fn set_beside(car: Stretch, clutter: [Kind]) -> List<Placement> {
   claim result.map(placement => placement.kind) == clutter
   claim every placement in result { placement.paint == :bare }
 
@@ -75,32 +74,4 @@ fn around(car: Stretch, clutter: [Kind]) -> List<Placement> {
   }
 
   placed
-}
-
-// A body for each placement, in the same order, on top of the scrap that's `lying` there already.
-pub fn bodies(placements: [Placement], lying: [Body]) -> List<Body> {
-  claim result.size == placements.size
-  claim every body in result { body.freedom != :gone }
-
-  var scrap: List<Body> = lying
-  for placement in placements {
-    body = put_down(placement, scrap)
-    scrap.push(body)
-  }
-
-  scrap[lying.size..]
-}
-
-fn put_down(placement: Placement, scrap: [Body]) -> Body {
-  obstacles = layout.bounds + scrap.flat_map(other => other.parts())
-  highest = scrap.map(other => area.around(other).top).max() else 0.0
-  var body = job.lowered(placement, obstacles, from: highest + shapes.body(placement.kind).radius)
-
-  // Lowering can leave two corners just crossed.
-  while body.parts().any(part => obstacles.any(obstacle => part.meets(obstacle))) {
-    body.position.y += 0.02
-  }
-
-  if placement.is_in_mud { body.freedom = :fixed }
-  body
 }

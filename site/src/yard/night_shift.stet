@@ -2,13 +2,11 @@
 import random { Rng }
 import ../rules/pieces { Kind }
 import ../rules/shifts { ShiftNumber, loads_in_a_shift, seconds_in_a_shift }
+import ./draws
 import ./job { Job, Shift }
 import ./load { Load }
-import ./overtime { between, cars, clutter, pick }
 
 pub const title = "Night shift"
-
-const steel: List<Kind> = clutter.filter(kind => kind.has_iron)
 
 pub fn generate(number: ShiftNumber) -> Job {
   var rng = random.new(number), loads = List<Load>()
@@ -17,15 +15,15 @@ pub fn generate(number: ShiftNumber) -> Job {
     title: "{title} {number}",
     brief: "Six loads are coming tonight, with a blue one in each. Whatever you leave lying about stays there, and whatever else you crush comes out of your pay.",
     par: seconds_in_a_shift,
-    heap: [overtime.park_the_manager(edit rng)],
-    blocks: [overtime.build_wall(edit rng)],
+    heap: [draws.managers_car(edit rng)],
+    blocks: [draws.wall(edit rng)],
     shift: Shift { number, loads },
   }
 }
 
 fn next_load(edit rng: Rng) -> Load {
   var kinds = List<Kind>()
-  for _ in 0..3 { kinds.push(pick(edit rng, steel)) }
-  for _ in 0..rng.between(1, 2) { kinds.push(pick(edit rng, clutter)) }
-  Load { car: pick(edit rng, cars), clutter: kinds, spot: between(edit rng, 6.5, 10.5) }
+  for _ in 0..3 { kinds.push(draws.steel_clutter(edit rng)) }
+  for _ in 0..rng.between(1, 2) { kinds.push(draws.clutter(edit rng)) }
+  Load { car: draws.car(edit rng), clutter: kinds, spot: draws.meters(edit rng, 6.5, 10.5) }
 }

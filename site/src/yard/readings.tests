@@ -3,10 +3,11 @@ import ../rules/chains { heaped }
 import ../rules/pieces { Kind, Percent }
 import ./area
 import ./crane
-import ./job { Job, Placement }
+import ./job { Job }
 import ./jobs
 import ./night_shift
 import ./operator { Operator }
+import ./placement { Placement }
 
 const blue_car = Placement { kind: :hatchback, x: 8.0, paint: :blue }
 

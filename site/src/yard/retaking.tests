@@ -1,9 +1,9 @@
 import ../rules/pieces { Kind }
 import ../rules/shifts { ShiftNumber }
-import ./jobs
-import ./overtime
+import ./draws { clutter_kinds }
 import ./night_shift { generate, loads_of }
 import ./operator { Operator }
+import ./placement { at }
 
 fn is_straight_below(yard: Yard) -> Bool {
   yard.magnet_body().point(crane.eye).x.is_near(yard.world.cable.top.x, 0.02)
@@ -84,7 +84,7 @@ test "a blue one that has been crushed stays crushed, and the next load comes no
 
 // The second load has just come, with a girder hanging at 60% and a cog hanging from the girder.
 fn with_chain_hanging() -> Yard {
-  heap: List<Placement> = [jobs.at(21.0, :cog), jobs.at(21.0, :girder)]
+  heap: List<Placement> = [at(21.0, :cog), at(21.0, :girder)]
   var operator = Operator(Job { ..generate(12), heap })
   operator.lift(21.0, 60, height: 9.0)
   operator.steady()
@@ -191,7 +191,7 @@ test "however a shift is played, going back restores what's in play, and the yar
 // between the wall and the manager's car.
 fn with_clutter_hanging(stack: [Kind], lying: Kind) -> Yard {
   job = generate(12)
-  heap = job.heap + [jobs.at(18.4, lying)] + stack.map(kind => jobs.at(2.0, kind))
+  heap = job.heap + [at(18.4, lying)] + stack.map(kind => at(2.0, kind))
   var operator = Operator(Job { ..job, heap })
   operator.lift(2.0, 100, height: 9.5)
   operator.go(26.0, 9.5, within: 1.0)
@@ -222,7 +222,7 @@ test "however the crane was moving when the load came, it doesn't set off the al
   lurches: [Lurch; 3],
 ) {
   set_time_limit(5m)
-  kinds = picks.map(pick => overtime.clutter[pick % overtime.clutter.size])
+  kinds = picks.map(pick => clutter_kinds[pick % clutter_kinds.size])
   var yard = with_clutter_hanging(kinds[..count % 3], kinds[2])
   for i, lurch in lurches {
     if i == 2 { yard.crush_blue_one(current: lurches[1].current) }
@@ -274,7 +274,7 @@ test "a crane that was still and in the clear comes back to the same place" {
 }
 
 test "a lopsided chain that was swinging comes back hanging still, straight below the trolley" {
-  heap: List<Placement> = [jobs.at(22.8, :washer), jobs.at(21.0, :girder), jobs.at(19.3, :crate)]
+  heap: List<Placement> = [at(22.8, :washer), at(21.0, :girder), at(19.3, :crate)]
   var operator = Operator(Job { ..generate(12), heap: [heap[0], heap[2], heap[1]] })
   operator.lift(20.5, 100, height: 8.0)
   operator.go(28.0, 8.0)
@@ -302,7 +302,7 @@ test "a magnet that would be inside the manager's car is raised half a meter cle
 }
 
 test "a piece that was riding on the magnet comes back on it, and so does one on that piece" {
-  heap: List<Placement> = [jobs.at(22.3, :managers_car), jobs.at(1.0, :crate), jobs.at(2.0, :pipe)]
+  heap: List<Placement> = [at(22.3, :managers_car), at(1.0, :crate), at(2.0, :pipe)]
   var yard = Yard(Job { ..generate(12), heap })
   yard.head_for(28.0, 7.0, 0, 30)
   yard.let_fall(1, 28.0, 7.85)
@@ -314,7 +314,7 @@ test "a piece that was riding on the magnet comes back on it, and so does one on
 }
 
 test "a load that's too wide to hang straight at the end of the yard leans on that end" {
-  var operator = Operator(Job { ..generate(12), heap: [jobs.at(21.0, :girder)] })
+  var operator = Operator(Job { ..generate(12), heap: [at(21.0, :girder)] })
   operator.lift(21.0, 60, height: 7.0)
   operator.go(28.0, 7.0)
   var yard = operator.yard

@@ -63,5 +63,5 @@ fn tip(next: Load, edit pieces: List<Piece>, edit world: World) {
   lying = world.bodies[..count].filter(body => body.freedom != :gone)
   placements = next.placements(lying.map(area.around))
   pieces.extend(pieces_of(placements, count))
-  world.insert(count, load.bodies(placements, lying))
+  world.insert(count, load_bodies(placements, lying))
 }

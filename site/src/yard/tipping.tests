@@ -1,7 +1,7 @@
 import ../rules/shifts { ShiftNumber }
-import ./jobs
 import ./night_shift { generate, loads_of }
 import ./operator { Operator }
+import ./placement { at }
 
 test "crushing a blue one brings the next load two seconds later, and the clock runs on" {
   var yard = with_crane_clear(12)
@@ -31,7 +31,7 @@ test "a load waits until the whole magnet is right of the wall" {
 }
 
 test "a load waits for what hangs, too" {
-  var operator = Operator(Job { ..generate(12), heap: [jobs.at(21.0, :girder)] })
+  var operator = Operator(Job { ..generate(12), heap: [at(21.0, :girder)] })
   operator.lift(21.0, 60, height: 9.0)
   operator.go(18.8, 9.0)
 

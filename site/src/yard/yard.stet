@@ -9,10 +9,11 @@ import ../rules/receipt { Receipt }
 import ../rules/shifts { loads_in_a_shift, seconds_in_a_shift }
 import ./area
 import ./crane { Levers }
-import ./job { Job, Placement }
+import ./job { Job }
 import ./layout
 import ./load { Load }
 import ./magnet { Magnet, is_gone, is_laid_out, is_pinned }
+import ./placement { Placement, heap_bodies, load_bodies }
 import ./steadying { has_all_carried, is_still }
 
 part tipping
@@ -111,7 +112,8 @@ pub fn Yard.new(job: Job) -> Yard {
 
   count = job.heap.size
   var pieces = pieces_of(job.heap, 0)
-  bodies = job.bodies() + [crane.new_magnet()] + job.walls()
+  walls = job.walls()
+  bodies = heap_bodies(job.heap, walls) + [crane.new_magnet()] + walls
   prove bodies.size > count
   var world = World { bodies, cable: crane.new_cable(count) }
   for _ in 0..steps_to_settle { world.step([]) }
