@@ -48,11 +48,7 @@ view Page() {
       _ if game.is_board_open => <Board/>
       :working => {}
       :briefing | :paused => <WorkOrder job={game.yard.job} is_paused={game.phase == :paused}/>
-      :finished(paper, is_new_best) => <ReceiptSlip
-        job={game.yard.job}
-        paper={paper}
-        is_new_best={is_new_best}
-      />
+      :finished(paper, shift) => <ReceiptSlip paper={paper} shift={shift}/>
     }
     <tooltips.Tooltips/>
   </main>
@@ -61,13 +57,14 @@ view Page() {
 view TopBar() {
   live seconds = game.yard.seconds()
   live par = game.yard.job.par
+  live loads_come = game.yard.shift?.loads_come
 
   <header>
     <h1>"Only the " <em>"Blue"</em> " One"</h1>
     <p class="job-title">{game.yard.job.title}</p>
-    if game.shift_number is not none {
+    if @loads_come is some(count) {
       <p class="takings">
-        <span class="load">"Load {game.yard.loads_come} of {loads_in_a_shift}"</span>" "
+        <span class="load">"Load {count} of {loads_in_a_shift}"</span>" "
         <b class="pay">{dollars(game.yard.receipt().total())}</b>
       </p>
     }

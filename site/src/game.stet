@@ -15,8 +15,10 @@ import ./yard/night_shift
 import ./yard/overtime
 import ./yard/yard { Yard }
 
-// Only a night shift's receipt tells of a new best.
-pub type Phase = briefing | working | paused | finished(paper: Receipt, is_new_best: Bool)
+// What a night shift's receipt tells, where a job's has its stars.
+pub data ShiftOutcome { number: ShiftNumber, is_new_best: Bool }
+
+pub type Phase = briefing | working | paused | finished(paper: Receipt, shift: ShiftOutcome?)
 
 pub live records = storage.slot("records", Records {})
 pub live shift_records = storage.slot("shift_records", ShiftRecords {})
@@ -24,19 +26,19 @@ pub live last_shift_started = storage.slot<ShiftNumber>("last_shift", 1)
 
 pub var phase = Phase.briefing
 pub var is_board_open = false
-pub var yard = Yard(shift_in_address() else first_job_to_do(@records.value))
+pub var yard = shift_in_address() else Yard(first_job_to_do(@records.value))
 pub var effects = Effects()
 
 // It's none unless the job in hand is a night shift.
-pub live shift_number = @yard.job.shift?.number
+pub live shift_number = @yard.shift?.number
 
 // The time that has passed and hasn't been simulated yet. It starts at half a step, so that a
 // screen with sixty frames a second gets one step in each, even if they come a little early or
 // late.
 var seconds_owed = step_seconds / 2.0
 
-fn shift_in_address() -> Job? {
-  night_shift.generate(try shifts.parse_number(try router.query("shift")))
+fn shift_in_address() -> Yard? {
+  Yard.for_shift(night_shift.generate(try shifts.parse_number(try router.query("shift"))))
 }
 
 fn first_job_to_do(done: Records) -> Job {
@@ -48,24 +50,26 @@ pub fn fresh_overtime() -> Job { overtime.generate(Random.below(1_000_000_000)) 
 // Whether the job has begun to end, and hasn't had its receipt.
 fn is_receipt_due() -> Bool { @yard.is_ending() and @phase is not :finished(_, _) }
 
-// Sets a job out afresh, and shows its work order.
-pub fn open(job: Job) {
+pub fn open(job: Job) { set_out(Yard(job)) }
+
+pub fn open_shift(number: ShiftNumber) { set_out(Yard.for_shift(night_shift.generate(number))) }
+
+// Takes up a new job or shift, and shows its work order.
+fn set_out(take fresh: Yard) {
   if is_receipt_due() {
     panic("a job was about to be thrown away before its receipt")
   }
 
-  @yard = Yard(job)
+  @yard = fresh
   @effects = Effects()
   @is_board_open = false
   controls.set_current(0)
   enter(:briefing)
 }
 
-pub fn open_shift(number: ShiftNumber) { open(night_shift.generate(number)) }
-
 pub fn start_again() {
   if is_receipt_due() { return skip_to_receipt() }
-  open(@yard.job)
+  if @shift_number is some(number) { open_shift(number) } else { open(@yard.job) }
   work()
 }
 
@@ -150,10 +154,10 @@ fn finish() {
   (title, paper) = (copy @yard.job.title, @yard.receipt())
   if @shift_number is some(number) {
     is_new_best = paper.has_the_blue_one() and @shift_records.change(it => it.note(number, paper))
-    enter(:finished(paper, is_new_best))
+    enter(:finished(paper, ShiftOutcome { number, is_new_best }))
   } else {
     @records.change(it => it.note(title, paper))
-    enter(:finished(paper, false))
+    enter(:finished(paper, none))
   }
 }
 

@@ -39,7 +39,7 @@ fn paint(canvas: HTMLCanvasElement, pen: CanvasRenderingContext2D, seconds: F64)
 
   camera = camera_for(width, height)
   controls.aim(camera)
-  brush = Brush(pen, camera, ratio, Light.of(game.yard.job))
+  brush = Brush(pen, camera, ratio, Light.of(game.yard))
   scene.draw(brush, camera, game.yard, game.effects, controls.target, seconds)
 }
 

@@ -20,27 +20,23 @@ pub view WorkOrder(job: Job, is_paused: Bool) {
         </p>
         <h2>{job.title}</h2>
         <p class="brief">{job.brief}</p>
-        if job.shift is some(shift) {
+        if game.shift_number is some(number) {
           if not is_paused {
-            <ShiftPicker
-              first={shift.number}
-              is_refused={edit @is_number_refused}
-              on.enter={start()}
-            />
+            <ShiftPicker first={number} is_refused={edit @is_number_refused} on.enter={start()}/>
           }
-          <p class="best">{game.shift_records.value.describe(shift.number)}</p>
+          <p class="best">{game.shift_records.value.describe(number)}</p>
         } else {
           <ul>
             for star in Star.all { <li>{star.goal(job.par)}</li> }
           </ul>
         }
       </section>
-      <Instructions is_shift={job.shift is not none}/>
+      <Instructions is_shift={game.shift_number is not none}/>
       <footer>
         <button class="primary" autofocus disabled={@is_number_refused} on.click={start()}>
-          if is_paused { "Carry on" } else { "Start the {job.noun()}" }
+          if is_paused { "Carry on" } else { "Start the {game.yard.noun()}" }
         </button>
-        if is_paused and job.shift is not none {
+        if is_paused and game.shift_number is not none {
           <button on.click={game.take_load_again()}>"Take this load again"</button>
         }
         if is_paused { <button on.click={game.clock_out()}>"Clock out"</button> }

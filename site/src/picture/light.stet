@@ -1,5 +1,5 @@
 // The time of day, and the colors that depend on it.
-import ../yard/job { Job }
+import ../yard/yard { Yard }
 import ./brush { cream, ink }
 
 // `edge` is for what's thin or dark and has to show against the sky, such as the cable or a tire.
@@ -8,8 +8,8 @@ pub table Light | edge: Str | cloud: Str                | haze: Str | far_heap: 
   night         | cream     | "rgb(255 205 160 / 0.04)" | "#2a1a1f" | "#2a1a1f"     | "#1b1115"
 }
 
-pub fn Light.of(job: Job) -> Light {
-  if job.shift is none { :sunset } else { :night }
+pub fn Light.of(yard: Yard) -> Light {
+  if yard.shift is none { :sunset } else { :night }
 }
 
 // From the top down. Even at night there's no blue in it.

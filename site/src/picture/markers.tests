@@ -1,5 +1,4 @@
 import ../yard/jobs
-import ../yard/night_shift
 import ../yard/operator { Operator }
 import ./camera { Camera }
 
@@ -42,7 +41,7 @@ test "a marker follows its piece, and a crushed piece has none" {
 }
 
 test "in a night shift, the blue one's marker goes between loads, and comes back for the next" {
-  var operator = Operator(night_shift.generate(12))
+  var operator = Operator.on_shift(12)
   operator.lift_blue_one()
   operator.drop_off()
   expect marked(operator.yard, 28.0).is_empty()

@@ -1,9 +1,7 @@
 // What a job is made of.
 import ../physics/body { Body }
 import ../physics/polygon { Polygon }
-import ../rules/shifts { ShiftNumber, loads_in_a_shift }
 import ./layout
-import ./load { Load }
 import ./placement { Placement }
 
 // A concrete wall that stands on the ground.
@@ -14,10 +12,8 @@ pub fn Block.shape(self) -> Polygon { polygon.between(@left, 0.0, @right, @heigh
 // It's smooth, so that whatever gets wedged between two blocks can be pulled out again.
 fn Block.body(self) -> Body { Body { ..Body.wall(@shape()), friction: 0.1 } }
 
-pub data Shift { number: ShiftNumber, loads: List<Load> } where loads.size == loads_in_a_shift
-
 // `par` is the time to beat, in seconds. A job that isn't done by lifting the blue one straight up
-// has a `tip`, which the cab shows. A night shift's scrap comes in its loads, and not in its heap.
+// has a `tip`, which the cab shows.
 pub data Job {
   title: Text,
   brief: Text,
@@ -25,11 +21,6 @@ pub data Job {
   heap: List<Placement>,
   blocks: List<Block> = [],
   tip: Text? = none,
-  shift: Shift? = none,
-} where shift is none or heap.all(placement => placement.paint != :blue)
-
-pub fn Job.noun(self) -> Str {
-  if @shift is none { "job" } else { "shift" }
 }
 
 pub fn Job.walls(self) -> List<Body> {

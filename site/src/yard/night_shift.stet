@@ -1,24 +1,29 @@
-// A job of six loads, which its number alone decides.
+// The yard and the six loads of each night shift, which its number alone decides.
 import random { Rng }
 import ../rules/pieces { Kind }
 import ../rules/shifts { ShiftNumber, loads_in_a_shift, seconds_in_a_shift }
 import ./draws
-import ./job { Job, Shift }
+import ./job { Job }
 import ./load { Load }
 
 pub const title = "Night shift"
 
-pub fn generate(number: ShiftNumber) -> Job {
+// The job has only the manager's car and the wall. The scrap comes in the loads.
+pub data ShiftPlan { number: ShiftNumber, job: Job, loads: List<Load> }
+  where loads.size == loads_in_a_shift and job.heap.all(placement => placement.paint != :blue)
+
+pub fn generate(number: ShiftNumber) -> ShiftPlan {
   var rng = random.new(number), loads = List<Load>()
   for _ in 0..loads_in_a_shift { loads.push(next_load(edit rng)) }
-  Job {
+  job = Job {
     title: "{title} {number}",
     brief: "Six loads are coming tonight, with a blue one in each. Whatever you leave lying about stays there, and whatever else you crush comes out of your pay.",
     par: seconds_in_a_shift,
     heap: [draws.managers_car(edit rng)],
     blocks: [draws.wall(edit rng)],
-    shift: Shift { number, loads },
   }
+
+  ShiftPlan { number, job, loads }
 }
 
 fn next_load(edit rng: Rng) -> Load {

@@ -1,6 +1,6 @@
 import ./operator { Operator }
 
-pub fn loads_of(number: ShiftNumber) -> List<Load> { generate(number).shift?.loads else [] }
+pub fn loads_of(number: ShiftNumber) -> List<Load> { generate(number).loads }
 
 test "every shift has its own six loads, of a car and four or five pieces, three or more of steel" {
   var seen = Set<List<List<Kind>>>()
@@ -22,19 +22,19 @@ test "every shift has its own six loads, of a car and four or five pieces, three
 test "a shift starts with its first car in the mud, and stays quiet while the crane is left alone" (
   number: ShiftNumber,
 ) {
-  var operator = Operator(generate(number))
+  var operator = Operator.on_shift(number)
   operator.finish()
   (yard, load) = (operator.yard, loads_of(number)[0])
   expect yard.pieces.map(piece => piece.kind) == [Kind.managers_car, load.car] + load.clutter
   expect yard.pieces.filter(piece => piece.is_blue()) == [yard.pieces[1]]
   expect yard.body(yard.pieces[1]).freedom == :fixed
-  expect yard.receipt().total() == 0 and yard.loads_come == 1
+  expect yard.receipt().total() == 0 and yard.shift?.loads_come == 1
   expect yard.world.bodies.all(body => not body.is_moving())
 }
 
 // Lifts the first car straight up at 85%, this far from its middle, and does as the cab says.
 fn needs_and_rewards_a_dip(number: ShiftNumber, offset: F64) -> Bool {
-  var operator = Operator(generate(number))
+  var operator = Operator.on_shift(number)
   operator.lift(operator.blue_one_x() + offset, 85)
   brought = operator.held()
   operator.dip_as_advised()
@@ -50,7 +50,7 @@ test "in at least 90 of the first 100 shifts, the first car brings clutter that 
 
 test "with a player's controls, shift 1 can be cleared for $3,000 inside 4:00" {
   set_time_limit(2m)
-  var operator = Operator(generate(1))
+  var operator = Operator.on_shift(1)
   for _ in 0..6 {
     operator.await_load()
     operator.lift_blue_one()

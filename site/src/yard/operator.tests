@@ -1,14 +1,24 @@
 // A careful crane driver for the tests, who has just the levers and the dial that a player has.
 import ../physics/vector { Vector, xy }
 import ../rules/pieces { Percent }
+import ../rules/shifts { ShiftNumber }
 import ./crane { Levers }
 import ./job { Job }
+import ./night_shift
+import ./placement { Placement }
 import ./readings { advice }
 import ./yard { Yard }
 
 pub data Operator { yard: Yard, current: Percent = 0 }
 
 pub fn Operator.new(job: Job) -> Operator { Operator { yard: Yard(job) } }
+
+// With a `heap`, the shift has that in place of the manager's car.
+pub fn Operator.on_shift(number: ShiftNumber, heap: List<Placement>? = none) -> Operator {
+  var plan = night_shift.generate(number)
+  if heap is some(placements) { plan.job.heap = placements }
+  Operator { yard: Yard.for_shift(plan) }
+}
 
 // Takes the magnet to a point, catching its swing on the way, and gives up after 15 seconds.
 pub fn Operator.go(edit self, x: F64, y: F64, within: F64 = 0.25) {

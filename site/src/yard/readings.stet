@@ -16,7 +16,7 @@ const room_to_shed = 2.0
 
 // One sentence about what to do next.
 pub fn advice(yard: Yard) -> Text {
-  if yard.is_ending() { return "That's the end of the {yard.job.noun()}." }
+  if yard.is_ending() { return "That's the end of the {yard.noun()}." }
   if yard.awaits_load() { return "Keep right of the wall for the next load." }
   chains = yard.magnet.chains
   flags = chains.flags()

@@ -5,7 +5,6 @@ import ./area
 import ./crane
 import ./job { Job }
 import ./jobs
-import ./night_shift
 import ./operator { Operator }
 import ./placement { Placement }
 
@@ -202,8 +201,7 @@ test "the cab doesn't say to move clear of a manager's car that's hanging too" {
 
 test "wherever a load is steadied, a dip that the cab calls for costs nothing" {
   set_time_limit(3m)
-  job = each(jobs.all[1], night_shift.generate(1), night_shift.generate(12))
-  var operator = Operator(job)
+  var operator = each(Operator(jobs.all[1]), Operator.on_shift(1), Operator.on_shift(12))
   operator.lift(operator.blue_one_x() - 0.3, 100, height: 8.0)
   var dips = 0
   for x in 6..=30 {
@@ -292,7 +290,7 @@ test "a dip that the cab calls for sheds the piece that it names, and not that p
 }
 
 test "in a night shift, the cab calls for room between loads, and then follows the new blue one" {
-  var operator = Operator(night_shift.generate(12))
+  var operator = Operator.on_shift(12)
   operator.lift_blue_one()
   operator.drop_off()
   expect advice(operator.yard) == "Keep right of the wall for the next load."

@@ -4,14 +4,23 @@ part of yard
 // Where everything was and how it was moving, and what the magnet had.
 data Snapshot { world: World, magnet: Magnet }
 
-spec fn Yard.would_go_back_to_now(self) -> Bool {
-  @as_load_came is some(then) and identical(then.world, @world) and identical(then.magnet, @magnet)
+spec fn Snapshot.is_of(self, yard: Yard) -> Bool {
+  identical(@world, yard.world) and identical(@magnet, yard.magnet)
+}
+
+// Whether it can be gone back to, which takes every piece that's still in play.
+spec fn Snapshot.fits(self, pieces: [Piece], crusher: Crusher) -> Bool {
+  is_laid_out(pieces, @world)
+    and is_pinned(pieces, @world, @magnet.chains)
+    and every piece in pieces {
+      if is_gone(@world, piece.id) { crusher.has(piece.id) }
+    }
 }
 
 // Puts the yard back as it was when the present load came, apart from what has been crushed since,
 // and with the crane at rest.
 pub fn Yard.take_load_again(edit self) {
-  require @job.shift is not none and not @is_ending()
+  require @shift is not none and not @is_ending()
 
   // Only the bodies and the magnet go back. So no time is won, and nothing is paid, charged or
   // taken off the receipt.
@@ -20,7 +29,7 @@ pub fn Yard.take_load_again(edit self) {
 
   // The trolley, the current and the chains are as they were, and so is every piece that's still in
   // play and that the crane wasn't carrying.
-  claim @as_load_came is some(then)
+  claim @shift?.as_load_came is some(then)
     and identical(@world.cable.top, then.world.cable.top)
     and identical(@magnet.chains, then.magnet.chains)
     and @world.bodies.size == then.world.bodies.size
@@ -39,7 +48,7 @@ pub fn Yard.take_load_again(edit self) {
     is_still(@body(link.piece)) or any id in link.chain { @crusher.has(id) }
   }
 
-  then = @as_load_came else panic("a night shift has always had a load")
+  then = @shift?.as_load_came else never
   var world = then.world, hanging = copy then.magnet.chains
 
   // The crusher gives nothing back. If one of these was hanging, the next step takes it off.

@@ -1,5 +1,4 @@
 import ../rules/pieces { Kind }
-import ../rules/shifts { ShiftNumber }
 import ./draws { clutter_kinds }
 import ./night_shift { generate, loads_of }
 import ./operator { Operator }
@@ -26,7 +25,7 @@ fn Yard.make_a_mess(edit self) {
 }
 
 test "taking the first load again goes back to the start of the shift, and the clock runs on" {
-  var operator = Operator(generate(12))
+  var operator = Operator.on_shift(12)
   at_first = copy operator.yard
   operator.lift_blue_one()
   operator.set_down(2.5)
@@ -36,7 +35,7 @@ test "taking the first load again goes back to the start of the shift, and the c
 
   yard.take_load_again()
   expect is_as_it_was(yard, at_first) and yard.body(yard.pieces[1]).freedom == :fixed
-  expect yard.seconds() == seconds and yard.loads_come == 1 and yard.receipt().total() == 0
+  expect yard.seconds() == seconds and yard.loads_come() == 1 and yard.receipt().total() == 0
   expect not yard.idle(60).has(:alarm) and yard.seconds() == seconds + 1
 }
 
@@ -50,7 +49,7 @@ test "a later load goes back to when it came, any number of times, and the next 
       yard.make_a_mess()
       expect not yard.magnet.chains.links.is_empty()
       yard.take_load_again()
-      expect is_as_it_was(yard, then) and yard.loads_come == load
+      expect is_as_it_was(yard, then) and yard.loads_come() == load
       expect yard.receipt().total() == 500 * (load - 1)
     }
 
@@ -61,7 +60,7 @@ test "a later load goes back to when it came, any number of times, and the next 
 }
 
 test "clutter that has been crushed since the load came stays crushed, and is charged for once" {
-  var yard = Yard(generate(203))
+  var yard = shift_yard(203)
   spring = copy yard.pieces[2]
   yard.feed_crusher(spring)
   yard.take_load_again()
@@ -77,20 +76,20 @@ test "a blue one that has been crushed stays crushed, and the next load comes no
   _ = yard.idle(60)
   yard.take_load_again()
   _ = yard.idle(59)
-  expect yard.blue_one() is none and yard.loads_come == 2 and yard.receipt().total() == 1000
+  expect yard.blue_one() is none and yard.loads_come() == 2 and yard.receipt().total() == 1000
   _ = yard.idle(1)
-  expect yard.loads_come == 3
+  expect yard.loads_come() == 3
 }
 
 // The second load has just come, with a girder hanging at 60% and a cog hanging from the girder.
 fn with_chain_hanging() -> Yard {
   heap: List<Placement> = [at(21.0, :cog), at(21.0, :girder)]
-  var operator = Operator(Job { ..generate(12), heap })
+  var operator = Operator.on_shift(12, heap: heap)
   operator.lift(21.0, 60, height: 9.0)
   operator.steady()
   var yard = operator.yard
   yard.crush_blue_one(current: 60)
-  while yard.loads_come == 1 { _ = yard.step(Levers {}, 60) }
+  while yard.loads_come() == 1 { _ = yard.step(Levers {}, 60) }
   expect yard.magnet.chains.links.map(link => link.chain) == [[1], [1, 0]]
   yard
 }
@@ -146,7 +145,7 @@ test "however a shift is played, going back restores what's in play, and the yar
   moves: [Move; 8],
 ) {
   set_time_limit(3m)
-  var yard = with_crane_clear(number), then = Yard(generate(number))
+  var yard = with_crane_clear(number), then = shift_yard(number)
   for move in moves[..] + [Move.take_again] {
     if yard.is_ending() { return }
     var target = Vector { x: 28.0, y: 9.0 }, current = yard.magnet.chains.current
@@ -181,7 +180,7 @@ test "however a shift is played, going back restores what's in play, and the yar
 
     for _ in 0..240 {
       _ = yard.step(crane.levers_toward(yard.world, target), current)
-      if yard.loads_come > then.loads_come { then = copy yard }
+      if yard.loads_come() > then.loads_come() { then = copy yard }
       expect_sound(yard)
     }
   }
@@ -190,9 +189,8 @@ test "however a shift is played, going back restores what's in play, and the yar
 // Shift 12, with a stack of clutter lifted at 100% and brought over the wall. Another piece lies
 // between the wall and the manager's car.
 fn with_clutter_hanging(stack: [Kind], lying: Kind) -> Yard {
-  job = generate(12)
-  heap = job.heap + [at(18.4, lying)] + stack.map(kind => at(2.0, kind))
-  var operator = Operator(Job { ..job, heap })
+  heap = generate(12).job.heap + [at(18.4, lying)] + stack.map(kind => at(2.0, kind))
+  var operator = Operator.on_shift(12, heap: heap)
   operator.lift(2.0, 100, height: 9.5)
   operator.go(26.0, 9.5, within: 1.0)
   operator.yard
@@ -230,7 +228,7 @@ test "however the crane was moving when the load came, it doesn't set off the al
   }
 
   // The player can't go back in the ending, and a car that hangs was never left alone.
-  if yard.loads_come == 1 or yard.is_ending() or yard.magnet.chains.holds(0) { return }
+  if yard.loads_come() == 1 or yard.is_ending() or yard.magnet.chains.holds(0) { return }
   is_excused = would_alarm_anyway(yard) or yard.pieces.any(piece => is_flying(yard, piece))
   yard.take_load_again()
   for _ in 0..300 { _ = yard.step(Levers {}, lurches[2].current) }
@@ -241,7 +239,7 @@ test "however the crane was moving when the load came, it doesn't set off the al
 fn Yard.retake_next_load(edit self, levers: Levers, current: Percent) {
   @crush_blue_one(current: current)
   for _ in 0..120 { _ = @step(levers, current) }
-  expect @loads_come == 2
+  expect @loads_come() == 2
   @take_load_again()
 }
 
@@ -260,7 +258,7 @@ fn Yard.expect_to_hang_still(edit self) {
 }
 
 test "a crane that was still and in the clear comes back to the same place" {
-  var yard = Yard(generate(12))
+  var yard = shift_yard(12)
   yard.head_for(20.0, 5.0, 50, 2)
   yard.take_load_again()
   expect (yard.magnet_body().position - Vector { x: 3.0, y: 7.5 }).length() < 0.01
@@ -275,7 +273,7 @@ test "a crane that was still and in the clear comes back to the same place" {
 
 test "a lopsided chain that was swinging comes back hanging still, straight below the trolley" {
   heap: List<Placement> = [at(22.8, :washer), at(21.0, :girder), at(19.3, :crate)]
-  var operator = Operator(Job { ..generate(12), heap: [heap[0], heap[2], heap[1]] })
+  var operator = Operator.on_shift(12, heap: [heap[0], heap[2], heap[1]])
   operator.lift(20.5, 100, height: 8.0)
   operator.go(28.0, 8.0)
   var yard = operator.yard
@@ -289,7 +287,7 @@ test "a magnet that would be inside the manager's car is raised half a meter cle
   // The car's roof is 1.42 meters up, and the magnet's face is 0.3 below its middle. The field ends
   // 4.9 meters from a point that's just above that face.
   (current, lowest) = each((Percent(0), 2.22), (Percent(1), 6.57))
-  var yard = Yard(generate(12))
+  var yard = shift_yard(12)
   yard.head_for(28.0, 9.0, 0, 12)
   yard.head_for(28.0, 1.0, 0, 8)
   yard.crush_blue_one(current: current)
@@ -303,7 +301,7 @@ test "a magnet that would be inside the manager's car is raised half a meter cle
 
 test "a piece that was riding on the magnet comes back on it, and so does one on that piece" {
   heap: List<Placement> = [at(22.3, :managers_car), at(1.0, :crate), at(2.0, :pipe)]
-  var yard = Yard(Job { ..generate(12), heap })
+  var yard = Operator.on_shift(12, heap: heap).yard
   yard.head_for(28.0, 7.0, 0, 30)
   yard.let_fall(1, 28.0, 7.85)
   yard.let_fall(2, 28.0, 8.48)
@@ -314,7 +312,7 @@ test "a piece that was riding on the magnet comes back on it, and so does one on
 }
 
 test "a load that's too wide to hang straight at the end of the yard leans on that end" {
-  var operator = Operator(Job { ..generate(12), heap: [at(21.0, :girder)] })
+  var operator = Operator.on_shift(12, heap: [at(21.0, :girder)])
   operator.lift(21.0, 60, height: 7.0)
   operator.go(28.0, 7.0)
   var yard = operator.yard

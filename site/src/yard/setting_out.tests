@@ -1,7 +1,6 @@
 // Players know the jobs' heaps and share shifts by number, so no piece may land anywhere new.
 import ../rules/shifts { ShiftNumber }
 import ./jobs
-import ./night_shift
 import ./operator { Operator }
 import ./overtime
 import ./yard { Yard }
@@ -33,7 +32,7 @@ test "forty heaps of overtime land where they always have" {
 
 // Each car is lifted at full current and crushed with all that comes with it.
 fn as_each_load_came(number: ShiftNumber) -> List<Yard> {
-  var operator = Operator(night_shift.generate(number)), yards = List<Yard>()
+  var operator = Operator.on_shift(number), yards = List<Yard>()
   for _ in 0..6 {
     operator.await_load()
     yards.push(operator.yard)

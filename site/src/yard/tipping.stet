@@ -9,22 +9,23 @@ const tipping_speed = 7.0
 
 // Whether a night shift has had a blue one crushed, and has another to come.
 pub fn Yard.awaits_load(self) -> Bool {
-  @job.shift is not none and @blue_one() is none and not @is_ending()
+  @shift is not none and @blue_one() is none and not @is_ending()
 }
 
 fn Yard.bring_next_load(edit self, edit events: List<Event>) {
-  shift = @job.shift else return
-  if not @awaits_load() { return }
-  if @steps_waited < steps_between_loads or not @is_crane_right_of_wall() {
-    @steps_waited += 1
+  proved require @awaits_load()
+
+  edit shift = @shift else never
+  if shift.steps_waited < steps_between_loads or not is_right_of_wall(@world, @magnet.chains) {
+    shift.steps_waited += 1
     return
   }
 
   count = @pieces.size
-  tip(shift.loads[@loads_come], edit @pieces, edit @world)
-  @loads_come += 1
-  @steps_waited = 0
-  @as_load_came = Snapshot { world: @world, magnet: @magnet }
+  tip(shift.loads[shift.loads_come], edit @pieces, edit @world)
+  shift.loads_come += 1
+  shift.steps_waited = 0
+  shift.as_load_came = Snapshot { world: @world, magnet: @magnet }
 
   // Each load resets the alarm, from where the manager's car now stands.
   @alarm_went_off = false
@@ -34,9 +35,9 @@ fn Yard.bring_next_load(edit self, edit events: List<Event>) {
   }
 }
 
-fn Yard.is_crane_right_of_wall(self) -> Bool {
-  ids = [@world.cable.body] + @magnet.chains.links.map(link => link.piece.id)
-  ids.all(id => area.around(@world.bodies[id]).left >= layout.wall_right)
+fn is_right_of_wall(world: World, chains: Chains) -> Bool {
+  ids = [world.cable.body] + chains.links.map(link => link.piece.id)
+  ids.all(id => area.around(world.bodies[id]).left >= layout.wall_right)
 }
 
 // Puts a load down left of the wall, on whatever lies there.

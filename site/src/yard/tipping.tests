@@ -1,5 +1,4 @@
-import ../rules/shifts { ShiftNumber }
-import ./night_shift { generate, loads_of }
+import ./night_shift { loads_of }
 import ./operator { Operator }
 import ./placement { at }
 
@@ -8,20 +7,20 @@ test "crushing a blue one brings the next load two seconds later, and the clock 
   for load in 1..=5 {
     yard.crush_blue_one()
     _ = yard.idle(119)
-    expect yard.loads_come == load and yard.blue_one() is none
+    expect yard.loads_come() == load and yard.blue_one() is none
     expect yard.idle(1).count(event => event is :bumped(_, _)) >= 5
-    expect yard.loads_come == load + 1 and yard.blue_one()?.kind == loads_of(12)[load].car
+    expect yard.loads_come() == load + 1 and yard.blue_one()?.kind == loads_of(12)[load].car
   }
 
   expect not yard.is_ending() and yard.seconds() == 20 and yard.receipt().total() == 2500
 }
 
 test "a load waits until the whole magnet is right of the wall" {
-  var yard = Yard(generate(12))
+  var yard = shift_yard(12)
   yard.crush_blue_one()
   yard.head_for(16.0, 8.0, 0, 20)
-  expect yard.loads_come == 1
-  while yard.loads_come == 1 {
+  expect yard.loads_come() == 1
+  while yard.loads_come() == 1 {
     expect area.around(yard.magnet_body()).left < 17.3
     _ = yard.step(Levers { drive: 0.1 }, 0)
   }
@@ -31,7 +30,7 @@ test "a load waits until the whole magnet is right of the wall" {
 }
 
 test "a load waits for what hangs, too" {
-  var operator = Operator(Job { ..generate(12), heap: [at(21.0, :girder)] })
+  var operator = Operator.on_shift(12, heap: [at(21.0, :girder)])
   operator.lift(21.0, 60, height: 9.0)
   operator.go(18.8, 9.0)
 
@@ -39,9 +38,9 @@ test "a load waits for what hangs, too" {
   var yard = operator.yard
   yard.crush_blue_one(current: 60)
   yard.head_for(18.8, 9.0, 60, 5)
-  expect yard.loads_come == 1 and area.around(yard.magnet_body()).left > 17.3
+  expect yard.loads_come() == 1 and area.around(yard.magnet_body()).left > 17.3
   yard.head_for(20.0, 9.0, 60, 8)
-  expect yard.loads_come == 2
+  expect yard.loads_come() == 2
 
   // It's still on the magnet, though the load's bodies have been put in between the two.
   expect yard.magnet.chains.holds(0) and yard.body(yard.pieces[0]).position.y > 8.0
@@ -74,7 +73,7 @@ test "the sixth blue one stops the clock and ends the shift" {
   _ = yard.idle(60)
   yard.crush_blue_one()
   expect yard.is_ending() and yard.idle_to_the_end() >= 119
-  expect yard.receipt().seconds == 21 and yard.receipt().total() == 3000 and yard.loads_come == 6
+  expect yard.receipt().seconds == 21 and yard.receipt().total() == 3000 and yard.loads_come() == 6
 }
 
 test "at 4:00 the clock stops, and a blue one that falls in during the ending still counts" {
@@ -90,7 +89,7 @@ test "at 4:00 the clock stops, and a blue one that falls in during the ending st
   yard.drop_in(yard.blue_one() else panic("there's no blue one"), 6.0)
   _ = yard.idle_to_the_end()
   paper = yard.receipt()
-  expect paper.seconds == 240 and paper.total() == 2000 and yard.loads_come == 4
+  expect paper.seconds == 240 and paper.total() == 2000 and yard.loads_come() == 4
 }
 
 test "clocking out ends a shift with the clock running, and calls off the load that was due" {
@@ -98,7 +97,7 @@ test "clocking out ends a shift with the clock running, and calls off the load t
   yard.crush_blue_one()
   _ = yard.idle(119)
   yard.clock_out()
-  expect yard.idle_to_the_end() == 120 and yard.loads_come == 1 and yard.receipt().seconds == 14
+  expect yard.idle_to_the_end() == 120 and yard.loads_come() == 1 and yard.receipt().seconds == 14
 }
 
 test "crushing the manager's car ends a shift with the clock running" {
@@ -114,7 +113,7 @@ test "the alarm costs once a load, and each load resets it from where the car th
   expect yard.bump_the_manager(-0.5) == 1 and yard.bump_the_manager(-0.5) == 0
   expect yard.receipt().total() == -150
   clear_loads(edit yard, 1)
-  expect yard.loads_come == 2 and not yard.alarm_went_off
+  expect yard.loads_come() == 2 and not yard.alarm_went_off
   expect yard.bump_the_manager(0.19) == 0 and yard.receipt().total() == 350
   expect yard.bump_the_manager(0.02) == 1 and yard.bump_the_manager(0.5) == 0
   yard.clock_out()
@@ -208,7 +207,7 @@ test "however a shift is driven, its joints hold and each piece is in the yard o
   lurches: [Lurch; 3],
 ) {
   set_time_limit(3m)
-  var yard = Yard(generate(number))
+  var yard = shift_yard(number)
   for lurch in lurches {
     if yard.blue_one() is not none { yard.crush_blue_one(current: lurch.current) }
 

@@ -6,16 +6,18 @@ import ../rules/chains { Chains }
 import ../rules/crusher { Crusher }
 import ../rules/pieces { Percent, Piece }
 import ../rules/receipt { Receipt }
-import ../rules/shifts { loads_in_a_shift, seconds_in_a_shift }
+import ../rules/shifts { ShiftNumber, loads_in_a_shift, seconds_in_a_shift }
 import ./area
 import ./crane { Levers }
 import ./job { Job }
 import ./layout
 import ./load { Load }
 import ./magnet { Magnet, is_gone, is_laid_out, is_pinned }
+import ./night_shift { ShiftPlan }
 import ./placement { Placement, heap_bodies, load_bodies }
 import ./steadying { has_all_carried, is_still }
 
+part shift
 part tipping
 part retaking
 
@@ -43,23 +45,20 @@ pub type Event =
 // The world's bodies are the pieces, then the magnet, and then the walls. `parked_at` is where each
 // piece was when the alarm was last set, `ending` counts the steps since the job was finished or
 // given up, and `steps_at_rest` counts those since a loose piece was last moving, or over the pit.
-// Only a night shift has loads. `steps_waited` counts the steps since the crusher took its latest
-// blue one, and `as_load_came` is what taking the present load again goes back to.
+// It's a night shift just when it has a `shift`.
 pub type Yard {
   pub readonly job: Job,
   pub readonly pieces: List<Piece>,
   pub readonly world: World,
   pub readonly magnet: Magnet = Magnet {},
   pub readonly crusher: Crusher = Crusher(),
-  pub readonly loads_come: Size = 0,
   pub readonly alarm_went_off: Bool = false,
   alarms: Int = 0,
   parked_at: List<Vector>,
   steps: Int = 0,
   ending: Int? = none,
   steps_at_rest: Int = 0,
-  steps_waited: Int = 0,
-  as_load_came: Snapshot?,
+  pub readonly shift: Shift? = none,
 }
   claim is_laid_out(@pieces, @world) and is_pinned(@pieces, @world, @magnet.chains)
 
@@ -67,51 +66,21 @@ pub type Yard {
   claim every piece in @pieces { is_gone(@world, piece.id) == @crusher.has(piece.id) }
   claim every piece in @crusher.crushed { @pieces.has(piece) }
 
-  // A night shift has had a blue one with each of its loads, and never has two in the yard.
-  claim @loads_come <= 6 and (@loads_come == 0) == (@job.shift is none)
-  claim if @job.shift is not none {
-    @pieces.count(piece => piece.is_blue()) == @loads_come and every one in @pieces {
-      every other in @pieces {
-        if one != other and one.is_blue() and other.is_blue() {
-          is_gone(@world, one.id) or is_gone(@world, other.id)
-        }
-      }
-    }
-  }
-
-  claim if @job.shift is not none { @steps <= 4 * 60 * 60 }
-
-  // A night shift can always go back, to a yard that has every piece that's still in play.
-  claim (@as_load_came is none) == (@job.shift is none)
-  claim if @as_load_came is some(then) {
-    is_laid_out(@pieces, then.world)
-      and is_pinned(@pieces, then.world, then.magnet.chains)
-      and every piece in @pieces {
-        if is_gone(then.world, piece.id) { @crusher.has(piece.id) }
-      }
-  }
-
   // The alarm is charged for once in a job, or once a load.
-  claim if @alarm_went_off {
-    1 <= @alarms <= max(@loads_come, 1)
-  } else {
-    0 <= @alarms < max(@loads_come, 1)
+  claim 0 <= @alarms - (if @alarm_went_off { 1 } else { 0 }) < (@shift?.loads_come else 1)
+
+  claim if @shift is some(shift) {
+    @steps <= 4 * 60 * 60
+      and shift.has_brought_blue_ones(@pieces, @world)
+      and shift.as_load_came.fits(@pieces, @crusher)
   }
 
 pub fn Yard.new(job: Job) -> Yard {
-  claim if job.shift is none { result.pieces.size == job.heap.size }
-  claim if job.shift is some(shift) {
-    result.loads_come == 1
-      and result.pieces[job.heap.size..].map(piece => piece.kind)
-        == [shift.loads[0].car] + shift.loads[0].clutter
-  }
-
+  claim result.shift is none and result.pieces.size == job.heap.size
   claim result.crusher.crushed.is_empty()
   claim not result.is_ending() and not result.alarm_went_off
-  claim if job.shift is not none { result.would_go_back_to_now() }
 
   count = job.heap.size
-  var pieces = pieces_of(job.heap, 0)
   walls = job.walls()
   bodies = heap_bodies(job.heap, walls) + [crane.new_magnet()] + walls
   prove bodies.size > count
@@ -122,11 +91,8 @@ pub fn Yard.new(job: Job) -> Yard {
   }
 
   prove every id in 0..count { not is_gone(world, id) }
-  if job.shift is some(shift) { tip(shift.loads[0], edit pieces, edit world) }
-  loads_come = if job.shift is none { 0 } else { 1 }
   parked_at = world.bodies.map(body => body.position)
-  as_load_came = job.shift.map(_ => Snapshot { world, magnet: Magnet {} })
-  Yard { job, pieces, loads_come, parked_at, as_load_came, world }
+  Yard { job, pieces: pieces_of(job.heap, 0), parked_at, world }
 }
 
 fn pieces_of(placements: [Placement], first_id: Size) -> List<Piece> {
@@ -146,25 +112,11 @@ pub fn Yard.blue_one(self) -> Piece? {
 
 // Moves everything on by a sixtieth of a second.
 pub fn Yard.step(edit self, levers: Levers, current: Percent) -> List<Event> {
-  claim if @job.shift is none or @is_ending() { @pieces == old @pieces }
-  claim @pieces[..old @pieces.size] == old @pieces
-
-  // What comes is the shift's next load, whatever has been done in the yard.
   claim identical(@job, old @job)
-  claim if @loads_come == old @loads_come {
-    @pieces == old @pieces
+  claim if old @shift is none {
+    is_step_of_a_job(old self, self)
   } else {
-    @job.shift is some(shift)
-      and @loads_come == old @loads_come + 1
-      and @pieces[old @pieces.size..].map(piece => piece.kind)
-        == [shift.loads[old @loads_come].car] + shift.loads[old @loads_come].clutter
-  }
-
-  // What a night shift goes back to is the yard as the latest load came.
-  claim if @loads_come == old @loads_come {
-    identical(@as_load_came, old @as_load_came)
-  } else {
-    @would_go_back_to_now()
+    is_step_of_a_shift(old self, self)
   }
 
   // The crusher takes every piece that ends the step among its teeth, and no other. It gives
@@ -193,32 +145,8 @@ pub fn Yard.step(edit self, levers: Levers, current: Percent) -> List<Event> {
   claim @magnet.chains.current
     == if (old self).takes_orders() { current } else { old @magnet.chains.current }
 
-  // The alarm is charged for as it goes off, and only the next load resets it.
+  // The alarm is charged for as it goes off.
   claim if old @alarm_went_off { @alarms == old @alarms } else { 0 <= @alarms - old @alarms <= 1 }
-  claim @alarm_went_off
-    == (@loads_come == old @loads_come and (old @alarm_went_off or @alarms > old @alarms))
-
-  // In a job, only crushing the blue one stops the clock and begins the ending.
-  claim if @job.shift is none and @crusher.crushed.any(piece => piece.is_blue()) {
-    @is_ending() and @steps == old @steps
-  }
-
-  claim if @job.shift is none and not @crusher.crushed.any(piece => piece.is_blue()) {
-    @is_ending() == (old self).is_ending() and @steps == old @steps + 1
-  }
-
-  // In a night shift, the clock is stopped only by 4:00 and the sixth blue one. Those begin the
-  // ending, and so does crushing the manager's car.
-  claim if @job.shift is not none {
-    is_cleared = @loads_come == 6 and every piece in @pieces {
-      if piece.is_blue() { @crusher.has(piece.id) }
-    }
-
-    is_car_crushed = any piece in @crusher.crushed { piece.kind == :managers_car }
-    @steps == (if is_cleared { old @steps } else { min(old @steps + 1, 4 * 60 * 60) })
-      and @is_ending()
-        == ((old self).is_ending() or is_cleared or is_car_crushed or @steps == 4 * 60 * 60)
-  }
 
   // Nothing puts off an ending.
   claim if @is_ending() { @ending == some(((old @ending) else 0) + 1) }
@@ -249,9 +177,20 @@ pub fn Yard.step(edit self, levers: Levers, current: Percent) -> List<Event> {
     events.push(:alarm)
   }
 
-  @keep_time()
-  @bring_next_load(edit events)
+  if @shift is none { @run_clock() } else { @run_shift(edit events) }
+  @count_toward_the_end()
   events
+}
+
+// No piece comes, and the alarm isn't reset. Only crushing the blue one stops the clock, and that
+// begins the ending.
+spec fn is_step_of_a_job(before: Yard, after: Yard) -> Bool {
+  is_done = any piece in after.crusher.crushed { piece.is_blue() }
+  after.shift is none
+    and after.pieces == before.pieces
+    and after.alarm_went_off == (before.alarm_went_off or after.alarms > before.alarms)
+    and after.steps == before.steps + (if is_done { 0 } else { 1 })
+    and after.is_ending() == (before.is_ending() or is_done)
 }
 
 fn Yard.crush(edit self, edit events: List<Event>) {
@@ -286,21 +225,13 @@ fn Yard.trips_alarm(self, piece: Piece) -> Bool {
   })
 }
 
-// Whether the last blue one has been crushed, or a night shift's time is up.
-fn Yard.has_clock_stopped(self) -> Bool {
-  if @job.shift is none { return @crusher.crushed.any(piece => piece.is_blue()) }
-  is_cleared = @loads_come == loads_in_a_shift and @blue_one() is none
-  is_cleared or @steps >= seconds_in_a_shift * steps_a_second
+fn Yard.run_clock(edit self) {
+  proved require @shift is none
+
+  if @crusher.crushed.any(piece => piece.is_blue()) { @clock_out() } else { @steps += 1 }
 }
 
-// Crushing the manager's car ends a night shift, though not a job.
-fn Yard.is_sent_home(self) -> Bool {
-  @job.shift is not none and @crusher.crushed.any(piece => piece.kind == :managers_car)
-}
-
-fn Yard.keep_time(edit self) {
-  if not @has_clock_stopped() { @steps += 1 }
-  if @has_clock_stopped() or @is_sent_home() { @clock_out() }
+fn Yard.count_toward_the_end(edit self) {
   @ending = @ending.map(steps => steps + 1)
   @steps_at_rest = if @pieces.any(piece => @may_yet_fall_in(piece)) {
     0

@@ -1,5 +1,4 @@
 import ../rules/pieces { Kind }
-import ../rules/shifts { ShiftNumber }
 import ./job { Block }
 import ./field
 import ./jobs
@@ -49,9 +48,13 @@ fn Yard.crush_blue_one(edit self, current: Percent = 0) {
   @feed_crusher(@blue_one() else panic("there's no blue one"), current: current)
 }
 
+fn shift_yard(number: ShiftNumber) -> Yard { Yard.for_shift(generate(number)) }
+
+fn Yard.loads_come(self) -> Int { @shift?.loads_come else panic("it isn't a night shift") }
+
 // The crane takes ten seconds to get over the crusher.
 fn with_crane_clear(number: ShiftNumber) -> Yard {
-  var yard = Yard(generate(number))
+  var yard = shift_yard(number)
   yard.head_for(28.0, 8.0, 0, 10)
   yard
 }
