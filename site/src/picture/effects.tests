@@ -1,7 +1,7 @@
 import ../yard/jobs
 
 test "however much happens at once, the sparks are limited and soon gone" {
-  yard = Yard(jobs.all[0])
+  yard = Yard(jobs.first_day)
   var effects = Effects()
   for piece in yard.pieces { effects.add(:crushed(piece, xy(28.0, -1.3)), yard) }
   for _ in 0..100 { effects.add(:bumped(xy(5.0, 0.0), 9.0), yard) }

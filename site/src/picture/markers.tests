@@ -11,14 +11,14 @@ fn marked(yard: Yard, trolley_x: F64) -> List<(Subject, Side)> {
 }
 
 test "on a phone, First day marks what's out of view, and a wide canvas marks nothing" {
-  yard = Yard(jobs.all[0])
+  yard = Yard(jobs.first_day)
   expect marked(yard, 3.0) == [(:managers_car, :right), (:crusher, :right)]
   expect marked(yard, 28.0) == [(:blue_one, :left)]
   expect lay_out(yard, Camera(1100.0, 414.0, each(3.0, 28.0)).view()).is_empty()
 }
 
 test "a marker goes as soon as any part of its subject is in view" {
-  yard = Yard(jobs.all[0])
+  yard = Yard(jobs.first_day)
 
   // The view reaches 8.5 meters each way. The manager's car begins at 19.45, the crusher's wall is
   // at 24.6, and the blue one ends at 9.7.
@@ -31,11 +31,12 @@ test "a marker goes as soon as any part of its subject is in view" {
 test "a marker follows its piece, and a crushed piece has none" {
   (x, subject, other) =
     each((7.7, Subject.blue_one, Subject.managers_car), (21.3, :managers_car, :blue_one))
-  var operator = Operator(jobs.all[0])
+  var operator = Operator(jobs.first_day)
   operator.lift(x, 60)
   operator.go(28.0, 7.0)
   expect marked(operator.yard, 3.0).has((subject, :right))
-  operator.deliver()
+  operator.dial(0)
+  operator.wait(10)
   left = marked(operator.yard, 3.0) + marked(operator.yard, 28.0)
   expect not left.any(marker => marker.0 == subject) and left.any(marker => marker.0 == other)
 }

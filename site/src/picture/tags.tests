@@ -22,7 +22,7 @@ fn expect_clear(tags: [Tag], yard: Yard) {
 }
 
 test "in Hangers-on, the radiator and the car have tags within a meter, and clear of the cog" {
-  var operator = Operator(jobs.all[1])
+  var operator = Operator(jobs.hangers_on)
   operator.lift(8.7, 100)
   operator.steady()
   yard = operator.yard
@@ -34,7 +34,7 @@ test "in Hangers-on, the radiator and the car have tags within a meter, and clea
 }
 
 test "in Hangers-on, the tags read 80% and 30% at any current that keeps the radiator" {
-  var operator = Operator(jobs.all[1])
+  var operator = Operator(jobs.hangers_on)
   operator.lift(8.7, 100)
   for current in [Percent(100), 85, 84] {
     operator.dial(current)
@@ -59,7 +59,7 @@ test "whatever is lifted and however it's swung, no tag covers a hanging piece o
   lurches: [(u8, u8); 3],
 ) {
   set_time_limit(2m)
-  var operator = Operator(jobs.all[pick % 7])
+  var operator = Operator(jobs.all[pick % jobs.all.size])
   operator.lift(4.0 + F64(grab % 22) / 2.0, 100)
   var yard = operator.yard
   for (x, y) in lurches {

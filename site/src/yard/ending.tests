@@ -1,4 +1,4 @@
-import ./job { Block }
+import ./job { Block, blue_car, job_of }
 import ./jobs
 import ./operator { Operator }
 
@@ -13,7 +13,7 @@ test "crushing the blue one stops the clock, and the job waits for what's still 
 }
 
 test "the job waits for a car that's been thrown at the crusher from far off" {
-  var operator = Operator(jobs.all[0])
+  var operator = Operator(jobs.first_day)
   operator.lift(7.7, 42, height: 9.0)
   operator.go(17.0, 9.0)
   var yard = operator.yard
@@ -48,14 +48,8 @@ test "a piece at the top of its flight isn't taken to be at rest" {
 }
 
 test "a piece that's lodged over the pit is given the whole eight seconds to fall" {
-  var yard = Yard(Job {
-    title: "",
-    brief: "",
-    par: 30,
-    heap: [Placement { kind: :crate, x: 28.0 }],
-    blocks: [Block { left: 27.0, right: 29.0, height: 1.0 }],
-  })
-
+  ledge = Block { left: 27.0, right: 29.0, height: 1.0 }
+  var yard = Yard(job_of([Placement { kind: :crate, x: 28.0 }], blocks: [ledge]))
   yard.clock_out()
   expect yard.idle_to_the_end() == 480 and kinds_on(yard).is_empty()
 }
@@ -73,7 +67,7 @@ test "a job ends after eight seconds, even if a piece never stops falling" {
 }
 
 test "however late in the ending the current is cut, the car isn't left in mid-air" {
-  var operator = Operator(Job { title: "", brief: "", par: 30, heap: [blue_car, spare_tire] })
+  var operator = Operator(job_of([blue_car, spare_tire]))
   operator.lift(7.7, 60, height: 9.0)
   operator.go(28.0, 9.0)
   var yard = operator.yard

@@ -2,7 +2,7 @@
 import ./job { Block, Job }
 import ./placement { at, in_mud }
 
-const first_day = Job {
+pub const first_day = Job {
   title: "First day",
   brief: "Put the blue hatchback in the crusher. Go high over the shiny car. That one's mine.",
   par: 40,
@@ -13,7 +13,7 @@ const first_day = Job {
   ],
 }
 
-const hangers_on = Job {
+pub const hangers_on = Job {
   title: "Hangers-on",
   brief: "It's sunk in the mud, so you'll need a lot of current, and half the yard will come up with it. Then ease off until only the car is left.",
   par: 55,
@@ -35,7 +35,7 @@ const hangers_on = Job {
   ],
 }
 
-const bottom_of_the_pile = Job {
+pub const bottom_of_the_pile = Job {
   title: "Bottom of the pile",
   brief: "The blue sedan is under there somewhere. Put the others down wherever you like, so long as it isn't the crusher or my car.",
   par: 100,
@@ -47,7 +47,7 @@ const bottom_of_the_pile = Job {
   ],
 }
 
-const reserved_parking = Job {
+pub const reserved_parking = Job {
   title: "Reserved parking",
   brief: "Somebody left a van right behind me, and my handbrake's off. Use no more current than it takes, and go straight up.",
   par: 50,
@@ -58,7 +58,7 @@ const reserved_parking = Job {
   ],
 }
 
-const gone_fishing = Job {
+pub const gone_fishing = Job {
   title: "Gone fishing",
   brief: "The magnet won't fit down there after the blue safe. A girder would, and steel passes the pull along.",
   tip: "Take the girder by its top, and lower it onto the safe with plenty of current.",
@@ -76,7 +76,7 @@ const gone_fishing = Job {
   ],
 }
 
-const no_ferrous = Job {
+pub const no_ferrous = Job {
   title: "No ferrous",
   brief: "It's fiberglass, so the magnet won't lift it. But the magnet weighs more than a ton. Clear the runway first.",
   tip: "Move the steel out of the way, and then shove the dinghy in with the magnet.",
@@ -88,7 +88,7 @@ const no_ferrous = Job {
   ],
 }
 
-const friday_afternoon = Job {
+pub const friday_afternoon = Job {
   title: "Friday afternoon",
   brief: "Mud, clutter, a wall, and me parked on the edge of the crusher. One more and we can all go home.",
   par: 120,

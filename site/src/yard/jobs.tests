@@ -61,7 +61,7 @@ test "Gone fishing" {
   operator.go(28.0, 10.0)
   expect advice(operator.yard) == "Over the crusher, ease below 52% to drop only the blue one."
   operator.dial(48)
-  operator.finish()
+  operator.await_receipt()
   expect is_perfect(operator)
 }
 
@@ -72,7 +72,7 @@ test "No ferrous" {
   operator.go(13.2, 3.0)
   operator.go(13.2, 0.6)
   operator.go(26.0, 0.6)
-  operator.finish()
+  operator.await_receipt()
   expect is_perfect(operator)
 }
 
@@ -91,8 +91,8 @@ test "Friday afternoon" {
 }
 
 test "each job has one blue piece, and stays quiet while the crane is left alone" {
-  var operator = Operator(all[each(0..7)])
-  operator.finish()
+  var operator = Operator(each(all))
+  operator.wait(10)
   expect operator.yard.pieces.count(piece => piece.is_blue()) == 1
   expect not operator.yard.alarm_went_off and operator.yard.crusher.crushed.is_empty()
   expect operator.yard.world.bodies.all(body => body.velocity.length() < 0.02)

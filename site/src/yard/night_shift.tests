@@ -23,7 +23,7 @@ test "a shift starts with its first car in the mud, and stays quiet while the cr
   number: ShiftNumber,
 ) {
   var operator = Operator.on_shift(number)
-  operator.finish()
+  operator.wait(10)
   (yard, load) = (operator.yard, loads_of(number)[0])
   expect yard.pieces.map(piece => piece.kind) == [Kind.managers_car, load.car] + load.clutter
   expect yard.pieces.filter(piece => piece.is_blue()) == [yard.pieces[1]]
@@ -57,7 +57,7 @@ test "with a player's controls, shift 1 can be cleared for $3,000 inside 4:00" {
     operator.drop_off()
   }
 
-  operator.finish()
+  operator.await_receipt()
   paper = operator.yard.receipt()
   expect operator.yard.is_over() and paper.total() == 3000 and paper.lines.size == 6
   expect paper.seconds < 240

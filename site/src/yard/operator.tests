@@ -44,6 +44,11 @@ fn Operator.has_arrived(self, target: Vector, within: F64) -> Bool {
   has_landed or (is_steady and (magnet.position - target).length() < within * 2.0)
 }
 
+// Leaves the levers alone.
+pub fn Operator.wait(edit self, seconds: Int) {
+  for _ in 0..seconds * 60 { _ = @yard.step(Levers {}, @current) }
+}
+
 // Turns the dial at 60% a second, and then waits a moment.
 pub fn Operator.dial(edit self, current: Percent) {
   while @current != current {
@@ -56,7 +61,7 @@ pub fn Operator.dial(edit self, current: Percent) {
 
 // Waits for ten seconds, by when a small swing adds nothing to the load.
 pub fn Operator.steady(edit self) {
-  for _ in 0..600 { _ = @yard.step(Levers {}, @current) }
+  @wait(10)
   expect @yard.magnet.chains.strain == 100
 }
 
@@ -80,7 +85,7 @@ pub fn Operator.set_down(edit self, x: F64, height: F64 = 7.0) {
 pub fn Operator.deliver(edit self, height: F64 = 7.0) {
   @go(28.0, height, within: 0.5)
   @dial(0)
-  @finish()
+  @await_receipt()
 }
 
 // Drops the load in the crusher, and waits until the blue one has gone.
@@ -99,16 +104,19 @@ pub fn Operator.await_load(edit self) {
   }
 }
 
+// Waits for the job to be over, which has to be within ten seconds.
+pub fn Operator.await_receipt(edit self) {
+  for _ in 0..600 {
+    if not @yard.is_over() { _ = @yard.step(Levers {}, @current) }
+  }
+
+  expect @yard.is_over()
+}
+
 // Pulls the blue one out of the mud, and sheds what the cab says to.
 pub fn Operator.lift_blue_one(edit self) {
   @lift(@blue_one_x() - 0.3, 85, height: 8.0)
   @dip_as_advised()
-}
-
-pub fn Operator.finish(edit self) {
-  for _ in 0..600 {
-    if not @yard.is_over() { _ = @yard.step(Levers {}, @current) }
-  }
 }
 
 pub fn Operator.held(self) -> List<Text> {

@@ -3,7 +3,7 @@ import ./operator { Operator }
 test "a fresh load has one blue car, and harms nothing while the crane is left alone" (seed: u32) {
   set_time_limit(2m)
   var operator = Operator(generate(seed))
-  operator.finish()
+  operator.wait(10)
   yard = operator.yard
   expect yard.pieces.count(piece => piece.is_blue() and piece.kind.has_iron) == 1
   expect not yard.alarm_went_off and yard.crusher.crushed.is_empty()

@@ -3,16 +3,12 @@ import ../rules/chains { heaped }
 import ../rules/pieces { Kind, Percent }
 import ./area
 import ./crane
-import ./job { Job }
+import ./job { blue_car, job_of }
 import ./jobs
 import ./operator { Operator }
 import ./placement { Placement }
 
-const blue_car = Placement { kind: :hatchback, x: 8.0, paint: :blue }
-
-fn operator_of(heap: [Placement]) -> Operator {
-  Operator(Job { title: "", brief: "", par: 30, heap })
-}
+fn operator_of(heap: [Placement]) -> Operator { Operator(job_of(heap)) }
 
 fn flags_of(operator: Operator) -> List<Text> {
   operator.yard.magnet.chains.flags().map(flag => "{flag.piece.name()} {flag.need}")
@@ -51,7 +47,7 @@ test "the cab doesn't say to drop a car that would land on the manager's" {
   operator.go(25.6, 6.0)
   expect advice(operator.yard) == "Steady it over the middle of the crusher."
   operator.dial(0)
-  operator.finish()
+  operator.await_receipt()
   expect operator.yard.alarm_went_off
 }
 
@@ -64,7 +60,7 @@ fn tries_each_drop(take yard: Yard, x: F64, height: F64) -> Bool {
     if advice(yard) != "Drop it!" or (last_try is some(last) and step < last + 60) { continue }
     last_try = step
     var operator = Operator { yard }
-    operator.finish()
+    operator.await_receipt()
     paper = operator.yard.receipt()
     expect paper.earns(:only_blue) and paper.alarms == yard.receipt().alarms
   }
@@ -120,7 +116,7 @@ test "the cab warns of a piece that's lying on the car" {
 // Lifts the car in Hangers-on, with a radiator and a cog at its back, and a drum and a spring at
 // its front.
 fn with_hangers_on() -> Operator {
-  var operator = Operator(jobs.all[1])
+  var operator = Operator(jobs.hangers_on)
   operator.lift(8.7, 100)
   operator.steady()
   operator
@@ -201,7 +197,7 @@ test "the cab doesn't say to move clear of a manager's car that's hanging too" {
 
 test "wherever a load is steadied, a dip that the cab calls for costs nothing" {
   set_time_limit(3m)
-  var operator = each(Operator(jobs.all[1]), Operator.on_shift(1), Operator.on_shift(12))
+  var operator = each(Operator(jobs.hangers_on), Operator.on_shift(1), Operator.on_shift(12))
   operator.lift(operator.blue_one_x() - 0.3, 100, height: 8.0)
   var dips = 0
   for x in 6..=30 {
@@ -210,7 +206,7 @@ test "wherever a load is steadied, a dip that the cab calls for costs nothing" {
     dips += 1
     var obedient = copy operator
     obedient.dip_as_advised()
-    obedient.finish()
+    obedient.wait(10)
     expect (x, obedient.yard.receipt().total()) == (x, 0)
   }
 
@@ -218,7 +214,7 @@ test "wherever a load is steadied, a dip that the cab calls for costs nothing" {
 }
 
 test "in Gone fishing, the girder's flag is where it falls once the safe has gone" {
-  var operator = Operator(jobs.all[4])
+  var operator = Operator(jobs.gone_fishing)
   operator.lift(6.5, 60, height: 8.5)
   operator.lift(13.0, 90, height: 10.0)
   operator.steady()

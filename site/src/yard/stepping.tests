@@ -1,5 +1,6 @@
 import ./jobs
 import ./operator { Operator }
+import ./job { blue_car, job_of }
 
 test "pieces are stacked in the order that they're listed" {
   yard = yard_of([blue_car, Placement { kind: :crate, x: 7.5 }])
@@ -28,8 +29,7 @@ test "the teeth are 1.3 meters down" {
 }
 
 test "a piece that's lowered into the teeth is taken off the magnet, and listed once" {
-  heap: List<Placement> = [Placement { kind: :girder, x: 3.0, degrees: 90.0 }]
-  var operator = Operator(Job { title: "", brief: "", par: 30, heap })
+  var operator = Operator(job_of([Placement { kind: :girder, x: 3.0, degrees: 90.0 }]))
   operator.lift(3.0, 100)
   operator.go(28.0, 6.0)
   expect operator.held() == ["girder"]
@@ -69,7 +69,7 @@ test "the magnet drags the manager's car from a distance, which sets off the ala
 }
 
 test "a magnet that's sent down after the blue safe stays out of the shaft, and comes back up" {
-  var yard = Yard(jobs.all[4])
+  var yard = Yard(jobs.gone_fishing)
   x = each(12.5, 12.8, 13.5)
   yard.head_for(x, 6.0, 0, 15)
   yard.head_for(x, 0.5, 100, 8)
@@ -110,7 +110,7 @@ test "a magnet that's lowered onto any part of any wall never gets between two, 
 }
 
 test "a magnet that has been flung into the shaft on its side can be pulled out" {
-  var yard = Yard(jobs.all[4])
+  var yard = Yard(jobs.gone_fishing)
   yard.head_for(13.0, 4.5, 0, 15)
   yard.let_fall(yard.world.cable.body, 13.0, 2.2)
   yard.world.bodies[yard.world.cable.body].angle = each(-1.2, 1.2)
@@ -122,7 +122,7 @@ test "however it's driven, only a chain keeps a piece up, the receipt is right a
   lurches: [Lurch; 12],
 ) {
   set_time_limit(2m)
-  var yard = Yard(jobs.all[pick % 7])
+  var yard = Yard(jobs.all[pick % jobs.all.size])
   var steps_aloft = List.filled(yard.pieces.size, 0)
   for lurch in lurches {
     target = Vector { x: F64(lurch.x % 32), y: F64(lurch.y % 8) }

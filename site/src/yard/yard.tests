@@ -1,11 +1,11 @@
 // What the tests of the yard's parts share. These can reach into a yard, as no player could.
 import ../rules/pieces { Kind }
 import ./field
+import ./job { blue_car, job_of }
 import ./night_shift { generate }
 
-fn yard_of(heap: [Placement]) -> Yard { Yard(Job { title: "", brief: "", par: 30, heap }) }
+fn yard_of(heap: [Placement]) -> Yard { Yard(job_of(heap)) }
 
-const blue_car = Placement { kind: :hatchback, x: 8.0, paint: :blue }
 const spare_tire = Placement { kind: :tire, x: 1.0 }
 
 fn Yard.idle(edit self, steps: Int) -> List<Event> {

@@ -1,0 +1,7 @@
+// Jobs that are made up for a test.
+
+pub const blue_car = Placement { kind: :hatchback, x: 8.0, paint: :blue }
+
+pub fn job_of(heap: [Placement], blocks: [Block] = []) -> Job {
+  Job { title: "", brief: "", par: 30, heap, blocks }
+}
