@@ -84,7 +84,7 @@ test "a key that's let go during a pause isn't still held afterward" {
   expect is_trolley_at(tab, 3.0)
 }
 
-test "Space drops the load, even when a button has the focus" {
+test "Space drops everything, even when a button has the focus" {
   tab = start()
   tab.type("Current", "60")
   tab.focus("Pause")

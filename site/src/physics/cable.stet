@@ -3,7 +3,7 @@ import ./body { Body }
 import ./softness { Pass, substep_seconds }
 import ./vector { Vector }
 
-// In newtons. This keeps a snagged load from being dragged through a wall.
+// In newtons. This keeps a snagged body from being dragged through a wall.
 const max_tension = 90_000.0
 
 // `eye` is where the cable is tied, as the body sees it. `payout` is how fast it's getting longer.

@@ -19,7 +19,7 @@ pub fn Link.holder(self) -> Holder {
 }
 
 // The weight of a piece and of everything that hangs below it.
-fn load(links: [Link], id: Size) -> Int {
+fn weight_borne(links: [Link], id: Size) -> Int {
   claim result == weight_on(links, id)
 
   links.sum(link => if link.chain.has(id) { link.piece.kind.weight } else { 0 })
@@ -69,15 +69,16 @@ pub fn Chains.new() -> Chains { Chains { links: [], current: 0, strain: 100 } }
 
 pub fn Chains.holds(self, id: Size) -> Bool { @links.any(link => link.piece.id == id) }
 
-// The least current at which a link bears its present load. It's over 100 if no current would do.
+// The least current at which a link bears the weight that it has now. It's over 100 if no current
+// would do.
 fn need(links: [Link], link: Link, strain: Strain) -> Int {
   claim result == least_current(links, link, strain)
   claim every current: Percent { (result <= current) == bears(links, link, current, strain) }
 
-  (load(links, link.piece.id) * strain).ceil_div(link.strength)
+  (weight_borne(links, link.piece.id) * strain).ceil_div(link.strength)
 }
 
-// The link that a piece would make with a holder, whether or not it could bear the load.
+// The link that a piece would make with a holder, whether or not it could bear the weight.
 pub fn Chains.link_to(self, piece: Piece, holder: Holder) -> Link? {
   claim if holder == :magnet {
     (result is not none) == (piece.kind.has_iron and not @holds(piece.id))

@@ -13,7 +13,7 @@ fn hung(pieces: [(Kind, Holder)]) -> Chains {
 
 fn ids(chains: Chains) -> List<Size> { chains.links.map(link => link.piece.id) }
 
-// What each link needs for its present load.
+// What each link needs for the weight that it has now.
 fn needs(chains: Chains) -> List<Int> {
   chains.links.map(link => need(chains.links, link, chains.strain))
 }

@@ -40,7 +40,7 @@ pub fn operate(edit world: World, levers: Levers) {
   claim is_built_alike(world, old world)
 
   drive(edit world.cable, levers.drive)
-  wind(edit world.cable, levers.hoist, world.cable.slack(world.bodies), is_tipping(world))
+  wind(edit world.cable, levers.hoist, world.cable.slack(world.bodies), is_toppling(world))
   damp_swing(edit world.bodies[world.cable.body], world.cable.top_velocity)
 }
 
@@ -52,20 +52,20 @@ fn drive(edit cable: Cable, lever: F64) {
   cable.top_velocity.x = ease(cable.top_velocity.x, wanted, trolley_acceleration)
 }
 
-// The winch stops paying out once the magnet has landed, and slips when its load is snagged.
-fn wind(edit cable: Cable, lever: F64, slack: F64, is_tipping: Bool) {
+// The winch stops paying out once the magnet has landed, and slips when what hangs is snagged.
+fn wind(edit cable: Cable, lever: F64, slack: F64, is_toppling: Bool) {
   wanted = (-lever * winch_speed).clamp(
     -stopping_speed(cable.length - shortest_cable, winch_acceleration),
     stopping_speed(longest_cable - cable.length, winch_acceleration),
   )
   cable.payout = ease(cable.payout, wanted, winch_acceleration)
-  if slack > most_slack or is_tipping { cable.payout = min(cable.payout, 0.0) }
+  if slack > most_slack or is_toppling { cable.payout = min(cable.payout, 0.0) }
   if slack < -most_slack { cable.length -= slack + most_slack }
 }
 
 // A magnet that lands with one end on a wall keeps its cable taut, by turning on its side. The
 // walls are the bodies that come after it.
-fn is_tipping(world: World) -> Bool {
+fn is_toppling(world: World) -> Bool {
   magnet = world.cable.body
   world.bodies[magnet].angle.cos() < steepest_landing.cos() and world.contacts.any(contact => {
     is_wall = contact.other(magnet) is some(other) and other > magnet
@@ -89,7 +89,7 @@ fn damp_swing(edit magnet: Body, trolley_velocity: Vector) {
 }
 
 // How much heavier the swing makes things feel. It's 0 at rest, and 1 at twice their weight.
-pub fn swing_load(world: World) -> F64 {
+pub fn swing_weight(world: World) -> F64 {
   magnet = world.bodies[world.cable.body]
   radius = world.cable.top - magnet.position
   speed = (magnet.velocity - world.cable.top_velocity).cross(radius.unit())

@@ -50,13 +50,13 @@ test "a sharp move sets off a swing, and driving toward the magnet catches it" {
   expect swing(world) > 1.0 and swing(caught) < 0.3
 }
 
-test "a swing adds to the load as it passes the bottom" {
+test "a swing adds to the weight as it passes the bottom" {
   var world = empty_yard()
-  expect swing_load(world) == 0.0
+  expect swing_weight(world) == 0.0
 
   // The magnet is 4.9 meters below the trolley, so this is 4.9² / (9.8 × 4.9).
   world.bodies[0].velocity = xy(4.9, 0.0)
-  expect swing_load(world).is_near(0.5, 0.001)
+  expect swing_weight(world).is_near(0.5, 0.001)
 }
 
 test "the magnet can be steered to a point" {

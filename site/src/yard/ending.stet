@@ -39,15 +39,16 @@ pub fn Yard.is_over(self) -> Bool {
   steps >= longest_ending or (steps >= shortest_ending and @steps_at_rest >= steps_to_come_to_rest)
 }
 
-// A piece can fly, slide or roll into the pit from anywhere in the yard.
+// A loose piece can fly, slide or roll into the pit from anywhere, unless it's stuck in the mud.
 fn Yard.may_yet_fall_in(self, piece: Piece) -> Bool {
   body = @body(piece)
-  is_loose = body.is_free() and not @magnet.chains.holds(piece.id)
-  is_loose and (body.is_moving() or layout.is_over_pit(body.position))
+  body.is_free()
+    and is_loose(piece.id, @world, @magnet.chains)
+    and (body.is_moving() or layout.is_over_pit(body.position))
 }
 
 // What `Yard.step` claims of the ending. Nothing puts it off, and it isn't over before its time is
-// up if a piece that's free to fall is moving, or is over the pit.
+// up if a loose piece that's out of the mud is moving, or is over the pit.
 spec fn keeps_to_its_ending(before: Yard, after: Yard) -> Bool {
   (if before.is_ending() { after.is_ending() })
     and (if after.is_ending() { after.ending == some((before.ending else 0) + 1) })

@@ -32,7 +32,7 @@ pub fn current_to_cling(chains: Chains, link: Link) -> Int {
   chains.need_with(link) + spare_current
 }
 
-// Steel that doesn't hang, and hasn't been crushed.
+// Steel that doesn't hang and hasn't been crushed, in the mud or out of it.
 pub spec fn is_loose_steel(piece: Piece, world: World, chains: Chains) -> Bool {
   piece.kind.has_iron
     and not chains.holds(piece.id)

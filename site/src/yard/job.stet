@@ -13,14 +13,14 @@ pub fn Block.shape(self) -> Polygon { polygon.between(@left, 0.0, @right, @heigh
 fn Block.body(self) -> Body { Body { ..Body.wall(@shape()), friction: 0.1 } }
 
 // `par` is the time to beat, in seconds. A job that isn't done by lifting the blue one straight up
-// has a `tip`, which the cab shows.
+// has a `hint`, which the cab shows.
 pub data Job {
   title: Text,
   brief: Text,
   par: Int,
   heap: List<Placement>,
   blocks: List<Block> = [],
-  tip: Text? = none,
+  hint: Text? = none,
 }
 
 pub fn Job.walls(self) -> List<Body> {

@@ -61,7 +61,7 @@ pub const reserved_parking = Job {
 pub const gone_fishing = Job {
   title: "Gone fishing",
   brief: "The magnet won't fit down there after the blue safe. A girder would, and steel passes the pull along.",
-  tip: "Take the girder by its top, and lower it onto the safe with plenty of current.",
+  hint: "Take the girder by its top, and lower it onto the safe with plenty of current.",
   par: 100,
   heap: [
     at(13.0, :safe, paint: :blue), at(21.5, :managers_car),
@@ -79,7 +79,7 @@ pub const gone_fishing = Job {
 pub const no_ferrous = Job {
   title: "No ferrous",
   brief: "It's fiberglass, so the magnet won't lift it. But the magnet weighs more than a ton. Clear the runway first.",
-  tip: "Move the steel out of the way, and then shove the dinghy in with the magnet.",
+  hint: "Move the steel out of the way, and then shove the dinghy in with the magnet.",
   par: 90,
   heap: [
     at(16.5, :dinghy, paint: :blue), at(4.9, :managers_car),

@@ -25,7 +25,7 @@ test "the car goes to the nearest ground that has room for the steel at its ends
   expect placements[0].is_in_mud and millimeters(placements)[..3] == [12465, 10375, 14405]
 }
 
-test "the car sinks wherever it fits, and lies loose at its spot if it fits nowhere" {
+test "the car sinks wherever it fits, and lies on top at its spot if it fits nowhere" {
   (bare_to, is_in_mud, x) = each((15.45, true, 13715), (15.4, false, 8000))
   placements = among([(0.0, 12.0), (3.0, 4.0), (bare_to, 17.0)])
   expect placements[0].is_in_mud == is_in_mud and millimeters(placements)[0] == x

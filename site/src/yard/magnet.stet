@@ -21,7 +21,7 @@ const steps_to_fall_clear = 45
 pub data Magnet {
   chains: Chains = Chains(),
   tugs: List<Tug> = [],
-  swing_load: F64 = 0.0,
+  swing_weight: F64 = 0.0,
   fallen: Map<Size, Int> = Map(),
   blocked: Map<Size, Int> = Map(),
 }
@@ -125,8 +125,8 @@ fn Magnet.shed(edit self, edit world: World, current: Percent) {
   }
 
   // A single jolt is smoothed away, so that only a real swing counts.
-  @swing_load += (crane.swing_load(world) - @swing_load) * 0.15
-  @chains.set_forces(current, (100.0 + 100.0 * @swing_load).to_int_clamped(low: 100, high: 400))
+  @swing_weight += (crane.swing_weight(world) - @swing_weight) * 0.15
+  @chains.set_forces(current, (100.0 + 100.0 * @swing_weight).to_int_clamped(low: 100, high: 400))
   for at, pin in world.pins {
     invariant every done in world.pins[..at] {
       not (is_gone(world, done.held) and @chains.holds(done.held))

@@ -67,7 +67,7 @@ test "a piece that's dragged from its pin is torn off, with all that hangs below
   expect scene.magnet.chains.links.size == left and scene.world.pins.size == left
 }
 
-test "a swing that adds half to the load counts in full, unless it's only a jolt" {
+test "a swing that adds half to the weight counts in full, unless it's only a jolt" {
   (steps, strain) = each((1, 107), (60, 150))
   var scene = bench([])
 
@@ -201,7 +201,7 @@ test "a car that the current can't quite take is pulled less than gravity pulls 
   expect 0.0 < tug.force < 800.0 * 9.8 and scene.magnet.chains.links.is_empty()
 }
 
-test "the top of a chain falls with its load, though it could have held on alone" {
+test "the top of a chain falls with what's below it, though it could have held on alone" {
   var scene = lifted([(:washer, 3.0, 0.5), (:washer, 3.0, 1.5)], 80)
   expect scene.magnet.chains.links.map(link => link.chain.size) == [1, 2]
 

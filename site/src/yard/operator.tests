@@ -59,7 +59,7 @@ pub fn Operator.dial(edit self, current: Percent) {
   for _ in 0..20 { _ = @yard.step(Levers {}, @current) }
 }
 
-// Waits for ten seconds, by when a small swing adds nothing to the load.
+// Waits for ten seconds, by when a small swing adds nothing to the weight.
 pub fn Operator.steady(edit self) {
   @wait(10)
   expect @yard.magnet.chains.strain == 100
@@ -73,7 +73,7 @@ pub fn Operator.lift(edit self, x: F64, current: Percent, height: F64 = 6.0) {
   @go(x, height, within: 0.6)
 }
 
-// Puts the load down at a place, and goes back up.
+// Puts what hangs down at a place, and goes back up.
 pub fn Operator.set_down(edit self, x: F64, height: F64 = 7.0) {
   @go(x, height, within: 0.5)
   @go(x, 0.3)
@@ -81,14 +81,14 @@ pub fn Operator.set_down(edit self, x: F64, height: F64 = 7.0) {
   @go(x, height, within: 0.6)
 }
 
-// Drops the load in the crusher, and waits for the receipt.
+// Drops what hangs in the crusher, and waits for the receipt.
 pub fn Operator.deliver(edit self, height: F64 = 7.0) {
   @go(28.0, height, within: 0.5)
   @dial(0)
   @await_receipt()
 }
 
-// Drops the load in the crusher, and waits until the blue one has gone.
+// Drops what hangs in the crusher, and waits until the blue one has gone.
 pub fn Operator.drop_off(edit self, height: F64 = 8.0) {
   @go(28.0, height, within: 0.5)
   @dial(0)

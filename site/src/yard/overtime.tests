@@ -1,6 +1,6 @@
 import ./operator { Operator }
 
-test "a fresh load has one blue car, and harms nothing while the crane is left alone" (seed: u32) {
+test "a fresh heap has one blue car, and harms nothing while the crane is left alone" (seed: u32) {
   set_time_limit(2m)
   var operator = Operator(generate(seed))
   operator.wait(10)

@@ -4,6 +4,7 @@ import ../physics/world { gravity }
 import ../rules/chains { Chains, Flag }
 import ../rules/pieces { Piece }
 import ./area
+import ./carrying { is_loose, is_lowest_rider }
 import ./layout
 import ./yard { Yard }
 
@@ -29,11 +30,11 @@ pub fn advice(yard: Yard) -> Text {
   }
 
   if flags.last_where(flag => chain_to(chains, flag.piece).size == 1) is some(held) {
-    return yard.job.tip else "You have the {held.piece.name()}, which isn't the blue one."
+    return yard.job.hint else "You have the {held.piece.name()}, which isn't the blue one."
   }
 
   if nearest_piece(yard) is some(piece) { return about_lifting(yard, piece) }
-  yard.job.tip else "Lower the magnet to the blue one, and turn up the current."
+  yard.job.hint else "Lower the magnet to the blue one, and turn up the current."
 }
 
 // The ids of the pieces from the magnet down to this one.
@@ -42,7 +43,9 @@ fn chain_to(chains: Chains, piece: Piece) -> List<Size> {
 }
 
 fn about_carrying(yard: Yard, blue: Flag) -> Text {
-  if yard.pieces.first_where(piece => is_riding(yard, piece)) is some(rider) {
+  chains = yard.magnet.chains
+  if yard.pieces.first_where(piece => is_lowest_rider(piece.id, yard.world, chains))
+      is some(rider) {
     return "The {rider.name()} is riding along on top. Swing it off, or it goes in too."
   }
 
@@ -69,25 +72,20 @@ fn would_fall_clear(body: Body) -> Bool {
   })
 }
 
-// Whether a loose piece is resting on the magnet or its load, and on nothing else.
-fn is_riding(yard: Yard, piece: Piece) -> Bool {
-  load = [yard.world.cable.body] + yard.magnet.chains.links.map(link => link.piece.id)
-  not load.has(piece.id) and yard.world.rests_only_on(piece.id, load)
-}
-
 table Danger   | warning: Str {
   crusher      | "Clutter could fall in the crusher. Move clear first."
   managers_car | "Clutter could hit the manager's car. Move clear first."
 }
 
-// Of those that the load is too close to, the one that it's most nearly over.
+// Of those that a hanging piece is too close to, the one that it's most nearly over.
 fn danger_below(yard: Yard) -> Danger? {
-  var gaps: List<(Danger, F64)> = [(:crusher, gap_to_load(yard, layout.pit_left, layout.pit_right))]
+  var gaps: List<(Danger, F64)> = [
+    (:crusher, gap_to_hanging(yard, layout.pit_left, layout.pit_right)),
+  ]
   for piece in yard.pieces {
-    is_loose = not yard.magnet.chains.holds(piece.id) and not yard.crusher.has(piece.id)
-    if piece.kind == :managers_car and is_loose {
+    if piece.kind == :managers_car and is_loose(piece.id, yard.world, yard.magnet.chains) {
       car = area.around(yard.body(piece))
-      gaps.push((:managers_car, gap_to_load(yard, car.left, car.right)))
+      gaps.push((:managers_car, gap_to_hanging(yard, car.left, car.right)))
     }
   }
 
@@ -95,9 +93,10 @@ fn danger_below(yard: Yard) -> Danger? {
 }
 
 // How far the nearest hanging piece is to the side of a stretch. It's negative if one is over it.
-fn gap_to_load(yard: Yard, left: F64, right: F64) -> F64 {
-  load = yard.magnet.chains.links.map(link => area.around(yard.body(link.piece)))
-  load.map(piece => max(left - piece.right, piece.left - right)).min() else F64.infinity()
+// The magnet and any riders don't count, since a dip sheds only what hangs.
+fn gap_to_hanging(yard: Yard, left: F64, right: F64) -> F64 {
+  hanging = yard.magnet.chains.links.map(link => area.around(yard.body(link.piece)))
+  hanging.map(piece => max(left - piece.right, piece.left - right)).min() else F64.infinity()
 }
 
 fn about_clutter(chains: Chains, blue: Flag, flags: [Flag], danger: Danger?) -> Text {

@@ -96,7 +96,7 @@ test "the cab says when the magnet has the wrong thing" {
   expect advice(operator.yard) == "You have the washing machine, which isn't the blue one."
 }
 
-test "of a wrong load that would all fall together, the cab names the piece that holds the rest" {
+test "of wrong pieces that would all fall together, the cab names the piece that holds the rest" {
   var operator =
     operator_of([Placement { kind: :radiator, x: 8.0 }, Placement { kind: :washer, x: 8.0 }])
   operator.lift(8.0, 100)
@@ -143,7 +143,7 @@ fn Operator.steady_at(edit self, x: F64, y: F64) {
   @steady()
 }
 
-test "in Hangers-on, the cab calls for the dip only once the load is clear of the crusher and the car" {
+test "in Hangers-on, the cab calls for the dip only once the clutter is clear of the crusher and the car" {
   var operator = with_hangers_on()
   flags = flags_of(operator)
   for (x, warning) in [(28.0, crusher_warning), (21.5, car_warning)] {
@@ -174,7 +174,7 @@ fn advice_with_end_at(x: F64, is_right_end: Bool, others: [Placement]) -> Text {
   advice(operator.yard)
 }
 
-test "a load is too close when any of it is within 2 meters, to either side" {
+test "what hangs is too close when any of it is within 2 meters, to either side" {
   dip = "Ease the current below 48% to shed the oil drum."
   expect advice_with_end_at(23.1, true, []) == dip
   expect advice_with_end_at(23.3, true, []) == crusher_warning
@@ -195,7 +195,7 @@ test "the cab doesn't say to move clear of a manager's car that's hanging too" {
   expect operator.held().size == 2 and operator.is_told("to shed the manager's car")
 }
 
-test "wherever a load is steadied, a dip that the cab calls for costs nothing" {
+test "wherever the magnet is steadied, a dip that the cab calls for costs nothing" {
   set_time_limit(3m)
   var operator = each(Operator(jobs.hangers_on), Operator.on_shift(1), Operator.on_shift(12))
   operator.lift(operator.blue_one_x() - 0.3, 100, height: 8.0)

@@ -72,5 +72,5 @@ pub fn Yard.take_load_again(edit self) {
   steadying.steady(edit world, @pieces, hanging)
   prove every piece in @pieces { is_gone(world, piece.id) == is_gone(gone_back, piece.id) }
   @world = world
-  @magnet = Magnet { ..then.magnet, tugs: [], swing_load: 0.0 }
+  @magnet = Magnet { ..then.magnet, tugs: [], swing_weight: 0.0 }
 }

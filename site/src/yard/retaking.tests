@@ -166,7 +166,7 @@ test "however a shift is played, going back restores what's in play, and the yar
         expect yard.steps == before.steps and yard.receipt() == before.receipt()
         expect yard.magnet.chains == then.magnet.chains and not yard.magnet_body().is_moving()
         expect yard.world.cable.top == then.world.cable.top
-        carried = steadying.carried(then.world, then.magnet.chains)
+        carried = carrying.carried(then.world, then.magnet.chains)
         for piece in yard.pieces.filter(
           piece => before.crusher.has(piece.id) or not carried.has(piece.id)
         ) {
@@ -196,11 +196,12 @@ fn with_clutter_hanging(stack: [Kind], lying: Kind) -> Yard {
   operator.yard
 }
 
-// Whether the alarm would go off within five seconds if the crane and its load were far away.
+// Whether the alarm would go off within five seconds if the magnet and all that hangs were far
+// away.
 fn would_alarm_anyway(take yard: Yard) -> Bool {
   away = Vector { x: 8.0 - yard.world.cable.top.x, y: 20.0 }
   yard.world.cable.top += away
-  for id in [yard.world.cable.body] + yard.magnet.chains.links.map(link => link.piece.id) {
+  for id in magnet_and_hanging(yard.world, yard.magnet.chains) {
     yard.world.bodies[id].position += away
   }
 
@@ -209,9 +210,8 @@ fn would_alarm_anyway(take yard: Yard) -> Bool {
 
 // A piece that was thrown flies on after L, and may pass through the field wherever the magnet is.
 fn is_flying(yard: Yard, piece: Piece) -> Bool {
-  body = yard.body(piece)
-  is_loose = body.is_free() and not yard.magnet.chains.holds(piece.id)
-  is_loose and body.velocity.length() > 1.0 and not is_supported(yard, piece)
+  is_fast = yard.body(piece).velocity.length() > 1.0
+  is_free_to_fall(yard, piece) and is_fast and not is_supported(yard, piece)
 }
 
 test "however the crane was moving when the load came, it doesn't set off the alarm after L" (
@@ -243,10 +243,10 @@ fn Yard.retake_next_load(edit self, levers: Levers, current: Percent) {
   @take_load_again()
 }
 
-// Waits five seconds, in which nothing that the crane carries may move by more than 3 cm or fall.
+// Waits five seconds, in which neither the magnet nor what hangs may move 3 cm, or fall.
 fn Yard.expect_to_hang_still(edit self) {
   then = copy self
-  ids = [@world.cable.body] + @magnet.chains.links.map(link => link.piece.id)
+  ids = magnet_and_hanging(@world, @magnet.chains)
   for _ in 0..300 {
     _ = @step(Levers {}, then.magnet.chains.current)
     expect ids.all(
@@ -311,7 +311,7 @@ test "a piece that was riding on the magnet comes back on it, and so does one on
   expect [1, 2].all(id => yard.world.bodies[id].position.y > yard.magnet_body().position.y)
 }
 
-test "a load that's too wide to hang straight at the end of the yard leans on that end" {
+test "a piece that's too wide to hang straight at the end of the yard leans on that end" {
   var operator = Operator.on_shift(12, heap: [at(21.0, :girder)])
   operator.lift(21.0, 60, height: 7.0)
   operator.go(28.0, 7.0)

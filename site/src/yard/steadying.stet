@@ -6,6 +6,7 @@ import ../physics/world { World, is_built_alike }
 import ../rules/chains { Chains }
 import ../rules/pieces { Piece }
 import ./area
+import ./carrying { carried, has_all_carried }
 import ./crane
 import ./field
 import ./layout
@@ -21,13 +22,6 @@ const steps_to_hang_still = 720
 
 pub spec fn is_still(body: Body) -> Bool {
   identical(body.velocity, Vector {}) and identical(body.spin, 0.0)
-}
-
-// Whether a list of bodies has the magnet, all that hangs, and whatever rests only on those in it.
-pub spec fn has_all_carried(ids: [Size], world: World, chains: Chains) -> Bool {
-  ids.has(world.cable.body)
-    and (every link in chains.links { ids.has(link.piece.id) })
-    and (every id: Size { ids.has(id) or not world.rests_only_on(id, ids) })
 }
 
 // Lets the magnet and what it carries hang still, and raises them until they're clear.
@@ -57,7 +51,7 @@ pub fn steady(edit world: World, pieces: [Piece], chains: Chains) {
     body = Body { ..body, position, angle, velocity: Vector {}, spin: 0.0 }
   }
 
-  // Each step begins with the last one's pulls, and those of a swing would give the load a jolt.
+  // Each step begins with the last one's pulls, and those of a swing would give what hangs a jolt.
   world.cable.pull = hung.cable.pull
   for edit pin in world.pins {
     if hung.pins.first_where(other => other.held == pin.held) is some(at_rest) {
@@ -77,31 +71,15 @@ pub fn steady(edit world: World, pieces: [Piece], chains: Chains) {
   }
 }
 
-// The magnet's body, those that hang from it, and any that ride on top.
-pub fn carried(world: World, chains: Chains) -> List<Size> {
-  claim result.has(world.cable.body) and every link in chains.links { result.has(link.piece.id) }
-  claim every all: List<Size> {
-    if has_all_carried(all, world, chains) {
-      every id in result { all.has(id) }
-    }
-  }
-
-  var ids = [world.cable.body] + chains.links.map(link => link.piece.id)
-  loop {
-    loose = List.filled_by(world.cable.body, id => id).filter(id => not ids.has(id))
-    rider = loose.first_where(id => world.bodies[id].is_free() and world.rests_only_on(id, ids))
-    ids.push(rider else return ids)
-  }
-}
-
-// Where these bodies come to rest, with nothing else in their way. A lopsided load tilts the
+// Where these bodies come to rest, with nothing else in their way. A lopsided piece tilts the
 // magnet, and a chain dangles, so it's left to the physics to say how.
 fn left_to_hang(take world: World, ids: [Size]) -> World {
   claim result.cable.body == old world.cable.body
 
   world.pins.retain(pin => ids.has(pin.held))
   for id, edit body in world.bodies {
-    // The ground sinks out of the way, but a load may still have to lean on an end of the yard.
+    // The ground sinks out of the way, but a wide piece may still have to lean on an end of the
+    // yard.
     if id > world.cable.body {
       body.position.y -= layout.rail_height
     } else if not ids.has(id) {
@@ -122,17 +100,17 @@ fn left_to_hang(take world: World, ids: [Size]) -> World {
 
 // Whether these bodies are well clear of the ground, the pit and all else, and pull on no steel.
 fn is_clear(world: World, ids: [Size], pieces: [Piece], chains: Chains) -> Bool {
-  load = ids.map(id => area.around(world.bodies[id]))
+  parts = ids.map(id => area.around(world.bodies[id]))
   for id, body in world.bodies {
     if ids.has(id) or body.freedom == :gone { continue }
     obstacle = area.around(body)
 
     // No hoisting would clear the ends of the yard.
-    if obstacle.top < layout.rail_height and load.any(part => part.gap_to(obstacle) < clearance) {
+    if obstacle.top < layout.rail_height and parts.any(part => part.gap_to(obstacle) < clearance) {
       return false
     }
   }
 
-  load.all(part => part.bottom >= clearance)
+  parts.all(part => part.bottom >= clearance)
     and field.tugs(pieces, world, chains, []).all(tug => ids.has(tug.piece.id))
 }

@@ -130,8 +130,7 @@ test "however it's driven, only a chain keeps a piece up, the receipt is right a
       _ = yard.step(crane.levers_toward(yard.world, target), lurch.current)
       expect_sound(yard)
       for piece in yard.pieces {
-        is_loose = yard.body(piece).is_free() and not yard.magnet.chains.holds(piece.id)
-        is_aloft = is_loose and not is_supported(yard, piece)
+        is_aloft = is_free_to_fall(yard, piece) and not is_supported(yard, piece)
         steps_aloft[piece.id] = if is_aloft { steps_aloft[piece.id] + 1 } else { 0 }
         expect steps_aloft[piece.id] < 180
       }

@@ -35,9 +35,10 @@ fn Yard.bring_next_load(edit self, edit events: List<Event>) {
   }
 }
 
+// A load doesn't wait for a rider that overhangs the wall.
 fn is_right_of_wall(world: World, chains: Chains) -> Bool {
-  ids = [world.cable.body] + chains.links.map(link => link.piece.id)
-  ids.all(id => area.around(world.bodies[id]).left >= layout.wall_right)
+  magnet_and_hanging(world, chains)
+    .all(id => area.around(world.bodies[id]).left >= layout.wall_right)
 }
 
 // Puts a load down left of the wall, on whatever lies there.

@@ -184,14 +184,14 @@ test "a piece isn't left with its corner just inside another's" {
   }))
 }
 
-test "a yard that's never cleared leaves a car loose on the heap, and none of it reaches the manager" {
+test "a yard that's never cleared leaves a car on top of the heap, and none of it reaches the manager" {
   set_time_limit(2m)
-  var loose = 0
+  var unsunk = 0
   for number in 1..=20 {
     var yard = with_crane_clear(number)
     for _ in 0..5 {
       clear_loads(edit yard, 1)
-      if yard.blue_one() is some(car) and yard.body(car).is_free() { loose += 1 }
+      if yard.blue_one() is some(car) and yard.body(car).is_free() { unsunk += 1 }
       _ = yard.idle(180)
     }
 
@@ -199,7 +199,7 @@ test "a yard that's never cleared leaves a car loose on the heap, and none of it
     expect left.all(piece => yard.body(piece).position.x < 16.4) and yard.receipt().alarms == 0
   }
 
-  expect loose > 0
+  expect unsunk > 0
 }
 
 test "however a shift is driven, its joints hold and each piece is in the yard or on the receipt" (

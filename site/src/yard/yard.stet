@@ -10,6 +10,7 @@ import ../rules/pieces { Percent, Piece }
 import ../rules/receipt { Receipt }
 import ../rules/shifts { ShiftNumber, loads_in_a_shift, seconds_in_a_shift }
 import ./area
+import ./carrying { has_all_carried, is_loose, magnet_and_hanging }
 import ./crane { Levers }
 import ./job { Job }
 import ./layout
@@ -17,7 +18,7 @@ import ./load { Load }
 import ./magnet { Magnet, is_gone, is_laid_out, is_pinned }
 import ./night_shift { ShiftPlan }
 import ./placement { Placement, heap_bodies, load_bodies }
-import ./steadying { has_all_carried, is_still }
+import ./steadying { is_still }
 
 part stepping
 part ending

@@ -53,8 +53,12 @@ fn Yard.head_for(edit self, x: F64, y: F64, current: Percent, seconds: Int) {
   }
 }
 
-// Two seconds of careless driving: somewhere to head for, and a current.
+// A spell of careless driving: somewhere to head for, and a current.
 type Lurch { x: u8, y: u8, current: Percent }
+
+fn is_free_to_fall(yard: Yard, piece: Piece) -> Bool {
+  yard.body(piece).is_free() and not yard.magnet.chains.holds(piece.id)
+}
 
 fn is_supported(yard: Yard, piece: Piece) -> Bool {
   yard.world.contacts.any(contact => {
