@@ -5,15 +5,18 @@ import ./vector { Vector }
 // In meters a second. The bodies in a heap that's at rest tremble by less than this.
 const slowest_movement = 0.05
 
-// A fixed body is an obstacle that nothing moves, and one that's gone takes no part at all.
-pub type Freedom = free | fixed | gone
+// A fixed body is an obstacle that nothing moves. One that's set aside neither moves nor is met,
+// which shows what the others would do without it. One that's gone has left for good.
+pub type Freedom = free | fixed | set_aside | gone
 
+// A wall is part of the place itself, as the ground is, and not a thing that lies about in it.
 pub data Body {
   outline: List<Polygon>,
   radius: F64,
   mass: F64,
   inertia: F64,
   friction: F64,
+  is_wall: Bool = false,
   freedom: Freedom = :free,
   position: Vector = Vector {},
   angle: F64 = 0.0,
@@ -28,9 +31,12 @@ pub fn Body.new(outline: [Polygon], mass: F64, friction: F64 = 0.5) -> Body {
   Body { outline, radius, mass, inertia: mass * radius * radius / 3.0, friction }
 }
 
-pub fn Body.wall(shape: Polygon) -> Body { Body { ..Body([shape], 1.0), freedom: :fixed } }
+pub fn Body.wall(shape: Polygon) -> Body {
+  Body { ..Body([shape], 1.0), is_wall: true, freedom: :fixed }
+}
 
 pub fn Body.is_free(self) -> Bool { @freedom == :free }
+pub fn Body.is_solid(self) -> Bool { @freedom is :free | :fixed }
 
 pub fn Body.is_moving(self) -> Bool {
   @velocity.length() + @spin.abs() * @radius > slowest_movement

@@ -55,7 +55,7 @@ pub fn find(bodies: [Body], previous: [Contact]) -> List<Contact> {
 
 // How far two bodies could close in one step, or none if they can't meet.
 fn margin_for(first: Body, second: Body) -> F64? {
-  if first.freedom == :gone or second.freedom == :gone { return none }
+  if not first.is_solid() or not second.is_solid() { return none }
   if not first.is_free() and not second.is_free() { return none }
   margin = skin + (first.velocity - second.velocity).length() * step_seconds
   distance = (first.position - second.position).length()

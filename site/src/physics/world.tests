@@ -1,3 +1,4 @@
+import ./body { Freedom }
 import ./polygon
 import ./vector { xy }
 
@@ -50,10 +51,11 @@ test "a body counts as moving if it creeps or tips, and not if it only trembles"
   expect not Body { ..block(0.0, 0.5), velocity: xy(0.02, 0.0), spin: 0.02 }.is_moving()
 }
 
-test "a body that's gone is no obstacle" {
-  var world = world_of([Body { ..floor(), freedom: :gone }, block(0.0, 0.5)])
+test "a body that's gone or set aside is no obstacle, and doesn't fall" {
+  absent = Body { ..floor(), freedom: each(Freedom.gone, :set_aside) }
+  var world = world_of([absent, block(0.0, 0.5)])
   world.run(1)
-  expect world.bodies[1].position.y < -4.0
+  expect world.bodies[1].position.y < -4.0 and world.bodies[0] == absent
 }
 
 test "a body on a cable swings with a pendulum's period" {

@@ -63,12 +63,11 @@ fn wind(edit cable: Cable, lever: F64, slack: F64, is_toppling: Bool) {
   if slack < -most_slack { cable.length -= slack + most_slack }
 }
 
-// A magnet that lands with one end on a wall keeps its cable taut, by turning on its side. The
-// walls are the bodies that come after it.
+// A magnet that lands with one end on a wall keeps its cable taut, by turning on its side.
 fn is_toppling(world: World) -> Bool {
   magnet = world.cable.body
   world.bodies[magnet].angle.cos() < steepest_landing.cos() and world.contacts.any(contact => {
-    is_wall = contact.other(magnet) is some(other) and other > magnet
+    is_wall = contact.other(magnet) is some(other) and world.bodies[other].is_wall
     is_wall and contact.is_touching() and contact.normal_from(magnet).y < -0.3
   })
 }

@@ -1,5 +1,6 @@
 // Brings the crane to rest where its trolley is, for a load that's taken again.
 import ../physics/body { Body }
+import ../physics/cable { Cable }
 import ../physics/softness { step_seconds }
 import ../physics/vector { Vector }
 import ../physics/world { World, is_built_alike }
@@ -38,55 +39,29 @@ pub fn steady(edit world: World, pieces: [Piece], chains: Chains) {
     }
   }
 
+  stop_motors(edit world.cable)
   at_first = carried(world, chains)
-  world.cable.top_velocity = Vector {}
-  world.cable.payout = 0.0
   hung = left_to_hang(world, at_first)
 
   // A rider that slid off meanwhile is left where it was.
   ids = carried(hung, chains).filter(id => at_first.has(id))
-  for id, edit body in world.bodies {
-    if not ids.has(id) { continue }
-    Body { position, angle, .. } = hung.bodies[id]
-    body = Body { ..body, position, angle, velocity: Vector {}, spin: 0.0 }
-  }
-
-  // Each step begins with the last one's pulls, and those of a swing would give what hangs a jolt.
-  world.cable.pull = hung.cable.pull
-  for edit pin in world.pins {
-    if hung.pins.first_where(other => other.held == pin.held) is some(at_rest) {
-      pin.pull = at_rest.pull
-      pin.twist = at_rest.twist
-    }
-  }
-
-  // A piece that was touching the magnet would otherwise cling to it from afar.
-  world.contacts.retain(contact => not ids.has(contact.key.a) and not ids.has(contact.key.b))
-  while world.cable.length > crane.shortest_cable and not is_clear(world, ids, pieces, chains) {
-    meters = min(hoisting_stride, world.cable.length - crane.shortest_cable)
-    world.cable.length -= meters
-    for id, edit body in world.bodies {
-      if ids.has(id) { body.position.y += meters }
-    }
-  }
+  put_at_rest(edit world, ids, hung)
+  copy_pulls(edit world, hung)
+  forget_contacts(edit world, ids)
+  raise_until_clear(edit world, ids, pieces, chains)
 }
 
-// Where these bodies come to rest, with nothing else in their way. A lopsided piece tilts the
-// magnet, and a chain dangles, so it's left to the physics to say how.
+fn stop_motors(edit cable: Cable) {
+  cable.top_velocity = Vector {}
+  cable.payout = 0.0
+}
+
+// A copy of the world in which these bodies have come to rest, with nothing else in their way. A
+// lopsided piece tilts the magnet, and a chain dangles, so it's left to the physics to say how.
 fn left_to_hang(take world: World, ids: [Size]) -> World {
   claim result.cable.body == old world.cable.body
 
-  world.pins.retain(pin => ids.has(pin.held))
-  for id, edit body in world.bodies {
-    // The ground sinks out of the way, but a wide piece may still have to lean on an end of the
-    // yard.
-    if id > world.cable.body {
-      body.position.y -= layout.rail_height
-    } else if not ids.has(id) {
-      body.freedom = :gone
-    }
-  }
-
+  clear_the_way(edit world, ids)
   for _ in 0..steps_to_hang_still {
     world.step([])
     for id in ids {
@@ -96,6 +71,55 @@ fn left_to_hang(take world: World, ids: [Size]) -> World {
   }
 
   world
+}
+
+// The walls are lowered and not set aside. That takes the ground and the blocks out of reach, and
+// leaves the tall ends of the yard, which a wide piece may have to lean on.
+fn clear_the_way(edit world: World, ids: [Size]) {
+  world.pins.retain(pin => ids.has(pin.held))
+  for id, edit body in world.bodies {
+    if body.is_wall {
+      body.position.y -= layout.rail_height
+    } else if not ids.has(id) {
+      body.freedom = :set_aside
+    }
+  }
+}
+
+// Puts these bodies where they are in `hung`, and stops them.
+fn put_at_rest(edit world: World, ids: [Size], hung: World) {
+  for id, edit body in world.bodies {
+    if not ids.has(id) { continue }
+    Body { position, angle, .. } = hung.bodies[id]
+    body = Body { ..body, position, angle, velocity: Vector {}, spin: 0.0 }
+  }
+}
+
+// Each step begins with the last one's pulls, and those of a swing would give what hangs a jolt.
+fn copy_pulls(edit world: World, hung: World) {
+  world.cable.pull = hung.cable.pull
+  for edit pin in world.pins {
+    if hung.pins.first_where(other => other.held == pin.held) is some(at_rest) {
+      pin.pull = at_rest.pull
+      pin.twist = at_rest.twist
+    }
+  }
+}
+
+// A piece that was touching the magnet would otherwise cling to it from afar.
+fn forget_contacts(edit world: World, ids: [Size]) {
+  world.contacts.retain(contact => not ids.has(contact.key.a) and not ids.has(contact.key.b))
+}
+
+// This stops at the top of the cable, clear or not.
+fn raise_until_clear(edit world: World, ids: [Size], pieces: [Piece], chains: Chains) {
+  while world.cable.length > crane.shortest_cable and not is_clear(world, ids, pieces, chains) {
+    meters = min(hoisting_stride, world.cable.length - crane.shortest_cable)
+    world.cable.length -= meters
+    for id, edit body in world.bodies {
+      if ids.has(id) { body.position.y += meters }
+    }
+  }
 }
 
 // Whether these bodies are well clear of the ground, the pit and all else, and pull on no steel.
