@@ -27,11 +27,17 @@ pub fn Yard.take_load_again(edit self) {
   claim identical(self, Yard { ..old self, world: @world, magnet: @magnet })
   claim @seconds() == (old self).seconds() and identical(@receipt(), (old self).receipt())
 
-  // The trolley, the current and the chains are as they were, and so is every piece that's still in
-  // play and that the crane wasn't carrying.
+  // The magnet has the current and the chains that it had, and holds back the same pieces for as
+  // long.
+  claim @shift?.as_load_came is some(then)
+    and identical(@magnet.chains, then.magnet.chains)
+    and identical(@magnet.fallen, then.magnet.fallen)
+    and identical(@magnet.blocked, then.magnet.blocked)
+
+  // The trolley is where it was, and so is every piece that's still in play and that the crane
+  // wasn't carrying.
   claim @shift?.as_load_came is some(then)
     and identical(@world.cable.top, then.world.cable.top)
-    and identical(@magnet.chains, then.magnet.chains)
     and @world.bodies.size == then.world.bodies.size
     and every ids: List<Size> {
       if has_all_carried(ids, then.world, then.magnet.chains) {
@@ -41,7 +47,7 @@ pub fn Yard.take_load_again(edit self) {
       }
     }
 
-  // The crane comes back still, and so does all that it holds.
+  // The crane comes back still, and so does all that hangs.
   claim identical(@world.cable.top_velocity, Vector {}) and identical(@world.cable.payout, 0.0)
   claim is_still(@magnet_body())
   claim every link in @magnet.chains.links {
@@ -49,9 +55,9 @@ pub fn Yard.take_load_again(edit self) {
   }
 
   then = @shift?.as_load_came else never
-  var world = then.world, hanging = copy then.magnet.chains
+  var world = then.world
 
-  // The crusher gives nothing back. If one of these was hanging, the next step takes it off.
+  // The crusher gives nothing back.
   for piece in @crusher.crushed { world.bodies[piece.id] = @body(piece) }
   prove every piece in @pieces { is_gone(world, piece.id) == @crusher.has(piece.id) }
   prove every id, body in then.world.bodies {
@@ -59,18 +65,24 @@ pub fn Yard.take_load_again(edit self) {
   }
 
   spec gone_back = world
-
-  for piece in @crusher.crushed {
-    invariant every link in hanging.links { then.magnet.chains.links.has(link) }
-    invariant every link in then.magnet.chains.links {
-      hanging.links.has(link) or any id in link.chain { @crusher.has(id) }
-    }
-
-    hanging.cut(piece.id)
-  }
-
-  steadying.steady(edit world, @pieces, hanging)
+  steadying.steady(edit world, @pieces, left_hanging(then.magnet.chains, @crusher))
   prove every piece in @pieces { is_gone(world, piece.id) == is_gone(gone_back, piece.id) }
   @world = world
+
+  // The chains go back whole, even if some of their pieces have been crushed since. The next step
+  // takes those off in the usual way, which also pulls out their pins and lets what's below fall
+  // clear.
   @magnet = Magnet { ..then.magnet, tugs: [], swing_weight: 0.0 }
+}
+
+// What will still hang after that next step, and so is all that has to be steadied.
+fn left_hanging(chains: Chains, crusher: Crusher) -> Chains {
+  claim every link in result.links { chains.links.has(link) }
+  claim every link in chains.links {
+    result.links.has(link) or any id in link.chain { crusher.has(id) }
+  }
+
+  var left = copy chains
+  for piece in crusher.crushed { left.cut(piece.id) }
+  left
 }

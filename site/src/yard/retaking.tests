@@ -119,6 +119,22 @@ test "a piece that hung then and has been crushed since is off the magnet, with 
   expect kinds_on(yard) == [:van, yard.pieces[crushed].kind]
 }
 
+test "the pieces that the magnet was holding back when the load came are held back again, and no others" {
+  var yard = with_crane_clear(12)
+  yard.crush_blue_one()
+  _ = yard.idle(119)
+  yard.magnet.fallen[2] = 30
+  yard.magnet.blocked[3] = 20
+  _ = yard.idle(60)
+  yard.magnet.fallen[4] = 45
+  yard.magnet.blocked[5] = 45
+  yard.take_load_again()
+
+  // The load came in the first of those sixty steps.
+  expect yard.magnet.fallen.map((id, steps) => (id, steps)) == [(2, 29)]
+  expect yard.magnet.blocked.map((id, steps) => (id, steps)) == [(3, 19)]
+}
+
 test "the manager's car goes back, and an alarm that has gone off isn't reset" {
   var yard = with_crane_clear(12)
   parked = copy yard.body(yard.pieces[0]).position
