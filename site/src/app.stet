@@ -56,7 +56,7 @@ view Page() {
 
 view TopBar() {
   live seconds = game.yard.seconds()
-  live par = game.yard.job.par
+  live seconds_allowed = game.yard.job.seconds_allowed
   live loads_come = game.yard.shift?.loads_come
 
   <header>
@@ -68,8 +68,8 @@ view TopBar() {
         <b class="pay">{dollars(game.yard.receipt().total())}</b>
       </p>
     }
-    <p class="clock" class.late={@seconds > @par} role="timer">
-      <b>{minutes(@seconds)}</b>" / {minutes(@par)}"
+    <p class="clock" class.late={@seconds > @seconds_allowed} role="timer">
+      <b>{minutes(@seconds)}</b>" / {minutes(@seconds_allowed)}"
     </p>
     <Tool
       label={if sound.is_on.value { "Mute" } else { "Unmute" }}

@@ -1,4 +1,4 @@
-// The job board, with the best result for each job.
+// The job board, with the best result for each job, and for the shift last started.
 import widgets/dialog
 import ./game
 import ./rules/receipt { minutes }

@@ -30,8 +30,8 @@ pub view Cab() {
   </section>
 }
 
-// Each piece has a pole at the current below which it lets go, which is what a screen reader hears.
-// The poles carry as many of their numbers as there's room for.
+// Each hanging piece has a pole at the current below which it lets go, which is what a screen
+// reader hears. The poles carry as many of their numbers as there's room for.
 view Flags(flags: [Flag]) {
   var number_width: Size = 0
 

@@ -1,4 +1,4 @@
-// The job in hand, and the clock that moves it on.
+// The job or the shift in hand, and the clock that moves it on.
 import router
 import storage
 import ./controls

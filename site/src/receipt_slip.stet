@@ -59,7 +59,7 @@ view Stars(paper: Receipt) {
         <span role="img" aria-label={if is_earned { "Earned" } else { "Missed" }}>
           if is_earned { "★" } else { "☆" }
         </span>
-        " {star.goal(paper.par)}"
+        " {star.goal(paper.seconds_allowed)}"
       </li>
     }
   </ul>

@@ -17,7 +17,9 @@ pub fn toggle() {
   wake()
 }
 
-// A browser allows sound only after a click or a key press, so this is called from one.
+// A browser allows sound only after a click or a key press, so this is called from one. But it
+// doesn't count Escape, so a job that's started with that as the first key is silent until a piece
+// clings.
 pub fn wake() {
   if @speakers is not none or not @is_on.value or not window.supports("AudioContext") { return }
   context = AudioContext()

@@ -1,4 +1,4 @@
-// The sheet that's shown before a job, and whenever it's paused.
+// The sheet that's shown before a job or a shift, and whenever it's paused.
 import widgets/dialog
 import ./game
 import ./rules/receipt { Star }
@@ -27,7 +27,7 @@ pub view WorkOrder(job: Job, is_paused: Bool) {
           <p class="best">{game.shift_records.value.describe(number)}</p>
         } else {
           <ul>
-            for star in Star.all { <li>{star.goal(job.par)}</li> }
+            for star in Star.all { <li>{star.goal(job.seconds_allowed)}</li> }
           </ul>
         }
       </section>

@@ -5,7 +5,7 @@ import ../physics/vector { Vector, xy }
 import ./camera { Camera }
 import ./light { Light }
 
-// The page has no blue in it but the piece that's wanted.
+// Blue is kept for the piece that's wanted, and for what points to it.
 pub const ink = "#241719"
 pub const cream = "#fff3dc"
 pub const amber = "#ffc233"

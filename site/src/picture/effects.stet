@@ -1,4 +1,4 @@
-// Sparks, dust and the last moments of a crushed piece. None of it affects the game.
+// Sparks, dust, and a crushed piece's last moments and price. None of it affects the game.
 import browser
 import math { tau }
 import ../physics/vector { Vector, xy }
@@ -81,6 +81,11 @@ pub fn Effects.draw_sparks(self, brush: Brush) {
     brush.box(spark.color, spark.position.x, spark.position.y, spark.size, spark.size)
   }
 
+  brush.pen.global_alpha = 1
+}
+
+// Each piece's price floats up from the crusher, and fades.
+pub fn Effects.draw_prices(self, brush: Brush) {
   for row, crushing in @crushings {
     brush.pen.global_alpha = min((price_seconds - crushing.age) * 2.0, 1.0)
     draw_price(brush, crushing.piece, xy(crushing.at.x, 2.6 + crushing.age * 0.5 + F64(row) * 1.0))

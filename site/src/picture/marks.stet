@@ -1,4 +1,5 @@
-// Draws what a driver couldn't really see: the field, the links and where the magnet is headed.
+// Draws what a driver couldn't really see: the field, the links, where the magnet is headed, and
+// the arrow over the blue one.
 import browser
 import math { tau }
 import ../physics/body { Body }
@@ -65,8 +66,8 @@ pub fn draw_links(brush: Brush, yard: Yard) {
   }
 }
 
-// An arrow bobs over the blue one until it's picked up, so that it can be found without its color.
-pub fn draw_pointer(brush: Brush, body: Body, seconds: F64) {
+// An arrow bobs over the blue one unless it's hanging, so that it can be found without its color.
+pub fn draw_arrow(brush: Brush, body: Body, seconds: F64) {
   top = area.around(body).top
   brush.at(xy(body.position.x - 0.2, top + 0.3 + (seconds * 4.0).sin() * 0.1), 0.0, () => {
     brush.shape("#1f86ff", [(0.0, 0.0), (0.32, 0.45), (-0.32, 0.45)])

@@ -40,6 +40,7 @@ pub fn draw(
   for marker in markers.lay_out(yard, camera.view()) { markers.draw(brush, marker) }
   tags.draw(brush, tagged, yard.magnet.chains.current)
   effects.draw_sparks(brush)
+  effects.draw_prices(brush)
   if target is some(point) { marks.draw_target(brush, point) }
 }
 
@@ -65,7 +66,7 @@ fn draw_pieces(brush: Brush, yard: Yard, seconds: F64) {
 
   for piece in pieces {
     if piece.is_blue() and not yard.magnet.chains.holds(piece.id) {
-      marks.draw_pointer(brush, yard.body(piece), seconds)
+      marks.draw_arrow(brush, yard.body(piece), seconds)
     }
   }
 }

@@ -1,4 +1,5 @@
-// Everything that stays still: the sky, the far heaps, the fence and the ground.
+// Everything that stays still: the sky, the far heaps, the fence, the ground, its mud and
+// its blocks.
 import browser
 import ../physics/vector { Vector, xy }
 import ../yard/job { Block }

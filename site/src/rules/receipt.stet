@@ -1,4 +1,4 @@
-// The receipt that ends a job. Amounts are in whole dollars, and a charge is negative.
+// The receipt that ends a job or a shift. Amounts are in whole dollars, and a charge is negative.
 import ./crusher { Crusher }
 import ./pieces { Kind, Piece }
 import ./shifts { loads_in_a_shift }
@@ -22,11 +22,10 @@ pub fn price(piece: Piece) -> Int {
 
 pub data Line { piece: Piece, amount: Int }
 
-// `alarms` is how many times the manager's alarm went off, `seconds` is how long the job took, and
-// `par` is how long it should take.
-pub data Receipt { lines: List<Line>, alarms: Int, seconds: Int, par: Int }
+// `alarms` is how many times the manager's alarm went off, and `seconds` is the time on the clock.
+pub data Receipt { lines: List<Line>, alarms: Int, seconds: Int, seconds_allowed: Int }
 
-pub fn write(crusher: Crusher, alarms: Int, seconds: Int, par: Int) -> Receipt {
+pub fn write(crusher: Crusher, alarms: Int, seconds: Int, seconds_allowed: Int) -> Receipt {
   claim result.lines.map(line => line.piece) == crusher.crushed
   claim every id: Size {
     result.lines.count(line => line.piece.id == id) == if crusher.has(id) { 1 } else { 0 }
@@ -35,7 +34,7 @@ pub fn write(crusher: Crusher, alarms: Int, seconds: Int, par: Int) -> Receipt {
   claim result.total() == crusher.crushed.sum(price) - 150 * alarms
 
   lines = crusher.crushed.map(piece => Line { piece, amount: price(piece) })
-  Receipt { lines, alarms, seconds, par }
+  Receipt { lines, alarms, seconds, seconds_allowed }
 }
 
 pub fn Receipt.charge_for_alarms(self) -> Int { @alarms * alarm_charge }
@@ -53,7 +52,7 @@ pub fn Receipt.earns(self, star: Star) -> Bool {
   @has_the_blue_one() and match star {
     :only_blue => @lines.all(line => line.piece.is_blue())
     :no_alarm => @alarms == 0
-    :on_time => @seconds <= @par
+    :on_time => @seconds <= @seconds_allowed
   }
 }
 
@@ -67,15 +66,15 @@ pub fn dollars(amount: Int) -> Text {
 // Such as "1:05".
 pub fn minutes(seconds: Int) -> Text { "{seconds / 60}:{(seconds % 60).zero_pad(2)}" }
 
-pub fn Star.goal(self, par: Int) -> Text {
+pub fn Star.goal(self, seconds_allowed: Int) -> Text {
   match self {
     :only_blue => "Crush only the blue one"
     :no_alarm => "Leave the manager's car alone"
-    :on_time => "Finish within {minutes(par)}"
+    :on_time => "Finish within {minutes(seconds_allowed)}"
   }
 }
 
-// What the manager has to say about it.
+// What the manager has to say about a job.
 pub fn Receipt.remark(self) -> Str {
   if @lines.any(line => line.piece.kind == :managers_car) { return "See me in my office." }
   if not @has_the_blue_one() { return "And the blue one?" }

@@ -3,7 +3,7 @@ import ./receipt { Line }
 
 fn paper(seconds: Int, alarms: Int) -> Receipt {
   line = Line { piece: Piece { id: 0, kind: :van, paint: :blue }, amount: 500 }
-  Receipt { lines: [line], alarms, seconds, par: 60 }
+  Receipt { lines: [line], alarms, seconds, seconds_allowed: 60 }
 }
 
 test "stars come before time" {
@@ -25,7 +25,7 @@ test "a job that was given up isn't recorded" {
 
 fn paid(amount: Int, seconds: Int) -> Receipt {
   line = Line { piece: Piece { id: 0, kind: :van, paint: :blue }, amount }
-  Receipt { lines: [line], alarms: 0, seconds, par: 240 }
+  Receipt { lines: [line], alarms: 0, seconds, seconds_allowed: 240 }
 }
 
 test "in a night shift, more pay wins, and then less time" {

@@ -12,12 +12,12 @@ pub fn Block.shape(self) -> Polygon { polygon.between(@left, 0.0, @right, @heigh
 // It's smooth, so that whatever gets wedged between two blocks can be pulled out again.
 fn Block.body(self) -> Body { Body { ..Body.wall(@shape()), friction: 0.1 } }
 
-// `par` is the time to beat, in seconds. A job that isn't done by lifting the blue one straight up
-// has a `hint`, which the cab shows.
+// A job earns a star if it's done within `seconds_allowed`, and a night shift ends when they're up.
+// If the magnet can't take the blue one by itself, there's a `hint`, which the cab shows.
 pub data Job {
   title: Text,
   brief: Text,
-  par: Int,
+  seconds_allowed: Int,
   heap: List<Placement>,
   blocks: List<Block> = [],
   hint: Text? = none,

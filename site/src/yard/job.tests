@@ -3,5 +3,5 @@
 pub const blue_car = Placement { kind: :hatchback, x: 8.0, paint: :blue }
 
 pub fn job_of(heap: [Placement], blocks: [Block] = []) -> Job {
-  Job { title: "", brief: "", par: 30, heap, blocks }
+  Job { title: "", brief: "", seconds_allowed: 30, heap, blocks }
 }

@@ -5,7 +5,7 @@ import ./placement { at, in_mud }
 pub const first_day = Job {
   title: "First day",
   brief: "Put the blue hatchback in the crusher. Go high over the shiny car. That one's mine.",
-  par: 40,
+  seconds_allowed: 40,
   heap: [
     at(8.0, :hatchback, paint: :blue), at(21.5, :managers_car), at(1.0, :crate), at(2.0, :crate),
     at(1.5, :tire), at(10.8, :spring), at(13.4, :drum), at(14.2, :drum), at(13.8, :cog),
@@ -16,7 +16,7 @@ pub const first_day = Job {
 pub const hangers_on = Job {
   title: "Hangers-on",
   brief: "It's sunk in the mud, so you'll need a lot of current, and half the yard will come up with it. Then ease off until only the car is left.",
-  par: 55,
+  seconds_allowed: 55,
   heap: [
     in_mud(at(9.0, :hatchback, paint: :blue)),
     at(21.5, :managers_car),
@@ -38,7 +38,7 @@ pub const hangers_on = Job {
 pub const bottom_of_the_pile = Job {
   title: "Bottom of the pile",
   brief: "The blue sedan is under there somewhere. Put the others down wherever you like, so long as it isn't the crusher or my car.",
-  par: 100,
+  seconds_allowed: 100,
   heap: [
     at(10.5, :sedan, paint: :blue), at(21.5, :managers_car),
     at(7.9, :crate), at(13.1, :washer), at(13.1, :tire),
@@ -50,7 +50,7 @@ pub const bottom_of_the_pile = Job {
 pub const reserved_parking = Job {
   title: "Reserved parking",
   brief: "Somebody left a van right behind me, and my handbrake's off. Use no more current than it takes, and go straight up.",
-  par: 50,
+  seconds_allowed: 50,
   heap: [
     at(13.6, :van, paint: :blue), at(18.45, :managers_car),
     at(11.1, :drum), at(10.3, :cog), at(7.0, :sedan, paint: :green), at(6.8, :tire),
@@ -62,7 +62,7 @@ pub const gone_fishing = Job {
   title: "Gone fishing",
   brief: "The magnet won't fit down there after the blue safe. A girder would, and steel passes the pull along.",
   hint: "Take the girder by its top, and lower it onto the safe with plenty of current.",
-  par: 100,
+  seconds_allowed: 100,
   heap: [
     at(13.0, :safe, paint: :blue), at(21.5, :managers_car),
     at(6.5, :girder, degrees: 90.0),
@@ -80,7 +80,7 @@ pub const no_ferrous = Job {
   title: "No ferrous",
   brief: "It's fiberglass, so the magnet won't lift it. But the magnet weighs more than a ton. Clear the runway first.",
   hint: "Move the steel out of the way, and then shove the dinghy in with the magnet.",
-  par: 90,
+  seconds_allowed: 90,
   heap: [
     at(16.5, :dinghy, paint: :blue), at(4.9, :managers_car),
     at(21.4, :drum), at(22.2, :radiator, degrees: 90.0), at(22.85, :spring), at(0.8, :boiler),
@@ -91,7 +91,7 @@ pub const no_ferrous = Job {
 pub const friday_afternoon = Job {
   title: "Friday afternoon",
   brief: "Mud, clutter, a wall, and me parked on the edge of the crusher. One more and we can all go home.",
-  par: 120,
+  seconds_allowed: 120,
   heap: [
     in_mud(at(9.5, :sedan, paint: :blue)), at(22.9, :managers_car),
     at(9.4, :hatchback, paint: :yellow), at(12.0, :drum), at(12.7, :spring), at(13.5, :fridge),

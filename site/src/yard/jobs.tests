@@ -98,4 +98,4 @@ test "each job has one blue piece, and stays quiet while the crane is left alone
   expect operator.yard.world.bodies.all(body => body.velocity.length() < 0.02)
 }
 
-expect all.map(job => job.par) == [40, 55, 100, 50, 100, 90, 120]
+expect all.map(job => job.seconds_allowed) == [40, 55, 100, 50, 100, 90, 120]

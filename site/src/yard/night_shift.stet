@@ -18,7 +18,7 @@ pub fn generate(number: ShiftNumber) -> ShiftPlan {
   job = Job {
     title: "{title} {number}",
     brief: "Six loads are coming tonight, with a blue one in each. Whatever you leave lying about stays there, and whatever else you crush comes out of your pay.",
-    par: seconds_in_a_shift,
+    seconds_allowed: seconds_in_a_shift,
     heap: [draws.managers_car(edit rng)],
     blocks: [draws.wall(edit rng)],
   }

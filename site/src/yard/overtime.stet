@@ -29,7 +29,7 @@ pub fn generate(seed: Int) -> Job {
   Job {
     title,
     brief: "A fresh load has just come in, and there's a blue {blue.kind.noun} in it. You know what to do.",
-    par: if is_buried { 150 } else { 110 },
+    seconds_allowed: if is_buried { 150 } else { 110 },
     heap,
     blocks: [draws.wall(edit rng)],
   }

@@ -15,7 +15,7 @@ const inspecting_distance = 1.3
 // further than this from where the manager parks.
 const room_to_shed = 2.0
 
-// One sentence about what to do next.
+// One line about what to do next.
 pub fn advice(yard: Yard) -> Text {
   if yard.is_ending() { return "That's the end of the {yard.noun()}." }
   if yard.awaits_load() { return "Keep right of the wall for the next load." }

@@ -109,7 +109,9 @@ pub fn Yard.receipt(self) -> Receipt {
 
   claim result.lines.map(line => line.piece) == @crusher.crushed
   claim result.total() == @crusher.crushed.sum(receipt.price) - 150 * @alarms
-  claim result.alarms == @alarms and result.seconds == @steps / 60 and result.par == @job.par
+  claim result.alarms == @alarms
+    and result.seconds == @steps / 60
+    and result.seconds_allowed == @job.seconds_allowed
 
-  receipt.write(@crusher, @alarms, @seconds(), @job.par)
+  receipt.write(@crusher, @alarms, @seconds(), @job.seconds_allowed)
 }
