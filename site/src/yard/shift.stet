@@ -55,6 +55,13 @@ pub fn Yard.noun(self) -> Str {
 
 // This takes the place of a job's `run_clock` in each step.
 fn Yard.run_shift(edit self, edit events: List<Event>) {
+  proved require @shift is not none
+  claim is_step_of_a_shift(old self, self)
+
+  // No piece that's here already is moved or crushed.
+  claim identical(@crusher, old @crusher)
+  claim every piece in old @pieces { identical(@body(piece), (old self).body(piece)) }
+
   if not @has_shift_run_out() { @steps += 1 }
   is_sent_home = @crusher.crushed.any(piece => piece.kind == :managers_car)
   if @has_shift_run_out() or is_sent_home { @clock_out() }

@@ -13,7 +13,8 @@ pub type Event =
 
 pub fn Yard.step(edit self, levers: Levers, current: Percent) -> List<Event> {
   claim identical(@job, old @job)
-  claim crushes_what_fell_in(old self, self) and keeps_to_its_ending(old self, self)
+  claim crushes_what_fell_in(old self, self)
+  claim keeps_to_its_ending(old self, self)
   claim if old @alarm_went_off { @alarms == old @alarms } else { 0 <= @alarms - old @alarms <= 1 }
   claim @magnet.chains.current
     == if (old self).takes_orders() { current } else { old @magnet.chains.current }

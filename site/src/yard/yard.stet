@@ -62,8 +62,10 @@ pub type Yard {
   }
 
 pub fn Yard.new(job: Job) -> Yard {
-  claim result.shift is none and result.pieces.size == job.heap.size
-  claim result.crusher.crushed.is_empty()
+  claim identical(result.job, job) and result.shift is none
+  claim result.pieces.size == job.heap.size
+  claim every id, piece in result.pieces { piece.paint == job.heap[id].paint }
+  claim result.crusher.crushed.is_empty() and result.steps == 0
   claim not result.is_ending() and not result.alarm_went_off
 
   count = job.heap.size
