@@ -242,8 +242,9 @@ The other rules are only tested. They include:
 - The cab's advice, the keys, fingers and buttons, all that the page shows, and what the browser
   keeps.
 
-Tests also win three stars in each of the seven jobs, and follow the first day's steps above. No
-test listens to the sound, or reads the words on the canvas.
+Tests also follow the first day's steps above, win three stars in each of the seven jobs, clear
+shift 1, and show that the dip matters in most shifts. No test listens to the sound, or reads the
+words on the canvas.
 
 ## The code
 Everything is in `site/src`. The first three folders have no vars or views.

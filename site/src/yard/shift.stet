@@ -68,7 +68,7 @@ fn Yard.run_shift(edit self, edit events: List<Event>) {
   if @awaits_load() { @bring_next_load(edit events) }
 }
 
-// Whether there's no time left, or no blue one left to crush.
+// Whether it's 4:00, or the sixth blue one has been crushed.
 fn Yard.has_shift_run_out(self) -> Bool {
   is_cleared = @shift?.loads_come == loads_in_a_shift and @blue_one() is none
   is_cleared or @steps >= seconds_in_a_shift * steps_a_second

@@ -1,6 +1,6 @@
+import ./job { blue_car, job_of }
 import ./jobs
 import ./operator { Operator }
-import ./job { blue_car, job_of }
 
 test "pieces are stacked in the order that they're listed" {
   yard = yard_of([blue_car, Placement { kind: :crate, x: 7.5 }])
