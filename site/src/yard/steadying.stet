@@ -88,6 +88,8 @@ fn clear_the_way(edit world: World, ids: [Size]) {
 
 // Puts these bodies where they are in `hung`, and stops them.
 fn put_at_rest(edit world: World, ids: [Size], hung: World) {
+  claim every id, body in old world.bodies { ids.has(id) or identical(world.bodies[id], body) }
+
   for id, edit body in world.bodies {
     if not ids.has(id) { continue }
     Body { position, angle, .. } = hung.bodies[id]
@@ -113,6 +115,8 @@ fn forget_contacts(edit world: World, ids: [Size]) {
 
 // This stops at the top of the cable, clear or not.
 fn raise_until_clear(edit world: World, ids: [Size], pieces: [Piece], chains: Chains) {
+  claim every id, body in old world.bodies { ids.has(id) or identical(world.bodies[id], body) }
+
   while world.cable.length > crane.shortest_cable and not is_clear(world, ids, pieces, chains) {
     meters = min(hoisting_stride, world.cable.length - crane.shortest_cable)
     world.cable.length -= meters
